@@ -4,7 +4,9 @@ import ./oxides { Oxide, oxide_count }
 pub type Thousandths = Decimal(3)
 
 // The limit keeps a count of milligrams exact as a float.
-pub type Grams = Thousandths where 0 <= it <= 1_000_000_000, "must be 0 to 1000000000"
+pub const max_grams: Thousandths = 1_000_000_000
+
+pub type Grams = Thousandths where 0 <= it <= max_grams, "must be 0 to 1000000000"
 pub type Percent = Thousandths where 0 <= it <= 100
 
 // Amounts are whole numbers, so that recipes can be compared exactly. A gram of the lightest oxide

@@ -41,3 +41,5 @@ pub const oxide_count = Oxide.all.size
 pub fn Oxide.from_symbol(symbol: Str) -> Oxide? {
   Oxide.all.first_where(oxide => oxide.symbol.equals_no_case_ascii(symbol))
 }
+
+pub fn symbols() -> Text { Oxide.all.map(oxide => oxide.symbol).join(", ") }

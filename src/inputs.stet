@@ -1,0 +1,124 @@
+// Reads the potter's CSV files. Each has a header, and then a row for each material.
+import csv
+import unicode
+import ./chemistry { Analysis, Grams, Material, Percent, Portion, Thousandths }
+import ./oxides { Oxide, oxide_count }
+
+pub data Mistake { line: Size, message: Text }
+
+Mistake is Shown {
+  fn text(self) -> Text { "line {@line}: {@message}" }
+}
+
+// The materials that have an analysis.
+pub type Catalog { by_key: Map<Text, Material> }
+
+// Names match whatever their capitals. The material has the spelling from its analysis.
+pub fn Catalog.find(self, name: Str) -> Material? { @by_key.get(unicode.name_key(name)) }
+
+// `cells` are those after the material's name.
+data Row { line: Size, name: Text, cells: List<Text> }
+data Table { header: Row, rows: List<Row> }
+
+fn Row.mistake(self, take message: Text) -> Mistake { Mistake { line: @line, message } }
+
+// Leaves out the rows that have only empty cells, which spreadsheets often write.
+fn read_rows(text: Str) -> List<Row> {
+  var reader = csv.reader(text, ','), rows = List<Row>()
+  while reader.next() catch e { fail Mistake { line: e.line, message: "{e.kind.message()}" } } {
+    cells = reader.row.map(cell => Text(unicode.trim(cell)))
+    if cells.all(cell => cell.is_empty()) { continue }
+    rows.push(Row { line: reader.line, name: cells[0], cells: copy cells[1..] })
+  }
+
+  rows
+}
+
+fn read_table(text: Str) -> Table {
+  var rows = read_rows(text)
+  if rows.is_empty() { fail Mistake { line: 1, message: "the file is empty" } }
+  header = rows.remove(0)
+  if not header.name.equals_no_case_ascii("material") {
+    fail header.mistake("the first column must be headed \"material\"")
+  }
+
+  var seen = Set<Text>()
+  for row in rows {
+    if row.cells.size != header.cells.size {
+      fail row.mistake("expected {header.cells.size + 1} cells, but found {row.cells.size + 1}")
+    }
+
+    if row.name.is_empty() { fail row.mistake("the material has no name") }
+    if not seen.add(unicode.name_key(row.name)) { fail row.mistake("{row.name} is listed twice") }
+  }
+
+  Table { header, rows }
+}
+
+fn Row.number(self, column: Size, heading: Str, limit: Thousandths) -> Thousandths {
+  cell = @cells[column]
+  if Thousandths.read(cell) is some(number) and 0 <= number <= limit { return number }
+  range = "from 0 to {limit.text().without_trailing_zeros()} with at most 3 decimals"
+  fail @mistake("{heading} of {@name} must be a number {range}, not \"{cell}\"")
+}
+
+type Column = oxide(Oxide) | loss
+
+fn read_columns(header: Row) -> List<Column> {
+  var columns = List<Column>()
+  for heading in header.cells {
+    column: Column = if heading.equals_no_case_ascii("LOI") {
+      :loss
+    } else {
+      :oxide(
+        Oxide.from_symbol(heading)
+          else fail header.mistake("\"{heading}\" isn't LOI or one of {oxides.symbols()}")
+      )
+    }
+
+    if columns.has(column) { fail header.mistake("there are two columns for {heading}") }
+    columns.push(column)
+  }
+
+  columns
+}
+
+// Reads a table with a column for each oxide and for LOI, in which an empty cell means 0.
+pub fn read_analyses(text: Str) -> Catalog {
+  Table { header, rows } = read_table(text)
+  columns = read_columns(header)
+  var by_key = Map<Text, Material>()
+  for row in rows {
+    var analysis = Analysis { percents: [0; oxide_count], loss: 0 }
+    for at, column in columns {
+      if row.cells[at].is_empty() { continue }
+      percent: Percent = row.number(at, header.cells[at], 100)
+      match column {
+        :oxide(oxide) => analysis.percents[Int(oxide)] = percent
+        :loss => analysis.loss = percent
+      }
+    }
+
+    if not analysis.is_complete() {
+      total = (analysis.oxide_total() + analysis.loss).text().without_trailing_zeros()
+      fail row.mistake("the oxides and LOI of {row.name} add up to {total}%, and not to about 100%")
+    }
+
+    by_key[unicode.name_key(row.name)] = Material(row.name, analysis)
+  }
+
+  Catalog { by_key }
+}
+
+// Reads a recipe or a stock list, whose only other column has to have this heading.
+pub fn read_portions(text: Str, heading: Str, catalog: Catalog) -> List<Portion> {
+  Table { header, rows } = read_table(text)
+  if header.cells.size != 1 or not header.cells[0].equals_no_case_ascii(heading) {
+    fail header.mistake("the columns must be \"material\" and \"{heading}\"")
+  }
+
+  rows.map(row => Portion {
+    material: catalog.find(row.name) else fail row.mistake("{row.name} has no analysis"),
+    weight: row.number(0, heading, chemistry.max_grams),
+  })
+}
