@@ -44,7 +44,10 @@ pub fn Target.misses(self, blend: [Portion]) -> List<Oxide> {
 
   var missed = List<Oxide>()
   for at, oxide in Oxide.all {
-    invariant every i in 0..oxide_count { missed.has(Oxide.all[i]) == (i < at and not @is_met(blend, Oxide.all[i])) }
+    invariant every i in 0..oxide_count {
+      missed.has(Oxide.all[i]) == (i < at and not @is_met(blend, Oxide.all[i]))
+    }
+
     if not @accepts(blend, oxide) { missed.push(oxide) }
   }
 
