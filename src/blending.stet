@@ -145,3 +145,9 @@ fn share_constraint(
   factors.grow_to(width, 0.0)
   Constraint { factors, bound: 0.0 }
 }
+
+// What `closest` minimizes, apart from its preference for less weight.
+pub fn Aim.cost(self, errors: [F64]) -> F64 {
+  if worst(errors) == F64.infinity() { return F64.infinity() }
+  @weight_of_worst * worst(errors) + errors.sum()
+}

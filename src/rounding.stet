@@ -36,3 +36,15 @@ pub fn Batch.round(self, shares: [F64]) -> List<Size> {
 
   steps
 }
+
+// Returns none if the first material has no step to give, or the second is at its limit.
+pub fn Batch.move_step(self, steps: [Size], from: Size, to: Size) -> List<Size>? {
+  proved require @allows(steps)
+  claim if result is some(moved) { @allows(moved) }
+
+  if from == to or steps[from] == 0 or steps[to] == @limits[to] { return none }
+  var moved = copy steps
+  moved[from] -= 1
+  moved[to] += 1
+  moved
+}

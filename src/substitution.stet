@@ -1,0 +1,103 @@
+// Rebuilds a glaze from the shelf. The rules that the potter relies on are claimed here.
+import ./blending { Blender }
+import ./chemistry { Grams, Portion }
+import ./matching { Target }
+import ./oxides { Oxide }
+import ./rounding { Batch }
+import ./search { Search }
+
+pub type Weight = Grams where it > 0, "must be above 0"
+
+// `excluded` has names as their analyses spell them. `step` is the least that the scale can weigh.
+pub data Job {
+  target: Target,
+  stock: List<Portion>,
+  excluded: List<Text>,
+  batch: Weight,
+  step: Weight,
+}
+
+// `portions` has a weight for each material in stock, in the same order, which is 0 if it's unused.
+pub data Substitute { portions: List<Portion>, misses: List<Oxide> }
+
+pub fn Substitute.is_match(self) -> Bool { @misses.is_empty() }
+
+pub type Obstacle =
+  | uneven_batch
+  | no_flux_in_recipe
+  | no_flux_in_stock
+  | short_stock(usable_steps: Int)
+  | unsolved
+
+// A material that burns away entirely is left out too. It wouldn't change the formula, so the
+// search could use it to pad the batch.
+fn Job.usable_steps(self, jar: Portion) -> Size {
+  if @excluded.has(jar.material.name) or jar.material.yields.all(amount => amount == 0) { return 0 }
+  jar.weight.units / @step.units
+}
+
+fn Job.in_steps(self) -> Batch {
+  if @batch % @step != 0 { fail Obstacle.uneven_batch }
+  total = @batch.units / @step.units
+  limits = @stock.map(jar => @usable_steps(jar))
+  if limits.sum() < total { fail Obstacle.short_stock(limits.sum()) }
+  Batch { total, limits }
+}
+
+pub fn Job.rebuild(self) -> Substitute {
+  // The weights add up to the batch exactly.
+  claim if succeeds {
+    result.portions.sum(portion => portion.weight.units) == @batch.units
+  }
+
+  // Each is whole steps of a material in stock, no more than there is, and none if it's excluded.
+  claim if succeeds {
+    result.portions.size == @stock.size and every i in 0..@stock.size {
+      portion = result.portions[i]
+      portion.material == @stock[i].material
+        and portion.weight.units % @step.units == 0
+        and portion.weight <= @stock[i].weight
+        and (portion.weight == 0 or not @excluded.has(portion.material.name))
+    }
+  }
+
+  // It's called a match exactly when those weights meet every tolerance.
+  claim if succeeds {
+    result.is_match() == every oxide in Oxide.all { @target.is_met(result.portions, oxide) }
+  }
+
+  if chemistry.flux_amount(@target.original) == 0 { fail Obstacle.no_flux_in_recipe }
+  batch = @in_steps()
+  if not @stock.any(jar => @usable_steps(jar) > 0 and jar.material.flux_yield() > 0) {
+    fail Obstacle.no_flux_in_stock
+  }
+
+  blender = Blender(@target, @stock.map(jar => jar.material))
+  steps = Search { blender, batch }.run() catch search.Unsolved(_) { fail Obstacle.unsolved }
+  portions = @weigh(steps)
+  misses = @target.misses(portions)
+  Substitute { portions, misses }
+}
+
+fn Job.weigh(self, steps: [Size]) -> List<Portion> {
+  require steps.size == @stock.size
+  claim result.size == steps.size and every i in 0..steps.size {
+    result[i].material == @stock[i].material and result[i].weight.units == steps[i] * @step.units
+  }
+
+  claim result.sum(portion => portion.weight.units) == steps.sum() * @step.units
+
+  var portions = List<Portion>()
+  for at, count in steps {
+    invariant portions.size == at and every i in 0..at {
+      portions[i].material == @stock[i].material
+        and portions[i].weight.units == steps[i] * @step.units
+    }
+
+    invariant portions.sum(portion => portion.weight.units) == steps[..at].sum() * @step.units
+
+    portions.push(Portion { material: @stock[at].material, weight: @step * count })
+  }
+
+  portions
+}

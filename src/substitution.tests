@@ -1,0 +1,68 @@
+import ./samples { Sample, recipe }
+
+fn job(
+  original: [(Sample, Grams)],
+  stock: [(Sample, Grams)],
+  batch: Weight = 1000,
+  step: Weight = 1,
+) -> Job {
+  target = Target { original: recipe(original), tolerances: matching.default_tolerances() }
+  Job { target, stock: recipe(stock), excluded: [], batch, step }
+}
+
+fn Substitute.weights(self) -> List<Grams> { @portions.map(portion => portion.weight) }
+
+const lime_shelf: List<(Sample, Grams)> = [(:whiting, 5000), (:quartz, 5000), (:wollastonite, 5000)]
+
+test "rebuilds an excluded material from others" {
+  substitute = Job { ..job([(:wollastonite, 1)], lime_shelf), excluded: ["wollastonite"] }.rebuild()
+  expect substitute.weights() == [625, 375, 0]
+  expect substitute.is_match()
+}
+
+test "uses no part of a step that's left in a jar" {
+  substitute = job([(:wollastonite, 1)], [(:whiting, 624.9), (:quartz, 5000)], step: 5).rebuild()
+  expect substitute.weights() == [620, 380]
+}
+
+test "a blend that only matches before rounding isn't a match" {
+  shelf = lime_shelf[..2]
+  expect job([(:wollastonite, 1)], shelf, batch: 100, step: 1).rebuild().is_match()
+  expect job([(:wollastonite, 1)], shelf, batch: 100, step: 25).rebuild().misses == [:silicon]
+}
+
+test "only the oxide that the shelf lacks is missed" {
+  expect job([(:wollastonite, 90), (:tin_oxide, 10)], lime_shelf).rebuild().misses == [:tin]
+}
+
+test "gum isn't used to pad the batch" {
+  var padded = job([(:wollastonite, 1)], [(:wollastonite, 999)])
+  padded.stock.push(Portion {
+    material: chemistry.Material("gum", samples.analysis([], 100)),
+    weight: 50,
+  })
+
+  expect padded.rebuild() fails :short_stock(999)
+}
+
+expect job([(:whiting, 1)], lime_shelf, step: 3).rebuild() fails :uneven_batch
+expect job([(:quartz, 1)], lime_shelf).rebuild() fails :no_flux_in_recipe
+expect job([], lime_shelf).rebuild() fails :no_flux_in_recipe
+expect job([(:whiting, 1)], []).rebuild() fails :short_stock(0)
+expect job([(:whiting, 1)], [(:quartz, 5000), (:whiting, 0.5)]).rebuild() fails :no_flux_in_stock
+
+type Part = Int where 0 <= it <= 100
+type StepCount = Int where 1 <= it <= 2000
+
+test "gives a blend with a flux whenever the stock has one and is enough" (
+  parts: [Part; 9],
+  jars: [u16; 9],
+  total: StepCount,
+) {
+  original = List.filled_by(9, at => (Sample.all[at], Grams(parts[at])))
+  stock = List.filled_by(9, at => (Sample.all[at], Grams(jars[at])))
+  has_flux =
+    chemistry.flux_amount(recipe(original)) > 0 and chemistry.flux_amount(recipe(stock)) > 0
+  if not has_flux or jars.sum(grams => Int(grams)) < total { return }
+  expect chemistry.flux_amount(job(original, stock, Weight(total)).rebuild().portions) > 0
+}
