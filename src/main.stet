@@ -2,45 +2,105 @@
 import cli
 import io
 import system
-import ./chemistry
-import ./inputs
-import ./oxides { Oxide }
+import ./inputs { Catalog }
+import ./matching { Target }
+import ./oxides { Oxide, Tolerance, oxide_count }
+import ./sheet
+import ./substitution { Job, Weight }
 
 // Rebuilds a pottery glaze from the materials on the shelf.
 data Options {
-  recipe: cli.File,    // the old recipe, as CSV: material, parts
-  analyses: cli.File,  // the materials, as CSV: material, each oxide's percentage, LOI
+  recipe: cli.File,     // the old recipe, as CSV: material, parts
+  analyses: cli.File,   // the materials, as CSV: material, each oxide's percentage, LOI
+  stock: cli.File,      // what's on the shelf, as CSV: material, grams
+  batch: Weight,        // how much to make
+  step: Weight = 1,     // the smallest step of the scale
+  exclude: List<Text>,  // leave this material out
+  // how far an oxide may be off in the unity formula, as in SiO2=0.05
+  tolerance: List<(Text, Tolerance)>,
 }
 
-Options is cli.Cli { recipe as "RECIPE", analyses as "ANALYSES" }
+Options is cli.Cli {
+  recipe as "RECIPE"
+  analyses as "ANALYSES"
+  stock as "STOCK"
+  batch as "-b --batch GRAMS"
+  step as "-s --step GRAMS"
+  exclude as "-x --exclude MATERIAL"
+  tolerance as "-t --tolerance OXIDE=MOLES"
+}
 
-data Failure { exit_code: u8, message: Text }
+table Outcome | exit_code: u8 {
+  matched     | 0
+  unmatched   | 1
+  bad_input   | 2
+  no_blend    | 3
+  output_lost | 4
+}
 
-fn bad_input(take message: Text) -> Failure { Failure { exit_code: 2, message } }
+data Failure { outcome: Outcome, message: Text }
+
+fn bad_input(take message: Text) -> Failure { Failure { outcome: :bad_input, message } }
 
 fn read_file<T: Owned>(file: cli.File, parse: fn(Str) -> T fails inputs.Mistake) -> T {
   text = io.read_text(file.path()) catch e { fail bad_input("{e.unquoted()}") }
   parse(text) catch mistake { fail bad_input("{file.text()}: {mistake}") }
 }
 
-fn run(options: Options) -> u8 {
+// A misspelled name is refused, or the material that she meant would stay in the blend.
+fn read_exclusions(names: [Text], catalog: Catalog) -> List<Text> {
+  names.map(
+    name => catalog.find(name)?.name else fail bad_input("--exclude: {name} has no analysis")
+  )
+}
+
+fn read_tolerances(given: [(Text, Tolerance)]) -> [Tolerance; oxide_count] {
+  var tolerances = matching.default_tolerances(), seen = Set<Oxide>()
+  for (symbol, tolerance) in given {
+    oxide = Oxide.from_symbol(symbol)
+      else fail bad_input("--tolerance: {symbol} isn't one of {oxides.symbols()}")
+    if not seen.add(oxide) { fail bad_input("--tolerance: {oxide.symbol} is given twice") }
+    tolerances[Int(oxide)] = tolerance
+  }
+
+  tolerances
+}
+
+fn read_job(options: Options) -> Job {
   catalog = read_file(options.analyses, text => inputs.read_analyses(text))
   original = read_file(options.recipe, text => inputs.read_portions(text, "parts", catalog))
-  if chemistry.flux_amount(original) == 0 {
-    fail bad_input("the old recipe has no flux, so it has no unity formula")
+  Job {
+    target: Target { original, tolerances: read_tolerances(options.tolerance) },
+    stock: read_file(options.stock, text => inputs.read_portions(text, "grams", catalog)),
+    excluded: read_exclusions(options.exclude, catalog),
+    batch: options.batch,
+    step: options.step,
+  }
+}
+
+fn run(options: Options) -> Outcome {
+  job = read_job(options)
+  substitute = job.rebuild() catch obstacle {
+    outcome: Outcome = match obstacle {
+      :uneven_batch | :no_flux_in_recipe => :bad_input
+      :no_flux_in_stock | :short_stock(_) | :unsolved => :no_blend
+    }
+
+    fail Failure { outcome, message: sheet.explain(job, obstacle) }
   }
 
-  for oxide in Oxide.all {
-    amount = chemistry.unity(original, oxide)
-    if amount > 0.0 { Console.print("{oxide.symbol} {amount.to_fixed(4)}") }
+  io.write_stdout(sheet.render(job, substitute)) catch e {
+    fail Failure { outcome: :output_lost, message: "the sheet is incomplete: {e.unquoted()}" }
   }
 
-  0
+  if substitute.is_match() { :matched } else { :unmatched }
 }
 
 fn main() -> u8 {
-  options = cli.read<Options>("glaze") catch e { return cli.report(e) }
-  run(options) catch failure {
-    io.report(failure.exit_code, "glaze: {system.unquoted_line(failure.message)}")
+  options = cli.read<Options>("glaze", reject_repeats: true) catch e { return cli.report(e) }
+  outcome = run(options) catch failure {
+    return io.report(failure.outcome.exit_code, "glaze: {system.unquoted_line(failure.message)}")
   }
+
+  outcome.exit_code
 }

@@ -1,29 +1,113 @@
 // These tests run the real main on a simulated machine.
-import server/scenarios { CommandResult, run_command, write_file }
+import server/scenarios { CommandResult, run_command, start_command, write_file }
+
+const analyses = """
+  material,SiO2,CaO,SnO2,LOI
+  Quartz,100,,,
+  Whiting,,56.03,,43.97
+  Wollastonite,51.72,48.28,,
+  Tin,,,100,
+  """
 
 fn with_tool(scene: fn()) {
-  files = [
-    ("analyses", "material,SiO2,CaO,LOI\nquartz,100,,\nwhiting,,56.03,43.97\n"),
-    ("recipe", "material,parts\nquartz,60.084\nwhiting,100.087\n"),
-  ]
-
-  scenarios.run(main, autostart: false, files: files.map(x => (x.0, x.1.bytes)), scene)
+  scenarios.run(
+    main,
+    autostart: false,
+    files: [
+      ("analyses", analyses),
+      ("recipe", "material,parts\nwollastonite,95\ntin,5\n"),
+      ("stock", "material,grams\nquartz,900\ntin,50\nwollastonite,500\nwhiting,900\n"),
+    ],
+    scene,
+  )
 }
 
-fn refused(message: Str) -> CommandResult {
-  CommandResult { exit_code: 2, stderr: "glaze: {message}\n" }
+fn glaze(options: Str) -> CommandResult { run_command("recipe analyses stock {options}") }
+
+fn refused(exit_code: u8, message: Str) -> CommandResult {
+  CommandResult { exit_code, stderr: "glaze: {message}\n" }
 }
 
-test "prints the unity formula" with scenarios {
+test "prints the sheet for a match" with scenarios {
+  stdout = """
+    MATCH: as weighed, this blend meets every oxide tolerance.
+
+    Weighing sheet for 500 g, in steps of 0.5 g
+    Material  Grams  Running total  Percent
+    Whiting   301.0          301.0    60.20
+    Quartz    180.5          481.5    36.10
+    Tin        18.5          500.0     3.70
+
+    Unity formula, in moles for each mole of flux
+    Oxide     Old     New  Difference  Tolerance
+    CaO    1.0000  1.0000      0.0000     0.0300
+    SiO2   0.9998  0.9989     -0.0009     0.1000
+    SnO2   0.0406  0.0408     +0.0003     0.0050
+
+    Loss in firing: 0.0% old, 26.5% new. The batch fires to 367.7 g.
+
+    """
+
   with_tool(() => {
-    expect run_command("recipe analyses") == CommandResult { stdout: "CaO 1.0000\nSiO2 1.0000\n" }
+    expect glaze("--batch 500 --step 0.5 --exclude WOLLASTONITE") == CommandResult { stdout }
+  })
+}
+
+test "names the oxides that are missed, and exits with 1" with scenarios {
+  with_tool(() => {
+    result = glaze("-b 500 -x tin")
+    expect result.exit_code == 1
+    expect result.stdout.starts_with(
+      "NO MATCH: the closest blend found is outside the tolerance for SnO2.\n"
+    )
+    expect result.stdout.contains("SnO2   0.0406  0.0000     -0.0406     0.0050  too low\n")
+  })
+}
+
+test "a tolerance can be changed" with scenarios {
+  with_tool(() => {
+    expect glaze("-b 500 -x tin -t sno2=0.0406").exit_code == 0
+    expect glaze("-b 500 -x tin -t sno2=0.0405").exit_code == 1
+  })
+}
+
+test "refuses a wrong option" with scenarios {
+  with_tool(() => {
+    expect glaze("-b 500 -x tim") == refused(2, "--exclude: tim has no analysis")
+    expect glaze("-b 500 -t CaO=1 -t cao=2") == refused(2, "--tolerance: CaO is given twice")
+    expect glaze("-b 500 -t Si02=1").stderr.starts_with("glaze: --tolerance: Si02 isn't one of ")
+    expect glaze("-b 500 -t SiO2=0") == refused(2, "--tolerance: must be above 0 (see --help)")
+    expect glaze("-b 500 -s 0") == refused(2, "--step: must be above 0 (see --help)")
+    expect glaze("-b 500 -s 0.3")
+      == refused(2, "a batch of 500 g isn't a whole number of 0.3 g steps")
+  })
+}
+
+test "says why there's no blend at all" with scenarios {
+  with_tool(() => {
+    expect glaze("-b 2000 -s 20 -x wollastonite")
+      == refused(3, "the usable stock comes to 1840 g, which is less than the batch")
+    expect glaze("-b 500 -x wollastonite -x whiting")
+      == refused(3, "none of the usable stock has a flux, so no blend of it has a unity formula")
   })
 }
 
 test "says which file is wrong" with scenarios {
   with_tool(() => {
-    expect run_command("x analyses") == refused("x: no such file or folder")
+    expect run_command("x analyses stock -b 1") == refused(2, "x: no such file or folder")
+    expect run_command("stock analyses recipe -b 1")
+      == refused(2, "stock: line 1: the columns must be \"material\" and \"parts\"")
     write_file("recipe", "material,parts\nchalk,1\n")
-    expect run_command("recipe analyses") == refused("recipe: line 2: chalk has no analysis")
+    expect glaze("-b 1") == refused(2, "recipe: line 2: chalk has no analysis")
+    write_file("recipe", "material,parts\nquartz,1\n")
+    expect glaze("-b 1") == refused(2, "the old recipe has no flux, so it has no unity formula")
+  })
+}
+
+test "lost output isn't reported as a match" with scenarios {
+  with_tool(() => {
+    process = start_command("recipe analyses stock -b 500")
+    process.close_output()
+    expect process.wait_for_exit(1m) == 4
   })
 }

@@ -2,7 +2,7 @@
 
 // How far an oxide may be from the old glaze's, in moles for each mole of flux.
 pub type Tolerance = Fraction where it > 0, "must be above 0"
-type Fraction = Decimal(4)
+pub type Fraction = Decimal(4)
 
 type MolarMass = Decimal(3)  // in grams
 

@@ -1,0 +1,106 @@
+// Words the result for the potter.
+import unicode
+import ./chemistry { Grams, Portion, Thousandths, firing_loss, unity }
+import ./oxides { Oxide }
+import ./substitution { Job, Obstacle, Substitute }
+
+pub fn render(job: Job, substitute: Substitute) -> Text {
+  [
+    verdict(substitute),
+    weighing(job, substitute.portions),
+    differences(job, substitute),
+    firing(job, substitute.portions),
+  ].join("\n")
+}
+
+fn verdict(substitute: Substitute) -> Text {
+  if substitute.is_match() {
+    return "MATCH: as weighed, this blend meets every oxide tolerance.\n"
+  }
+
+  symbols = substitute.misses.map(oxide => oxide.symbol).join(", ")
+  "NO MATCH: the closest blend found is outside the tolerance for {symbols}.\n"
+}
+
+// Shows as many decimals as the scale does, which loses nothing from a whole number of its steps.
+fn on_scale(weight: Thousandths, step: Grams) -> Text {
+  decimals = step.text().without_trailing_zeros().cut('.').1?.size else 0
+  F64(weight).to_fixed(decimals)
+}
+
+fn grams(weight: Thousandths) -> Text { "{weight.text().without_trailing_zeros()} g" }
+
+// The running total is for weighing everything into one bowl.
+fn weighing(job: Job, portions: [Portion]) -> Text {
+  var rows: List<List<Text>> = [["Material", "Grams", "Running total", "Percent"]]
+  var total: Thousandths = 0
+  for portion in portions.filter(line => line.weight > 0).sorted_by(line => -line.weight.units) {
+    total += portion.weight
+    percent = 100.0 * F64(portion.weight) / F64(job.batch)
+    rows.push([
+      portion.material.name,
+      on_scale(portion.weight, job.step),
+      on_scale(total, job.step),
+      percent.to_fixed(2),
+    ])
+  }
+
+  title = "Weighing sheet for {grams(job.batch)}, in steps of {grams(job.step)}"
+  "{title}\n{unicode.format_table(rows, [:left, :right, :right, :right])}"
+}
+
+// A change that rounds to zero has no sign.
+fn signed(change: F64, decimals: Int) -> Text {
+  digits = change.abs().to_fixed(decimals)
+  if digits == F64(0).to_fixed(decimals) {
+    digits
+  } else if change > 0.0 {
+    "+{digits}"
+  } else {
+    "-{digits}"
+  }
+}
+
+fn differences(job: Job, substitute: Substitute) -> Text {
+  var rows: List<List<Text>> = [["Oxide", "Old", "New", "Difference", "Tolerance"]]
+  for oxide in Oxide.all {
+    before = unity(job.target.original, oxide)
+    after = unity(substitute.portions, oxide)
+    if before == 0.0 and after == 0.0 { continue }
+    var row: List<Text> = [
+      oxide.symbol,
+      before.to_fixed(4),
+      after.to_fixed(4),
+      signed(after - before, 4),
+      job.target.tolerance(oxide).text(),
+    ]
+
+    if substitute.misses.has(oxide) {
+      row.push(if after > before { "too high" } else { "too low" })
+    }
+
+    rows.push(row)
+  }
+
+  title = "Unity formula, in moles for each mole of flux"
+  "{title}\n{unicode.format_table(rows, [:left, :right, :right, :right, :right])}"
+}
+
+fn firing(job: Job, portions: [Portion]) -> Text {
+  before = firing_loss(job.target.original)
+  after = firing_loss(portions)
+  fired = F64(job.batch) * (1.0 - after / 100.0)
+  "Loss in firing: {before.to_fixed(1)}% old, {after.to_fixed(1)}% new. The batch fires to {fired.to_fixed(1)} g.\n"
+}
+
+pub fn explain(job: Job, obstacle: Obstacle) -> Text {
+  match obstacle {
+    :uneven_batch => "a batch of {grams(job.batch)} isn't a whole number of {grams(job.step)} steps"
+    :no_flux_in_recipe => "the old recipe has no flux, so it has no unity formula"
+    :no_flux_in_stock =>
+      "none of the usable stock has a flux, so no blend of it has a unity formula"
+    :short_stock(steps) =>
+      "the usable stock comes to {grams(job.step * steps)}, which is less than the batch"
+    :unsolved => "no blend could be worked out, because the figures differ too greatly in size"
+  }
+}
