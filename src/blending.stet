@@ -11,7 +11,7 @@ import ./simplex { Constraint }
 data Effect { flux: F64, gaps: List<F64> }
 
 // `effects` is for one unit of each material. It covers only the oxides that could ever differ.
-pub type Blender { effects: List<Effect>, gap_count: Size }
+pub type Blender { effects: List<Effect>, pub readonly gap_count: Size }
 
 // A match needs the worst error to be small. When there's no match, that would let every oxide be
 // as far off as the worst, so it's better to keep the total small.

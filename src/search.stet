@@ -16,30 +16,112 @@ const safe_error = 0.999_999
 // millions of further moves that each gain almost nothing.
 const max_moves = 100
 
-// Returns a match if it finds one, and otherwise the closest blend. Some material in the batch has
-// to have a flux.
+// When there's no match, pruning may take an oxide that's already missed this much further off, in
+// tolerances.
+const pruning_allowance = 0.5
+
+// What a blend has to achieve. `ceilings` has the largest error that each oxide may have.
+data Goal { aim: Aim, ceilings: List<F64> }
+
+fn Goal.is_met(self, errors: [F64]) -> Bool {
+  for at, error in errors {
+    if not (error <= @ceilings[at]) { return false }
+  }
+
+  true
+}
+
+// Returns a match if it finds one, and otherwise the closest blend, with as few ingredients as it
+// can. Some material in the batch has to have a flux.
 pub fn Search.run(self) -> List<Size> {
   require @batch.total > 0, @batch.limits.sum() >= @batch.total
   claim if succeeds { @batch.allows(result) }
 
-  if @weighable(@batch.limits, :least_worst) is some(steps) and @is_match(steps) { return steps }
-  @weighable(@batch.limits, :least_total) else fail Unsolved {}
+  shelf = positive_positions(@batch.limits)
+  matching = Goal { aim: :least_worst, ceilings: List.filled(@blender.gap_count, safe_error) }
+  if @attempt(shelf, matching) is some(steps) { return @pruned(steps, matching) }
+
+  shares = @blender.closest(@ranges(shelf), :least_total) else fail Unsolved {}
+  closest = @polished(shares, :least_total)
+  ceilings = @errors(closest)
+    .map(error => if error <= safe_error { safe_error } else { error + pruning_allowance })
+  @pruned(closest, Goal { aim: :least_total, ceilings })
 }
+
+fn positive_positions(counts: [Size]) -> List<Int> {
+  List.filled_by(counts.size, at => at).filter(at => counts[at] > 0)
+}
+
+// The materials that a blend uses, with the most minor first.
+fn ingredients(steps: [Size]) -> List<Int> { positive_positions(steps).sorted_by(at => steps[at]) }
 
 fn Search.errors(self, steps: [Size]) -> List<F64> {
   @blender.errors(steps.map(count => F64(count)))
 }
 
-fn Search.is_match(self, steps: [Size]) -> Bool { worst(@errors(steps)) <= safe_error }
-
 fn Search.share(self, count: Size) -> F64 { F64(count) / F64(@batch.total) }
 
-// The closest blend with at most these steps of each material, rounded and polished.
-fn Search.weighable(self, limits: [Size], aim: Aim) -> List<Size>? {
+fn Search.ranges(self, materials: [Int]) -> List<Range> {
+  var ranges = List.filled(@batch.limits.size, Range { low: 0.0, high: 0.0 })
+  for material in materials { ranges[material].high = @share(@batch.limits[material]) }
+  ranges
+}
+
+// Tries for a weighable blend of these materials that meets the goal.
+fn Search.attempt(self, materials: [Int], goal: Goal) -> List<Size>? {
   claim if result is some(steps) { @batch.allows(steps) }
 
-  ranges = limits.map(limit => Range { low: 0.0, high: @share(limit) })
-  @polished(try @blender.closest(ranges, aim), aim)
+  shares = try @blender.closest(@ranges(materials), goal.aim)
+  if not goal.is_met(@blender.errors(shares)) { return none }
+  steps = @polished(shares, goal.aim)
+  if goal.is_met(@errors(steps)) { steps } else { none }
+}
+
+// Drops the ingredients that the goal doesn't need. Then it tries each other material in turn,
+// since one may do the work of several, and starts again if that saved any.
+fn Search.pruned(self, start: [Size], goal: Goal) -> List<Size> {
+  proved require @batch.allows(start)
+  claim @batch.allows(result)
+
+  var steps = @thinned(start, [], goal)
+  loop {
+    invariant @batch.allows(steps)
+
+    count = ingredients(steps).size
+    for material in positive_positions(@batch.limits) {
+      invariant @batch.allows(steps)
+
+      if steps[material] == 0 { steps = @thinned(steps, [material], goal) }
+    }
+
+    if ingredients(steps).size == count { return steps }
+  }
+}
+
+// Tries to do without each ingredient in turn, with the help of the extra materials. Returns the
+// best blend that it sees, which may be the one that it began with.
+fn Search.thinned(self, start: [Size], extras: [Int], goal: Goal) -> List<Size> {
+  proved require @batch.allows(start)
+  claim @batch.allows(result)
+
+  order = ingredients(start) + extras
+  var best = copy start, kept = order
+  for dropped in order {
+    invariant @batch.allows(best)
+
+    rest = kept.filter(material => material != dropped)
+    steps = @attempt(rest, goal) else continue
+    kept = rest
+    if @is_better(steps, best, goal.aim) { best = steps }
+  }
+
+  best
+}
+
+// Fewer ingredients come first, and then closeness.
+fn Search.is_better(self, steps: [Size], rival: [Size], aim: Aim) -> Bool {
+  saved = ingredients(rival).size - ingredients(steps).size
+  saved > 0 or (saved == 0 and aim.cost(@errors(steps)) < aim.cost(@errors(rival)))
 }
 
 // Rounds the shares, and then moves single steps between their materials for as long as that helps.

@@ -35,6 +35,31 @@ test "only the oxide that the shelf lacks is missed" {
   expect job([(:wollastonite, 90), (:tin_oxide, 10)], lime_shelf).rebuild().misses == [:tin]
 }
 
+test "a minor ingredient is dropped if the tolerances allow it" {
+  original: List<(Sample, Grams)> = [(:wollastonite, 99), (:dolomite, 1)]
+  shelf: List<(Sample, Grams)> = [(:wollastonite, 5000), (:dolomite, 5000)]
+  var strict = job(original, shelf)
+  expect strict.rebuild().weights() == [1000, 0]
+  strict.target.tolerances[Int(Oxide.magnesium)] = 0.001
+  expect strict.rebuild().weights() == [990, 10]
+}
+
+test "a minor ingredient stays if it matters" {
+  shelf: List<(Sample, Grams)> = [(:wollastonite, 5000), (:tin_oxide, 5000)]
+  expect job([(:wollastonite, 99), (:tin_oxide, 1)], shelf).rebuild().weights() == [990, 10]
+}
+
+test "one material replaces two, though it's less close" {
+  substitute = job([(:whiting, 100), (:quartz, 63)], lime_shelf).rebuild()
+  expect substitute.weights() == [0, 0, 1000] and substitute.is_match()
+}
+
+test "a blend that isn't a match is pruned too" {
+  original: List<(Sample, Grams)> = [(:wollastonite, 90), (:dolomite, 1), (:tin_oxide, 9)]
+  substitute = job(original, [(:wollastonite, 5000), (:dolomite, 5000)]).rebuild()
+  expect substitute.weights() == [1000, 0] and substitute.misses == [:tin]
+}
+
 test "gum isn't used to pad the batch" {
   var padded = job([(:wollastonite, 1)], [(:wollastonite, 999)])
   padded.stock.push(Portion {
