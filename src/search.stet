@@ -16,6 +16,11 @@ const safe_error = 0.999_999
 // millions of further moves that each gain almost nothing.
 const max_moves = 100
 
+// Trying every rounding could take years. Finding a match is worth more effort than saving an
+// ingredient, which is attempted many times over.
+const tries_to_match = 2000
+const tries_to_prune = 20
+
 // When there's no match, pruning may take an oxide that's already missed this much further off, in
 // tolerances.
 const pruning_allowance = 0.5
@@ -39,7 +44,7 @@ pub fn Search.run(self) -> List<Size> {
 
   shelf = positive_positions(@batch.limits)
   matching = Goal { aim: :least_worst, ceilings: List.filled(@blender.gap_count, safe_error) }
-  if @attempt(shelf, matching) is some(steps) { return @pruned(steps, matching) }
+  if @attempt(shelf, matching, tries_to_match) is some(steps) { return @pruned(steps, matching) }
 
   shares = @blender.closest(@ranges(shelf), :least_total) else fail Unsolved {}
   closest = @polished(shares, :least_total)
@@ -67,14 +72,39 @@ fn Search.ranges(self, materials: [Int]) -> List<Range> {
   ranges
 }
 
-// Tries for a weighable blend of these materials that meets the goal.
-fn Search.attempt(self, materials: [Int], goal: Goal) -> List<Size>? {
+// Tries for a weighable blend of these materials that meets the goal. If rounding spoils a blend,
+// it solves again with one weight held below its fraction, and again with it above (branch and
+// bound), up to `tries` times in all.
+fn Search.attempt(self, materials: [Int], goal: Goal, tries: Size) -> List<Size>? {
   claim if result is some(steps) { @batch.allows(steps) }
 
-  shares = try @blender.closest(@ranges(materials), goal.aim)
-  if not goal.is_met(@blender.errors(shares)) { return none }
-  steps = @polished(shares, goal.aim)
-  if goal.is_met(@errors(steps)) { steps } else { none }
+  var pending: List<List<Range>> = [@ranges(materials)]
+  for _ in 0..tries {
+    ranges = try pending.pop()
+    shares = @blender.closest(ranges, goal.aim) else continue
+    if not goal.is_met(@blender.errors(shares)) { continue }
+    steps = @polished(shares, goal.aim)
+    if goal.is_met(@errors(steps)) { return steps }
+    pending.append(@branches(ranges, shares))
+  }
+
+  none
+}
+
+// Splits the range of the material that's furthest from a whole step. The nearer half comes last,
+// so that it's tried first.
+fn Search.branches(self, ranges: [Range], shares: [F64]) -> List<List<Range>> {
+  total = F64(@batch.total)
+  counts = shares.map(share => share * total)
+  material =
+    counts.find_max_by(count => (count - count.round()).abs()) else panic("a blend has a material")
+  count = counts[material]
+  if (count - count.round()).abs() < 1e-6 { return [] }
+
+  var below = copy ranges, above = copy ranges
+  below[material].high = count.floor() / total
+  above[material].low = count.ceil() / total
+  if count.round() < count { [above, below] } else { [below, above] }
 }
 
 // Drops the ingredients that the goal doesn't need. Then it tries each other material in turn,
@@ -110,7 +140,7 @@ fn Search.thinned(self, start: [Size], extras: [Int], goal: Goal) -> List<Size> 
     invariant @batch.allows(best)
 
     rest = kept.filter(material => material != dropped)
-    steps = @attempt(rest, goal) else continue
+    steps = @attempt(rest, goal, tries_to_prune) else continue
     kept = rest
     if @is_better(steps, best, goal.aim) { best = steps }
   }

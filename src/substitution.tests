@@ -91,3 +91,16 @@ test "gives a blend with a flux whenever the stock has one and is enough" (
   if not has_flux or jars.sum(grams => Int(grams)) < total { return }
   expect chemistry.flux_amount(job(original, stock, Weight(total)).rebuild().portions) > 0
 }
+
+type Few = Int where 0 <= it <= 4
+
+// The old recipe is itself a match in whole steps, but with so few of them, the closest blend
+// often rounds to something else.
+test "finds a match on a coarse scale" (parts: [Few; 9], errors: [Few; 9]) {
+  total = parts.sum()
+  whole = List.filled_by(9, at => (Sample.all[at], Grams(parts[at])))
+  original = List.filled_by(9, at => (Sample.all[at], Grams(parts[at] * (200 + errors[at]))))
+  if total == 0 { return }
+  coarse = job(original, Sample.all.map(sample => (sample, Grams(100))), Weight(total))
+  if coarse.target.misses(recipe(whole)).is_empty() { expect coarse.rebuild().is_match() }
+}
