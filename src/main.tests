@@ -45,6 +45,7 @@ test "prints the sheet for a match" with scenarios {
     SnO2   0.0406  0.0408     +0.0003     0.0050
 
     Loss in firing: 0.0% old, 26.5% new. The batch fires to 367.7 g.
+    Estimated thermal expansion (10^-7/K): 81.4 old, 81.4 new, change 0.0.
 
     """
 
@@ -61,6 +62,14 @@ test "names the oxides that are missed, and exits with 1" with scenarios {
       "NO MATCH: the closest blend found is outside the tolerance for SnO2.\n"
     )
     expect result.stdout.contains("SnO2   0.0406  0.0000     -0.0406     0.0050  too low\n")
+  })
+}
+
+test "says what a large change in expansion may do" with scenarios {
+  with_tool(() => {
+    expect glaze("-b 500 -x tin").stdout
+      .ends_with("81.4 old, 84.0 new, change +2.6.\nThe new glaze is more likely to craze.\n")
+    expect glaze("-b 1400 -x whiting").stdout.ends_with("more likely to shiver.\n")
   })
 }
 

@@ -1,6 +1,7 @@
 // Words the result for the potter.
 import unicode
 import ./chemistry { Grams, Portion, Thousandths, firing_loss, unity }
+import ./expansion
 import ./oxides { Oxide }
 import ./substitution { Job, Obstacle, Substitute }
 
@@ -9,7 +10,7 @@ pub fn render(job: Job, substitute: Substitute) -> Text {
     verdict(substitute),
     weighing(job, substitute.portions),
     differences(job, substitute),
-    firing(job, substitute.portions),
+    firing(job, substitute.portions) + expansion_change(job, substitute.portions),
   ].join("\n")
 }
 
@@ -91,6 +92,18 @@ fn firing(job: Job, portions: [Portion]) -> Text {
   after = firing_loss(portions)
   fired = F64(job.batch) * (1.0 - after / 100.0)
   "Loss in firing: {before.to_fixed(1)}% old, {after.to_fixed(1)}% new. The batch fires to {fired.to_fixed(1)} g.\n"
+}
+
+// A change of more than this percentage gets a word on what it may do to the pot.
+const notable_expansion = 3.0
+
+fn expansion_change(job: Job, portions: [Portion]) -> Text {
+  before = expansion.estimate(job.target.original)
+  after = expansion.estimate(portions)
+  figures = "{before.to_fixed(1)} old, {after.to_fixed(1)} new, change {signed(after - before, 1)}"
+  line = "Estimated thermal expansion (10^-7/K): {figures}.\n"
+  if (after - before).abs() <= before.abs() * notable_expansion / 100.0 { return line }
+  "{line}The new glaze is more likely to {if after > before { "craze" } else { "shiver" }}.\n"
 }
 
 pub fn explain(job: Job, obstacle: Obstacle) -> Text {
