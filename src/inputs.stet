@@ -17,18 +17,20 @@ pub type Catalog { by_key: Map<Text, Material> }
 pub fn Catalog.find(self, name: Str) -> Material? { @by_key.get(unicode.name_key(name)) }
 
 // `cells` are those after the material's name.
-data Row { line: Size, name: Text, cells: List<Text> }
+data Row { line: Size, name: Text, cells: List<Text>, has_decimal_comma: Bool }
 data Table { header: Row, rows: List<Row> }
 
 fn Row.mistake(self, take message: Text) -> Mistake { Mistake { line: @line, message } }
 
-// Leaves out the rows that have only empty cells, which spreadsheets often write.
+// Leaves out the rows that have only empty cells, which spreadsheets often write. A Dutch
+// spreadsheet separates cells with semicolons, because its numbers have a decimal comma.
 fn read_rows(text: Str) -> List<Row> {
-  var reader = csv.reader(text, ','), rows = List<Row>()
+  has_decimal_comma = text.bytes.first_where(byte => byte is ',' | ';') == ';'
+  var reader = csv.reader(text, if has_decimal_comma { ';' } else { ',' }), rows = List<Row>()
   while reader.next() catch e { fail Mistake { line: e.line, message: "{e.kind.message()}" } } {
     cells = reader.row.map(cell => Text(unicode.trim(cell)))
     if cells.all(cell => cell.is_empty()) { continue }
-    rows.push(Row { line: reader.line, name: cells[0], cells: copy cells[1..] })
+    rows.push(Row { line: reader.line, name: cells[0], cells: copy cells[1..], has_decimal_comma })
   }
 
   rows
@@ -57,7 +59,16 @@ fn read_table(text: Str) -> Table {
 
 fn Row.number(self, column: Size, heading: Str, limit: Thousandths) -> Thousandths {
   cell = @cells[column]
-  if Thousandths.read(cell) is some(number) and 0 <= number <= limit { return number }
+
+  // There, 2.500 could be either two and a half or two and a half thousand.
+  if @has_decimal_comma and cell.has('.') {
+    fail @mistake(
+      "{heading} of {@name} is \"{cell}\", but with semicolons, write a decimal comma and no points"
+    )
+  }
+
+  digits = if @has_decimal_comma { cell.replace(",", ".") } else { cell }
+  if Thousandths.read(digits) is some(number) and 0 <= number <= limit { return number }
   range = "from 0 to {limit.text().without_trailing_zeros()} with at most 3 decimals"
   fail @mistake("{heading} of {@name} must be a number {range}, not \"{cell}\"")
 }

@@ -24,6 +24,14 @@ test "reads columns in any order, after a byte-order mark" {
   expect catalog.find("whiting") == Sample.whiting.material()
 }
 
+test "reads a Dutch spreadsheet's semicolons and decimal commas" {
+  catalog = read_analyses("material;CaO;LOI\r\nwhiting;56,03;43,97\r\n")
+  expect read_portions("material;grams\nwhiting;2,5", "grams", catalog)
+    == samples.recipe([(:whiting, 2.5)])
+  expect refusal(() => _ = read_portions("material;grams\nwhiting;2.500", "grams", catalog))
+    == "line 2: grams of whiting is \"2.500\", but with semicolons, write a decimal comma and no points"
+}
+
 test "any weight reads back" (weight: Grams) {
   expect recipe("quartz,{weight}")[0].weight == weight
 }
