@@ -73,6 +73,28 @@ test "says what a large change in expansion may do" with scenarios {
   })
 }
 
+test "says when the scale is what prevents a match" with scenarios {
+  with_tool(() => {
+    hint = "\nA blend matches before rounding, so try a finer scale or a larger batch.\n"
+    expect glaze("-b 500 -s 50").stdout.contains(hint)
+    expect not glaze("-b 500 -x tin").stdout.contains(hint)
+  })
+}
+
+test "warns of lead that the old glaze doesn't have, even in a match" with scenarios {
+  with_tool(() => {
+    write_file("analyses", "material,SiO2,CaO,PbO\nClean,52,48,\nLeaded,52,47.9,0.1\n")
+    write_file("stock", "material,grams\nleaded,500\n")
+    write_file("recipe", "material,parts\nclean,1\n")
+    result = glaze("-b 500")
+    expect result.exit_code == 0
+    expect result.stdout.lines()[1]
+      == "CAUTION: Leaded brings in lead (PbO), which the old glaze doesn't have."
+    write_file("recipe", "material,parts\nleaded,1\n")
+    expect not glaze("-b 500").stdout.contains("CAUTION")
+  })
+}
+
 test "a tolerance can be changed" with scenarios {
   with_tool(() => {
     expect glaze("-b 500 -x tin -t sno2=0.0406").exit_code == 0

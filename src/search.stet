@@ -53,6 +53,13 @@ pub fn Search.run(self) -> List<Size> {
   @pruned(closest, Goal { aim: :least_total, ceilings })
 }
 
+// Whether there would be a match if the scale could weigh any amount.
+pub fn Search.matches_unrounded(self) -> Bool {
+  shares =
+    @blender.closest(@ranges(positive_positions(@batch.limits)), :least_worst) else return false
+  worst(@blender.errors(shares)) <= safe_error
+}
+
 fn positive_positions(counts: [Size]) -> List<Int> {
   List.filled_by(counts.size, at => at).filter(at => counts[at] > 0)
 }

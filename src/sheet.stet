@@ -1,4 +1,5 @@
 // Words the result for the potter.
+import printf
 import unicode
 import ./chemistry { Grams, Portion, Thousandths, firing_loss, unity }
 import ./expansion
@@ -7,7 +8,7 @@ import ./substitution { Job, Obstacle, Substitute }
 
 pub fn render(job: Job, substitute: Substitute) -> Text {
   [
-    verdict(substitute),
+    verdict(substitute) + cautions(job, substitute.portions),
     weighing(job, substitute.portions),
     differences(job, substitute),
     firing(job, substitute.portions) + expansion_change(job, substitute.portions),
@@ -20,7 +21,26 @@ fn verdict(substitute: Substitute) -> Text {
   }
 
   symbols = substitute.misses.map(oxide => oxide.symbol).join(", ")
-  "NO MATCH: the closest blend found is outside the tolerance for {symbols}.\n"
+  line = "NO MATCH: the closest blend found is outside the tolerance for {symbols}.\n"
+  if not substitute.is_scale_too_coarse { return line }
+  "{line}A blend matches before rounding, so try a finer scale or a larger batch.\n"
+}
+
+// A poison is worth knowing about even in an amount that's within its tolerance.
+fn cautions(job: Job, portions: [Portion]) -> Text {
+  var lines = ""
+  for oxide in [Oxide.lead, Oxide.barium] {
+    if unity(job.target.original, oxide) > 0.0 { continue }
+    for portion in portions {
+      if portion.weight == 0 or portion.material.yield_of(oxide) == 0 { continue }
+      name = printf.replace_control_chars(portion.material.name)
+      lines.add(
+        "CAUTION: {name} brings in {oxide.name} ({oxide.symbol}), which the old glaze doesn't have.\n"
+      )
+    }
+  }
+
+  lines
 }
 
 // Shows as many decimals as the scale does, which loses nothing from a whole number of its steps.

@@ -18,7 +18,7 @@ pub data Job {
 }
 
 // `portions` has a weight for each material in stock, in the same order, which is 0 if it's unused.
-pub data Substitute { portions: List<Portion>, misses: List<Oxide> }
+pub data Substitute { portions: List<Portion>, misses: List<Oxide>, is_scale_too_coarse: Bool }
 
 pub fn Substitute.is_match(self) -> Bool { @misses.is_empty() }
 
@@ -73,10 +73,15 @@ pub fn Job.rebuild(self) -> Substitute {
   }
 
   blender = Blender(@target, @stock.map(jar => jar.material))
-  steps = Search { blender, batch }.run() catch search.Unsolved(_) { fail Obstacle.unsolved }
+  finder = Search { blender, batch }
+  steps = finder.run() catch search.Unsolved(_) { fail Obstacle.unsolved }
   portions = @weigh(steps)
   misses = @target.misses(portions)
-  Substitute { portions, misses }
+  Substitute {
+    portions,
+    misses,
+    is_scale_too_coarse: not misses.is_empty() and finder.matches_unrounded(),
+  }
 }
 
 fn Job.weigh(self, steps: [Size]) -> List<Portion> {
