@@ -142,3 +142,101 @@ test "lost output isn't reported as a match" with scenarios {
     expect process.wait_for_exit(1m) == 4
   })
 }
+
+// The rest checks a printed sheet against SPEC.md, with none of the program's own code.
+
+// Each has its percentages of Na2O, CaO, Al2O3 and SiO2. The rest of it burns off.
+const model_materials: List<(Text, [F64; 4])> = [
+  ("quartz", [0.0, 0.0, 0.0, 100.0]),
+  ("whiting", [0.0, 56.0, 0.0, 0.0]),
+  ("kaolin", [0.0, 0.0, 39.5, 46.5]),
+  ("albite", [12.0, 0.0, 19.5, 68.5]),
+  ("wollastonite", [0.0, 48.0, 0.0, 52.0]),
+  ("frit", [15.0, 10.0, 5.0, 70.0]),
+]
+
+const model_molar_masses = [61.979, 56.077, 101.961, 60.084]
+const model_tolerances = [0.03, 0.03, 0.02, 0.1]
+
+fn model_formula(weights: [F64]) -> List<F64> {
+  var moles = List.filled(4, 0.0)
+  for at, (_, percents) in model_materials {
+    for oxide in 0..4 {
+      moles[oxide] += weights[at] * percents[oxide] / model_molar_masses[oxide]
+    }
+  }
+
+  moles.map(amount => amount / (moles[0] + moles[1]))
+}
+
+type Hundredths = Decimal(2)
+type Parts = Int where 1 <= it <= 50
+type StepCount = Int where 1 <= it <= 400
+type Position = Int where 0 <= it < 6
+
+table Scale | step: Hundredths {
+  fine      | 0.05
+  half      | 0.5
+  kitchen   | 2
+}
+
+fn write_model_files(parts: [Parts], stock: [u8]) {
+  var table_text = "material,Na2O,CaO,Al2O3,SiO2,LOI\n"
+  var recipe_text = "material,parts\n", stock_text = "material,grams\n"
+  for at, (name, percents) in model_materials {
+    table_text.add(
+      "{name},{percents.map(percent => "{percent}").join(",")},{100.0 - percents.sum()}\n"
+    )
+    recipe_text.add("{name},{parts[at]}\n")
+    stock_text.add("{name},{stock[at]}\n")
+  }
+
+  write_file("analyses", table_text)
+  write_file("recipe", recipe_text)
+  write_file("stock", stock_text)
+}
+
+fn printed_weight(printed: Str, name: Str) -> Hundredths {
+  lines = printed.lines().filter(line => line.starts_with("{name} "))
+  expect lines.size <= 1
+  line = lines.first() else return 0
+  Hundredths.read(line.words().get(1) else "") else panic("a weight follows the name")
+}
+
+test "a printed sheet keeps every rule" (
+  parts: [Parts; 6],
+  stock: [u8; 6],
+  excluded: Position,
+  scale: Scale,
+  count: StepCount,
+) with scenarios {
+  with_tool(() => {
+    write_model_files(parts, stock)
+    result = glaze("-b {scale.step * count} -s {scale.step} -x {model_materials[excluded].0}")
+    usable = List.filled_by(6, at => if at == excluded {
+      0
+    } else {
+      Int(stock[at]) * 100 / scale.step.units
+    })
+
+    if usable.sum() < count or usable[1] + usable[3..].sum() == 0 {
+      expect result.exit_code == 3 and result.stdout == ""
+      return
+    }
+
+    weights = model_materials.map(((name, _)) => printed_weight(result.stdout, name))
+    expect weights.sum() == scale.step * count
+    expect weights[excluded] == 0
+    for at, weight in weights {
+      expect 0 <= weight <= Hundredths(stock[at]) and weight % scale.step == 0
+    }
+
+    before = model_formula(parts.map(part => F64(part)))
+    after = model_formula(weights.map(weight => F64(weight)))
+    errors =
+      List.filled_by(4, oxide => (after[oxide] - before[oxide]).abs() / model_tolerances[oxide])
+    expect result.exit_code == if result.stdout.starts_with("MATCH") { 0 } else { 1 }
+    if errors.all(error => error < 0.9999) { expect result.exit_code == 0 }
+    if errors.any(error => error > 1.0001) { expect result.exit_code == 1 }
+  })
+}
