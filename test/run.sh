@@ -23,3 +23,53 @@ expect_text err 'no such file or folder'
 
 expect_exit 0 "$PROGRAM" --help
 expect_text out usage
+
+# Checks that the weights on the sheet in the file out add up to $1 grams, and that there are at
+# most $2 of them. A weight is the third word from the end of its line.
+expect_weights() {
+  awk -v batch="$1" -v most="$2" '
+    /^Material / { in_table = 1; next }
+    /^$/ { in_table = 0 }
+    in_table { total += $(NF - 2); count++ }
+    END { exit !(total == batch && count <= most) }
+  ' out || { echo "expected $1 g of at most $2 materials, but got: $(cat out)"; exit 1; }
+}
+
+example=$(dirname "$0")/../example
+glaze() { "$PROGRAM" "$example/recipe.csv" "$example/analyses.csv" "$@"; }
+
+# The README's example, and then a batch for which there's too little tin.
+expect_exit 0 glaze "$example/stock.csv" --batch 1000 --step 0.5 --exclude 'Delft frit'
+expect_weights 1000 6
+if grep -q 'Delft frit' out; then echo 'the excluded frit is on the sheet'; exit 1; fi
+
+expect_exit 1 glaze "$example/stock.csv" --batch 3000 --exclude 'Delft frit'
+expect_weights 3000 6
+expect_text out 'outside the tolerance for SnO2.'
+
+# The largest batch, in the finest steps.
+sed '2,$s/,.*/,1000000000/' "$example/stock.csv" > warehouse.csv
+expect_exit 0 glaze warehouse.csv --batch 1000000000 --step 0.001 --exclude 'Delft frit'
+expect_text out ' 1000000000.000 '
+
+# A shelf of 300 materials, none of which is enough for more than a fifth of the batch.
+awk 'BEGIN {
+  print "material,Na2O,K2O,CaO,MgO,B2O3,Al2O3,SnO2,SiO2,LOI" > "analyses.csv"
+  print "material,grams" > "stock.csv"
+  seed = 1
+  for (material = 0; material <= 300; material++) {
+    row = "m" material
+    left = 100
+    for (column = 0; column < 8; column++) {
+      seed = seed * 16807 % 2147483647
+      percent = seed % 12 + (column == 7) * 10
+      row = row "," percent
+      left -= percent
+    }
+    print row "," left > "analyses.csv"
+    if (material > 0) print "m" material ",200" > "stock.csv"
+  }
+}'
+printf 'material,parts\nm0,1\nm1,1\nm2,1\n' > recipe.csv
+expect_exit 0 "$PROGRAM" recipe.csv analyses.csv stock.csv --batch 1000
+expect_weights 1000 8
