@@ -13,3 +13,24 @@
 4. The sheet never asks for more of a material than I have, nor for a negative amount.
 5. A blend is called a match only if the weights on the sheet, as rounded, meet every oxide tolerance.
 6. A misspelled name or a malformed number is refused, and never skipped or guessed at.
+
+## Other rules
+- Names of materials and oxides match whatever their capitals. A material may be listed only once in
+  a file, and each one in the recipe, the stock or an `--exclude` needs an analysis.
+- An analysis is refused unless its oxides come to 95 to 105%, either with its LOI (as raw) or without
+  it (as fired). The oxides are then scaled to the weight that's left after firing.
+- Weights, parts and percentages have at most 3 decimals, and tolerances 4. A weight is at most
+  1,000,000,000 g. A tolerance is above 0, and a difference that equals it is inside it.
+- A number with a point is refused in a file with semicolons, since 2.500 could mean 2500. Options
+  always take a decimal point.
+- The batch is the raw weight, and has to be a whole number of steps. Less than a step left in a jar
+  isn't used.
+- A material that burns away entirely, such as gum, is never in the new blend.
+- An old recipe with no flux is refused. One with almost none may end with "no blend could be worked
+  out", as may other figures that differ by many orders of magnitude.
+- Among matches, fewer ingredients come before closeness.
+- With no match, the blend keeps the total of the errors small, each measured in its tolerance.
+  Pruning then takes no other oxide out of tolerance, and a missed one at most half a tolerance further.
+- The sheet warns of each material that brings in lead or barium that the old glaze lacks, and of a
+  change in expansion of more than 3%. Neither changes the verdict.
+- Cr2O3 is left out of the expansion estimate, since there's no factor for it.
