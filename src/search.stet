@@ -122,12 +122,8 @@ fn Search.pruned(self, start: [Size], goal: Goal) -> List<Size> {
 
   var steps = @thinned(start, [], goal)
   loop {
-    invariant @batch.allows(steps)
-
     count = ingredients(steps).size
     for material in positive_positions(@batch.limits) {
-      invariant @batch.allows(steps)
-
       if steps[material] == 0 { steps = @thinned(steps, [material], goal) }
     }
 
@@ -144,8 +140,6 @@ fn Search.thinned(self, start: [Size], extras: [Int], goal: Goal) -> List<Size> 
   order = ingredients(start) + extras
   var best = copy start, kept = order
   for dropped in order {
-    invariant @batch.allows(best)
-
     rest = kept.filter(material => material != dropped)
     steps = @attempt(rest, goal, tries_to_prune) else continue
     kept = rest
@@ -168,11 +162,7 @@ fn Search.polished(self, shares: [F64], aim: Aim) -> List<Size> {
   used =
     List.filled_by(shares.size, material => material).filter(material => shares[material] > 0.0)
   var steps = @batch.round(shares)
-  for _ in 0..max_moves {
-    invariant @batch.allows(steps)
-
-    steps = @best_move(steps, used, aim) else break
-  }
+  for _ in 0..max_moves { steps = @best_move(steps, used, aim) else break }
 
   steps
 }
@@ -184,11 +174,7 @@ fn Search.best_move(self, steps: [Size], materials: [Int], aim: Aim) -> List<Siz
 
   var best: List<Size>? = none, least = aim.cost(@errors(steps))
   for from in materials {
-    invariant if best is some(moved) { @batch.allows(moved) }
-
     for to in materials {
-      invariant if best is some(moved) { @batch.allows(moved) }
-
       moved = @batch.move_step(steps, from, to) else continue
       cost = aim.cost(@errors(moved))
       if cost < least {

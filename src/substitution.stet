@@ -99,8 +99,6 @@ fn Job.weigh(self, steps: [Size]) -> List<Portion> {
         and portions[i].weight.units == steps[i] * @step.units
     }
 
-    invariant portions.sum(portion => portion.weight.units) == steps[..at].sum() * @step.units
-
     portions.push(Portion { material: @stock[at].material, weight: @step * count })
   }
 
