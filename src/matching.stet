@@ -1,6 +1,5 @@
 // Decides whether a blend matches the old glaze. It uses whole numbers, so that a figure on the
 // edge of its tolerance can't be rounded to the wrong side.
-import arrays
 import big { Integer }
 import ./chemistry { Portion, amount_of, flux_amount }
 import ./oxides { Oxide, Tolerance, oxide_count }
@@ -9,7 +8,9 @@ import ./oxides { Oxide, Tolerance, oxide_count }
 pub data Target { original: List<Portion>, tolerances: [Tolerance; oxide_count] }
 
 pub fn default_tolerances() -> [Tolerance; oxide_count] {
-  arrays.map(Oxide.all, oxide => oxide.default_tolerance)
+  var tolerances: [Tolerance; oxide_count] = [1; oxide_count]
+  for oxide in Oxide.all { tolerances[Int(oxide)] = oxide.default_tolerance }
+  tolerances
 }
 
 pub fn Target.tolerance(self, oxide: Oxide) -> Tolerance { @tolerances[Int(oxide)] }
