@@ -39,3 +39,28 @@ test "an oxide is found by its symbol" {
 }
 
 expect Oxide.from_symbol("Si02") is none
+
+// The potter takes the fluxes and the tolerances from README.md, so these tests do too.
+const readme: Str = embed "../README.md"
+
+test "the fluxes are the ones that README.md lists" {
+  (_, some(rest)) = readme.cut_text("The fluxes are") else panic("README.md lists the fluxes")
+  listed = rest.cut('.').0.replace(" and ", ",").split(',').map(symbol => Text(symbol.trim()))
+  expect Oxide.all.filter(oxide => oxide.is_flux).map(oxide => Text(oxide.symbol)) == listed
+}
+
+test "the default tolerances are the ones in README.md's table" {
+  (_, some(rest)) =
+    readme.cut_text("| Default tolerance | Oxides |\n|-|-|\n") else panic("README.md has the table")
+  var listed = Map<Text, Fraction>()
+  for row in rest.cut_text("\n\n").0.lines() {
+    [_, figure, names, _] = row.split('|').list() else panic("a row has two cells")
+    for symbol in names.split(',') {
+      expect not listed.has(symbol.trim())
+      listed[symbol.trim()] = Fraction.read(figure.trim()) else panic("a tolerance is a number")
+    }
+  }
+
+  expect listed.size == oxide_count
+  for oxide in Oxide.all { expect listed.get(oxide.symbol) == oxide.default_tolerance }
+}
