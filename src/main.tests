@@ -1,5 +1,7 @@
 // These tests run the real main on a simulated machine.
+import random
 import server/scenarios { CommandResult, run_command, start_command, write_file }
+import ./model { Figure, Jar, Request }
 
 const analyses = """
   material,SiO2,CaO,SnO2,LOI
@@ -143,64 +145,28 @@ test "lost output isn't reported as a match" with scenarios {
   })
 }
 
-// The rest checks a printed sheet against SPEC.md, with none of the program's own code.
-
-// Each has its percentages of Na2O, CaO, Al2O3 and SiO2. The rest of it burns off.
-const model_materials: List<(Text, [F64; 4])> = [
-  ("quartz", [0.0, 0.0, 0.0, 100.0]),
-  ("whiting", [0.0, 56.0, 0.0, 0.0]),
-  ("kaolin", [0.0, 0.0, 39.5, 46.5]),
-  ("albite", [12.0, 0.0, 19.5, 68.5]),
-  ("wollastonite", [0.0, 48.0, 0.0, 52.0]),
-  ("frit", [15.0, 10.0, 5.0, 70.0]),
-]
-
-const model_molar_masses = [61.979, 56.077, 101.961, 60.084]
-const model_tolerances = [0.03, 0.03, 0.02, 0.1]
-
-fn model_formula(weights: [F64]) -> List<F64> {
-  var moles = List.filled(4, 0.0)
-  for at, (_, percents) in model_materials {
-    for oxide in 0..4 {
-      moles[oxide] += weights[at] * percents[oxide] / model_molar_masses[oxide]
-    }
-  }
-
-  moles.map(amount => amount / (moles[0] + moles[1]))
+// The rest checks printed sheets against the model. This returns the exit code.
+fn run_checked(request: Request) -> Int {
+  for (name, text) in request.files() { write_file(name, text) }
+  result = glaze(request.options())
+  request.check(result.exit_code, result.stdout)
+  result.exit_code
 }
 
-type Hundredths = Decimal(2)
+// What the oxides leave of 100% burns off.
+fn raw_material(name: Str, percents: [(Text, Figure)]) -> Jar {
+  Jar { name, percents: Map.of_pairs(percents), loss: 100 - percents.sum(pair => pair.1) }
+}
+
 type Parts = Int where 1 <= it <= 50
 type StepCount = Int where 1 <= it <= 400
 type Position = Int where 0 <= it < 6
 
-table Scale | step: Hundredths {
+table Scale | step: Figure {
+  finest    | 0.001
   fine      | 0.05
   half      | 0.5
   kitchen   | 2
-}
-
-fn write_model_files(parts: [Parts], stock: [u8]) {
-  var table_text = "material,Na2O,CaO,Al2O3,SiO2,LOI\n"
-  var recipe_text = "material,parts\n", stock_text = "material,grams\n"
-  for at, (name, percents) in model_materials {
-    table_text.add(
-      "{name},{percents.map(percent => "{percent}").join(",")},{100.0 - percents.sum()}\n"
-    )
-    recipe_text.add("{name},{parts[at]}\n")
-    stock_text.add("{name},{stock[at]}\n")
-  }
-
-  write_file("analyses", table_text)
-  write_file("recipe", recipe_text)
-  write_file("stock", stock_text)
-}
-
-fn printed_weight(printed: Str, name: Str) -> Hundredths {
-  lines = printed.lines().filter(line => line.starts_with("{name} "))
-  expect lines.size <= 1
-  line = lines.first() else return 0
-  Hundredths.read(line.words().get(1) else "") else panic("a weight follows the name")
 }
 
 test "a printed sheet keeps every rule" (
@@ -208,35 +174,99 @@ test "a printed sheet keeps every rule" (
   stock: [u8; 6],
   excluded: Position,
   scale: Scale,
-  count: StepCount,
+  step_count: StepCount,
 ) with scenarios {
-  with_tool(() => {
-    write_model_files(parts, stock)
-    result = glaze("-b {scale.step * count} -s {scale.step} -x {model_materials[excluded].0}")
-    usable = List.filled_by(6, at => if at == excluded {
-      0
-    } else {
-      Int(stock[at]) * 100 / scale.step.units
-    })
+  shelf = [
+    raw_material("quartz", [("SiO2", 100)]),
+    raw_material("whiting", [("CaO", 56)]),
+    raw_material("kaolin", [("Al2O3", 39.5), ("SiO2", 46.5)]),
+    raw_material("albite", [("Na2O", 12), ("Al2O3", 19.5), ("SiO2", 68.5)]),
+    raw_material("wollastonite", [("CaO", 48), ("SiO2", 52)]),
+    raw_material("frit", [("Na2O", 15), ("CaO", 10), ("Al2O3", 5), ("SiO2", 70)]),
+  ]
 
-    if usable.sum() < count or usable[1] + usable[3..].sum() == 0 {
-      expect result.exit_code == 3 and result.stdout == ""
-      return
-    }
-
-    weights = model_materials.map(((name, _)) => printed_weight(result.stdout, name))
-    expect weights.sum() == scale.step * count
-    expect weights[excluded] == 0
-    for at, weight in weights {
-      expect 0 <= weight <= Hundredths(stock[at]) and weight % scale.step == 0
-    }
-
-    before = model_formula(parts.map(part => F64(part)))
-    after = model_formula(weights.map(weight => F64(weight)))
-    errors =
-      List.filled_by(4, oxide => (after[oxide] - before[oxide]).abs() / model_tolerances[oxide])
-    expect result.exit_code == if result.stdout.starts_with("MATCH") { 0 } else { 1 }
-    if errors.all(error => error < 0.9999) { expect result.exit_code == 0 }
-    if errors.any(error => error > 1.0001) { expect result.exit_code == 1 }
+  jars = List.filled_by(6, at => Jar {
+    ..shelf[at],
+    parts: Figure(parts[at]),
+    grams: Figure(stock[at]),
+    is_excluded: at == excluded,
   })
+
+  with_tool(() => _ = run_checked(Request { jars, step: scale.step, step_count }))
+}
+
+// It has some of the given oxides, and is analyzed raw or fired, to a total that may be a little
+// off.
+fn random_jar(edit rng: random.Rng, name: Str, symbols: [Text]) -> Jar {
+  loss = Figure.units(rng.below(2) * rng.below(50_000))
+  total = Figure.units(95_000 + rng.below(5001)) - loss * rng.below(2)
+  shares = List.filled_by(symbols.size, _ => rng.below(2) * rng.below(100))
+  percents = total.split_by_weights(shares) else return raw_material(name, [])
+  Jar {
+    name,
+    percents: Map.of_pairs(List.filled_by(symbols.size, at => (symbols[at], percents[at]))),
+    loss,
+  }
+}
+
+// Its materials share a few oxides, so that a match is often possible.
+fn random_request(edit rng: random.Rng) -> Request {
+  var symbols: List<Text> = [model.oxides[rng.below(model.flux_count)].0]
+  for _ in 0..4 {
+    symbols.push_unique(model.oxides[rng.below(model.oxides.size)].0)
+  }
+
+  step = Scale.all[rng.below(Scale.all.size)].step
+  var request = Request { jars: [], step, step_count: 1 + rng.below(400) }
+  request.is_dutch = rng.below(2) == 0
+  for at in 0..6 {
+    request.jars.push(Jar {
+      ..random_jar(edit rng, "powder{at}", symbols),
+      parts: Figure.units(rng.below(2) * rng.below(100_000)),
+      grams: Figure.units(rng.below(2 * step.units * request.step_count)),
+      is_excluded: rng.below(6) == 0,
+    })
+  }
+
+  for symbol in symbols {
+    if rng.below(3) == 0 {
+      request.tolerances[symbol] = F64(1 + rng.below(2000)) / 10_000.0
+    }
+  }
+
+  request
+}
+
+test "a printed sheet keeps every rule, whatever the oxides and tolerances" (seed: u64)
+    with scenarios {
+  var rng = random.new(seed)
+  with_tool(() => _ = run_checked(random_request(edit rng)))
+}
+
+// The batch takes all of the stock, so the oxide is off by this many of its tolerances.
+fn with_stray_oxide(at: Size, tolerances_off: F64) -> Request {
+  (symbol, molar_mass, tolerance) = model.oxides[at]
+  (base, base_mass, _) = model.oxides[if symbol == "CaO" { 1 } else { 4 }]
+  moles = tolerances_off * tolerance
+  base_moles = if at < model.flux_count { 1.0 - moles } else { 1.0 }
+  base_grams =
+    Figure.from_float(100.0 * base_moles * base_mass, :half_even) else panic("it's small")
+  stray_grams = Figure.from_float(100.0 * moles * molar_mass, :half_even) else panic("it's small")
+  Request {
+    jars: [
+      Jar { ..raw_material("base", [(base, 100)]), parts: 1, grams: base_grams },
+      Jar { ..raw_material("stray", [(symbol, 100)]), grams: stray_grams },
+    ],
+    step: 0.001,
+    step_count: (base_grams + stray_grams).units,
+  }
+}
+
+test "each oxide matches just inside its default tolerance, and not just outside" with scenarios {
+  with_tool(
+    () => for at in 0..model.oxides.size {
+      expect run_checked(with_stray_oxide(at, 0.999)) == 0
+      expect run_checked(with_stray_oxide(at, 1.001)) == 1
+    }
+  )
 }
