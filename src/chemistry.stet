@@ -1,6 +1,8 @@
 // Turns weights of raw materials into moles of fired oxides.
 import ./oxides { Oxide, oxide_count }
 
+part proofs/chemistry
+
 pub type Thousandths = Decimal(3)
 
 // The limit keeps a count of milligrams exact as a float.
@@ -12,12 +14,20 @@ pub type Percent = Thousandths where 0 <= it <= 100
 // Amounts are whole numbers, so that recipes can be compared exactly. A gram of the lightest oxide
 // is about a third of this limit.
 pub type Picomoles = Int where 0 <= it <= 100_000_000_000
+const picomoles_per_mole = 1_000_000_000_000
 
 // A supplier's analysis by weight. `loss` is the loss on ignition, which burns off in the kiln.
 pub data Analysis { percents: [Percent; oxide_count], loss: Percent }
 
-// `yields` has what a gram of the raw material leaves of each oxide after firing.
-pub data Material { name: Text, yields: [Picomoles; oxide_count], loss: Percent }
+// `yields` has what a gram of the raw material leaves of each oxide after firing. Only
+// `Material.new` sets them.
+pub type Material {
+  pub name: Text,
+  pub readonly yields: [Picomoles; oxide_count],
+  pub readonly loss: Percent,
+}
+
+Material is Equal
 
 pub data Portion { material: Material, weight: Grams }
 
@@ -30,8 +40,20 @@ pub fn Analysis.is_complete(self) -> Bool {
   95 <= total + @loss <= 105 or 95 <= total <= 105
 }
 
-// The oxides share the weight that's left after firing, which suits both kinds of analysis.
+// The oxides share the weight that's left after firing, which suits both kinds of analysis. So a
+// gram leaves (percent / total) * (1 - loss / 100) / molar mass moles of an oxide, and `amount` is
+// that to the nearest picomole.
+pub spec fn Analysis.leaves(self, oxide: Oxide, amount: Int) -> Bool {
+  percent = @percents[Int(oxide)].units
+  dividend = picomoles_per_mole * percent * (100_000 - @loss.units) * 1000
+  divisor = @percents.sum(each => each.units) * 100_000 * oxide.molar_mass.units
+  if percent == 0 { amount == 0 } else { -divisor <= 2 * (amount * divisor - dividend) <= divisor }
+}
+
 pub fn Material.new(name: Str, analysis: Analysis) -> Material {
+  claim result.name == name and result.loss == analysis.loss
+  claim every oxide in Oxide.all { analysis.leaves(oxide, result.yields[Int(oxide)]) }
+
   total = analysis.oxide_total().units
   kept = 100_000 - analysis.loss.units
   var yields: [Picomoles; oxide_count] = [0; oxide_count]
@@ -50,6 +72,22 @@ pub fn Material.new(name: Str, analysis: Analysis) -> Material {
   Material { name, yields, loss: analysis.loss }
 }
 
+// The conversion neither loses weight nor makes any up. Turned back into grams, a material's oxides
+// weigh what's left after firing, to within a millionth of a gram.
+pub proof fn oxides_weigh_what_is_left(analysis: Analysis, yields: [Picomoles; oxide_count]) {
+  require analysis.percents.sum(percent => percent.units) > 0
+  require every oxide in Oxide.all { analysis.leaves(oxide, yields[Int(oxide)]) }
+
+  spec gram = picomoles_per_mole * 1000
+  spec weight = Oxide.all.sum(oxide => yields[Int(oxide)] * oxide.molar_mass.units)
+  claim (weight - gram / 100_000 * (100_000 - analysis.loss.units)).abs() <= gram / 1_000_000
+
+  total = analysis.percents.sum(percent => percent.units)
+  left = gram / 100_000 * (100_000 - analysis.loss.units)
+  first_oxides_weigh_their_share(analysis, yields, oxide_count)
+  prove (weight - left).abs() * total <= oxide_count * 300_000 * total
+}
+
 pub fn Material.yield_of(self, oxide: Oxide) -> Picomoles { @yields[Int(oxide)] }
 
 pub fn Material.flux_yield(self) -> Int {
@@ -57,12 +95,32 @@ pub fn Material.flux_yield(self) -> Int {
 }
 
 // The amount of an oxide in a fired recipe, in femtomoles.
+pub spec fn oxide_in(recipe: [Portion], oxide: Oxide) -> Int {
+  recipe.sum(portion => portion.weight.units * portion.material.yields[Int(oxide)])
+}
+
+// The amount of all the fluxes. They're named here, so that the claims don't rest on `is_flux`.
+pub spec fn flux_in(recipe: [Portion]) -> Int {
+  oxide_in(recipe, :lithium)
+    + oxide_in(recipe, :sodium)
+    + oxide_in(recipe, :potassium)
+    + oxide_in(recipe, :magnesium)
+    + oxide_in(recipe, :calcium)
+    + oxide_in(recipe, :strontium)
+    + oxide_in(recipe, :barium)
+    + oxide_in(recipe, :zinc)
+    + oxide_in(recipe, :lead)
+}
+
 pub fn amount_of(recipe: [Portion], oxide: Oxide) -> i128 {
+  claim result == oxide_in(recipe, oxide)
+
   recipe.sum(portion => i128(portion.weight.units) * portion.material.yield_of(oxide))
 }
 
-// The amount of all the fluxes in a fired recipe, in femtomoles.
 pub fn flux_amount(recipe: [Portion]) -> i128 {
+  claim result == flux_in(recipe)
+
   recipe.sum(portion => i128(portion.weight.units) * portion.material.flux_yield())
 }
 

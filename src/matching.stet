@@ -1,7 +1,7 @@
 // Decides whether a blend matches the old glaze. It uses whole numbers, so that a figure on the
 // edge of its tolerance can't be rounded to the wrong side.
 import big { Integer }
-import ./chemistry { Portion, amount_of, flux_amount }
+import ./chemistry { Portion, amount_of, flux_amount, flux_in, oxide_in }
 import ./oxides { Oxide, Tolerance, oxide_count }
 
 // The glaze to match, and how closely.
@@ -19,10 +19,10 @@ pub fn Target.tolerance(self, oxide: Oxide) -> Tolerance { @tolerances[Int(oxide
 // |new / new_flux - old / old_flux| <= tolerance, multiplied out.
 pub spec fn Target.is_met(self, blend: [Portion], oxide: Oxide) -> Bool {
   opaque
-  new_flux = flux_amount(blend)
-  old_flux = flux_amount(@original)
-  gap = amount_of(blend, oxide) * old_flux - amount_of(@original, oxide) * new_flux
-  allowed = @tolerance(oxide).units * new_flux * old_flux
+  new_flux = flux_in(blend)
+  old_flux = flux_in(@original)
+  gap = oxide_in(blend, oxide) * old_flux - oxide_in(@original, oxide) * new_flux
+  allowed = @tolerances[Int(oxide)].units * new_flux * old_flux
   new_flux > 0 and old_flux > 0 and -allowed <= gap * 10_000 <= allowed
 }
 

@@ -1,4 +1,4 @@
-import ./chemistry { Grams, Material, unity }
+import ./chemistry { Grams, Material, Percent, unity }
 import ./samples { Sample, recipe }
 
 fn target(take original: List<Portion>) -> Target {
@@ -13,10 +13,12 @@ fn lime_and_silica(silica: Grams) -> List<Portion> {
   ]
 }
 
+// A gram of it leaves exactly a hundredth of a mole.
 fn pure(oxide: Oxide) -> Material {
-  var material = Material { name: oxide.symbol, yields: [0; oxide_count], loss: 0 }
-  material.yields[Int(oxide)] = 10_000_000_000
-  material
+  Material(
+    oxide.symbol,
+    samples.analysis([(oxide, 100)], Percent.units(100_000 - oxide.molar_mass.units)),
+  )
 }
 
 test "the edge of a tolerance is inside it, and a milligram more is outside" {
