@@ -27,7 +27,8 @@
   isn't used.
 - A material that burns away entirely, such as gum, is never in the new blend.
 - An old recipe with no flux is refused. One with almost none may end with "no blend could be worked
-  out", as may other figures that differ by many orders of magnitude.
+  out", as may other figures that differ by many orders of magnitude. It always ends so, in place of
+  a match, if the old recipe or the blend has less than a micromole of flux in each gram.
 - Among matches, fewer ingredients come before closeness.
 - With no match, the blend keeps the total of the errors small, each measured in its tolerance.
   Pruning then takes no other oxide out of tolerance, and a missed one at most half a tolerance further.

@@ -13,8 +13,8 @@ pub type Percent = Thousandths where 0 <= it <= 100
 
 // Amounts are whole numbers, so that recipes can be compared exactly. A gram of the lightest oxide
 // is about a third of this limit.
-pub type Picomoles = Int where 0 <= it <= 100_000_000_000
-const picomoles_per_mole = 1_000_000_000_000
+pub type Attomoles = Int where 0 <= it <= 100_000_000_000_000_000
+const attomoles_per_mole = 1_000_000_000_000_000_000
 
 // A supplier's analysis by weight. `loss` is the loss on ignition, which burns off in the kiln.
 pub data Analysis { percents: [Percent; oxide_count], loss: Percent }
@@ -23,7 +23,7 @@ pub data Analysis { percents: [Percent; oxide_count], loss: Percent }
 // `Material.new` sets them.
 pub type Material {
   pub name: Text,
-  pub readonly yields: [Picomoles; oxide_count],
+  pub readonly yields: [Attomoles; oxide_count],
   pub readonly loss: Percent,
 }
 
@@ -42,10 +42,10 @@ pub fn Analysis.is_complete(self) -> Bool {
 
 // The oxides share the weight that's left after firing, which suits both kinds of analysis. So a
 // gram leaves (percent / total) * (1 - loss / 100) / molar mass moles of an oxide, and `amount` is
-// that to the nearest picomole.
+// that to the nearest attomole.
 pub spec fn Analysis.leaves(self, oxide: Oxide, amount: Int) -> Bool {
   percent = @percents[Int(oxide)].units
-  dividend = picomoles_per_mole * percent * (100_000 - @loss.units) * 1000
+  dividend = attomoles_per_mole * percent * (100_000 - @loss.units) * 1000
   divisor = @percents.sum(each => each.units) * 100_000 * oxide.molar_mass.units
   if percent == 0 { amount == 0 } else { -divisor <= 2 * (amount * divisor - dividend) <= divisor }
 }
@@ -54,16 +54,21 @@ pub fn Material.new(name: Str, analysis: Analysis) -> Material {
   claim result.name == name and result.loss == analysis.loss
   claim every oxide in Oxide.all { analysis.leaves(oxide, result.yields[Int(oxide)]) }
 
+  // No trace of an oxide, such as lead, is ever rounded away.
+  claim every oxide in Oxide.all {
+    (result.yields[Int(oxide)] > 0) == (analysis.percents[Int(oxide)] > 0 and analysis.loss < 100)
+  }
+
   total = analysis.oxide_total().units
   kept = 100_000 - analysis.loss.units
-  var yields: [Picomoles; oxide_count] = [0; oxide_count]
+  var yields: [Attomoles; oxide_count] = [0; oxide_count]
   for oxide in Oxide.all {
     share = analysis.percents[Int(oxide)].units
     if share == 0 { continue }
 
     // With these units, (share / total) * (kept / 100%) / molar mass is in 10^-2 moles.
     yields[Int(oxide)] = (share * kept).mul_div(
-      10_000_000_000,
+      attomoles_per_mole / 100,
       total * oxide.molar_mass.units,
       :half_even,
     ) else panic("a gram of an oxide is less than a mole")
@@ -74,11 +79,11 @@ pub fn Material.new(name: Str, analysis: Analysis) -> Material {
 
 // The conversion neither loses weight nor makes any up. Turned back into grams, a material's oxides
 // weigh what's left after firing, to within a millionth of a gram.
-pub proof fn oxides_weigh_what_is_left(analysis: Analysis, yields: [Picomoles; oxide_count]) {
+pub proof fn oxides_weigh_what_is_left(analysis: Analysis, yields: [Attomoles; oxide_count]) {
   require analysis.percents.sum(percent => percent.units) > 0
   require every oxide in Oxide.all { analysis.leaves(oxide, yields[Int(oxide)]) }
 
-  spec gram = picomoles_per_mole * 1000
+  spec gram = attomoles_per_mole * 1000
   spec weight = Oxide.all.sum(oxide => yields[Int(oxide)] * oxide.molar_mass.units)
   claim (weight - gram / 100_000 * (100_000 - analysis.loss.units)).abs() <= gram / 1_000_000
 
@@ -88,13 +93,13 @@ pub proof fn oxides_weigh_what_is_left(analysis: Analysis, yields: [Picomoles; o
   prove (weight - left).abs() * total <= oxide_count * 300_000 * total
 }
 
-pub fn Material.yield_of(self, oxide: Oxide) -> Picomoles { @yields[Int(oxide)] }
+pub fn Material.yield_of(self, oxide: Oxide) -> Attomoles { @yields[Int(oxide)] }
 
 pub fn Material.flux_yield(self) -> Int {
   Oxide.all.sum(oxide => if oxide.is_flux { @yield_of(oxide) } else { 0 })
 }
 
-// The amount of an oxide in a fired recipe, in femtomoles.
+// The amount of an oxide in a fired recipe, in thousandths of an attomole.
 pub spec fn oxide_in(recipe: [Portion], oxide: Oxide) -> Int {
   recipe.sum(portion => portion.weight.units * portion.material.yields[Int(oxide)])
 }
@@ -122,6 +127,19 @@ pub fn flux_amount(recipe: [Portion]) -> i128 {
   claim result == flux_in(recipe)
 
   recipe.sum(portion => i128(portion.weight.units) * portion.material.flux_yield())
+}
+
+// A unity formula divides by the flux, so with very little of it, even an attomole of rounding can
+// move a figure by more than its tolerance. A real glaze has thousands of times this minimum, which
+// is a micromole in each gram.
+pub fn has_enough_flux(recipe: [Portion]) -> Bool {
+  claim result == is_fluxed(recipe)
+
+  flux_amount(recipe) >= recipe.sum(portion => i128(portion.weight.units)) * 1_000_000_000_000
+}
+
+pub spec fn is_fluxed(recipe: [Portion]) -> Bool {
+  flux_in(recipe) >= recipe.sum(portion => portion.weight.units) * attomoles_per_mole / 1_000_000
 }
 
 // An oxide's figure in the unity (Seger) formula: its moles for each mole of flux.

@@ -9,7 +9,7 @@ test "potash feldspar is K2O, Al2O3 and 6 SiO2" {
 
 test "a mole each of whiting and quartz fires to wollastonite, and loses a mole of CO2" {
   mix = recipe([(:whiting, 100.087), (:quartz, 60.084)])
-  expect is_near(F64(amount_of(mix, :calcium)), 1e15, 1e11)
+  expect is_near(F64(amount_of(mix, :calcium)), 1e21, 1e17)
   expect is_near(unity(mix, :silicon), 1.0)
   expect is_near(firing_loss(mix), 100.0 * 44.01 / 160.171, 0.01)
 }
@@ -33,7 +33,7 @@ test "an analysis of the fired material gives the same as one of the raw materia
 test "the oxides weigh what's left after firing" (figures: Analysis) {
   if figures.oxide_total() == 0 { return }
   material = Material("any", figures)
-  grams = Oxide.all.sum(oxide => F64(material.yield_of(oxide)) * 1e-12 * F64(oxide.molar_mass))
+  grams = Oxide.all.sum(oxide => F64(material.yield_of(oxide)) * 1e-18 * F64(oxide.molar_mass))
   expect is_near(grams, 1.0 - F64(figures.loss) / 100.0, 1e-8)
 }
 

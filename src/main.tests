@@ -270,3 +270,35 @@ test "each oxide matches just inside its default tolerance, and not just outside
     }
   )
 }
+
+// With yields in whole picomoles, this was called a match though its ZrO2 was 22 tolerances off.
+test "a glaze with almost no flux isn't called a match" with scenarios {
+  request = Request {
+    jars: [
+      Jar { ..raw_material("zirconia", [("ZrO2", 70.436)]), parts: 64.499, grams: 250_000_000 },
+      Jar { ..raw_material("sawdust", [("K2O", 0.001)]), parts: 0.001, grams: 250_000_000 },
+      Jar { ..raw_material("potash", [("K2O", 54.833)]), parts: 0.001 },
+    ],
+    step: 25,
+    step_count: 10_000_000,
+  }
+
+  with_tool(() => {
+    for (name, text) in request.files() { write_file(name, text) }
+    expect glaze(request.options())
+      == refused(3, "no blend could be worked out, because the figures differ too greatly in size")
+  })
+}
+
+test "a formula is right to its last digit with just over a micromole of flux a gram"
+    with scenarios {
+  sand = Jar { ..raw_material("sand", [("K2O", 0.01), ("SiO2", 99.99)]), parts: 1, grams: 100 }
+  with_tool(() => expect run_checked(Request { jars: [sand], step: 1, step_count: 100 }) == 0)
+}
+
+test "the least trace of a poison gets a caution" with scenarios {
+  lime = Jar { ..raw_material("lime", [("CaO", 100)]), parts: 1, grams: 99 }
+  percents: Map<Text, Figure> = Map.of_pairs([("CaO", 99.999), (each("PbO", "BaO"), 0.001)])
+  ash = Jar { name: "ash", percents, loss: 99.999, grams: 1 }
+  with_tool(() => expect run_checked(Request { jars: [lime, ash], step: 1, step_count: 100 }) == 0)
+}

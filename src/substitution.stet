@@ -1,6 +1,6 @@
 // Rebuilds a glaze from the shelf. The rules that the potter relies on are claimed here.
 import ./blending { Blender }
-import ./chemistry { Grams, Portion }
+import ./chemistry { Grams, Portion, has_enough_flux, is_fluxed }
 import ./matching { Target }
 import ./oxides { Oxide }
 import ./rounding { Batch }
@@ -66,6 +66,11 @@ pub fn Job.rebuild(self) -> Substitute {
     result.is_match() == every oxide in Oxide.all { @target.is_met(result.portions, oxide) }
   }
 
+  // In a match, both glazes have enough flux for their formulas to be trusted.
+  claim if succeeds and result.is_match() {
+    is_fluxed(@target.original) and is_fluxed(result.portions)
+  }
+
   if chemistry.flux_amount(@target.original) == 0 { fail Obstacle.no_flux_in_recipe }
   batch = @in_steps()
   if not @stock.any(jar => @usable_steps(jar) > 0 and jar.material.flux_yield() > 0) {
@@ -77,6 +82,10 @@ pub fn Job.rebuild(self) -> Substitute {
   steps = finder.run() catch search.Unsolved(_) { fail Obstacle.unsolved }
   portions = @weigh(steps)
   misses = @target.misses(portions)
+  if misses.is_empty() and not (has_enough_flux(@target.original) and has_enough_flux(portions)) {
+    fail Obstacle.unsolved
+  }
+
   Substitute {
     portions,
     misses,

@@ -3,14 +3,14 @@ part of chemistry
 // Rounding puts each oxide off by less than half of its molar mass, and none is above 300 g.
 proof fn first_oxides_weigh_their_share(
   analysis: Analysis,
-  yields: [Picomoles; oxide_count],
+  yields: [Attomoles; oxide_count],
   count: Int,
 ) {
   require 0 <= count <= oxide_count
   require every oxide in Oxide.all { analysis.leaves(oxide, yields[Int(oxide)]) }
 
   spec total = analysis.percents.sum(percent => percent.units)
-  spec left = picomoles_per_mole / 100 * (100_000 - analysis.loss.units)
+  spec left = attomoles_per_mole / 100 * (100_000 - analysis.loss.units)
   spec weight = Oxide.all[..count].sum(oxide => yields[Int(oxide)] * oxide.molar_mass.units)
   spec share = analysis.percents[..count].sum(percent => percent.units)
   claim (weight * total - share * left).abs() <= count * 300_000 * total
