@@ -139,7 +139,39 @@ pub fn has_enough_flux(recipe: [Portion]) -> Bool {
 }
 
 pub spec fn is_fluxed(recipe: [Portion]) -> Bool {
-  flux_in(recipe) >= recipe.sum(portion => portion.weight.units) * attomoles_per_mole / 1_000_000
+  flux_in(recipe) >= weight_of(recipe) * attomoles_per_mole / 1_000_000
+}
+
+// In milligrams.
+pub spec fn weight_of(recipe: [Portion]) -> Int { recipe.sum(portion => portion.weight.units) }
+
+// With enough flux, rounding moves no figure of a unity formula by more than a millionth, which is
+// 1% of the narrowest tolerance that can be given. The unrounded amounts are `amount / scale` and
+// `flux / scale`, and can be any that are within half an attomole a gram for each oxide.
+pub proof fn rounding_is_harmless(
+  recipe: [Portion],
+  oxide: Oxide,
+  amount: Int,
+  flux: Int,
+  scale: Int,
+) {
+  require scale > 0, flux_in(recipe) > 0, is_fluxed(recipe)
+  require 2 * (amount - scale * oxide_in(recipe, oxide)).abs() <= scale * weight_of(recipe)
+  require 2 * (flux - scale * flux_in(recipe)).abs() <= 9 * scale * weight_of(recipe)
+  claim flux > 0
+  claim (amount * flux_in(recipe) - oxide_in(recipe, oxide) * flux).abs() * 1_000_000
+    <= flux * flux_in(recipe)
+
+  amount_is_bounded(recipe, oxide)
+
+  ratio_barely_moves(
+    oxide_in(recipe, oxide),
+    flux_in(recipe),
+    weight_of(recipe),
+    amount,
+    flux,
+    scale,
+  )
 }
 
 // An oxide's figure in the unity (Seger) formula: its moles for each mole of flux.

@@ -31,3 +31,41 @@ proof fn first_oxides_weigh_their_share(
         + analysis.percents[count - 1].units
   }
 }
+
+proof fn ratio_barely_moves(
+  rounded: Int,
+  rounded_flux: Int,
+  weight: Int,
+  amount: Int,
+  flux: Int,
+  scale: Int,
+) {
+  require scale > 0, rounded_flux > 0, 0 <= weight * 1_000_000_000_000 <= rounded_flux
+  require 0 <= rounded <= 100_000 * rounded_flux
+  require 2 * (amount - scale * rounded).abs() <= scale * weight
+  require 2 * (flux - scale * rounded_flux).abs() <= 9 * scale * weight
+  claim flux > 0
+  claim (amount * rounded_flux - rounded * flux).abs() * 1_000_000 <= flux * rounded_flux
+
+  error = amount - scale * rounded
+  flux_error = flux - scale * rounded_flux
+  slack = scale * weight
+  prove slack * 1_000_000_000_000 <= scale * rounded_flux
+  prove flux > 0 and 500_000_000_000 * slack <= flux
+  prove amount * rounded_flux - rounded * flux == error * rounded_flux - rounded * flux_error
+  prove 2 * (error * rounded_flux).abs() <= slack * rounded_flux
+  prove 2 * (rounded * flux_error).abs() <= 9 * slack * rounded
+  prove slack * rounded <= 100_000 * slack * rounded_flux
+  prove 500_000_000_000 * slack * rounded_flux <= flux * rounded_flux
+}
+
+proof fn amount_is_bounded(recipe: [Portion], oxide: Oxide) {
+  claim 0 <= oxide_in(recipe, oxide) <= weight_of(recipe) * (attomoles_per_mole / 10)
+
+  if recipe.last() is some(last) {
+    amount_is_bounded(recipe[..recipe.size - 1], oxide)
+    prove 0
+      <= last.weight.units * last.material.yields[Int(oxide)]
+      <= last.weight.units * (attomoles_per_mole / 10)
+  }
+}
