@@ -124,7 +124,7 @@ pub fn amount_of(recipe: [Portion], oxide: Oxide) -> i128 {
 }
 
 pub fn flux_amount(recipe: [Portion]) -> i128 {
-  claim result == flux_in(recipe)
+  claim result == flux_in(recipe) and result >= 0
 
   recipe.sum(portion => i128(portion.weight.units) * portion.material.flux_yield())
 }

@@ -1,6 +1,6 @@
 // Rebuilds a glaze from the shelf. The rules that the potter relies on are claimed here.
 import ./blending { Blender }
-import ./chemistry { Grams, Portion, has_enough_flux, is_fluxed }
+import ./chemistry { Grams, Portion, flux_in, has_enough_flux, is_fluxed }
 import ./matching { Target }
 import ./oxides { Oxide }
 import ./rounding { Batch }
@@ -44,6 +44,25 @@ fn Job.in_steps(self) -> Batch {
   Batch { total, limits }
 }
 
+// The whole steps that the new blend may take from a jar.
+spec fn Job.steps_in(self, jar: Portion) -> Int {
+  is_allowed = not @excluded.has(jar.material.name)
+    and any amount in jar.material.yields { amount > 0 }
+  if is_allowed { jar.weight.units / @step.units } else { 0 }
+}
+
+// Only `:unsolved` needs no reason, since the search may always give up.
+spec fn Job.is_blocked_by(self, obstacle: Obstacle) -> Bool {
+  match obstacle {
+    :uneven_batch => @batch.units % @step.units != 0
+    :no_flux_in_recipe => flux_in(@target.original) == 0
+    :no_flux_in_stock => every jar in @stock { @steps_in(jar) == 0 or flux_in([jar]) == 0 }
+    :short_stock(steps) =>
+      steps == @stock.sum(jar => @steps_in(jar)) and steps * @step.units < @batch.units
+    :unsolved => true
+  }
+}
+
 pub fn Job.rebuild(self) -> Substitute {
   // The weights add up to the batch exactly.
   claim if succeeds {
@@ -66,6 +85,27 @@ pub fn Job.rebuild(self) -> Substitute {
     result.is_match() == every oxide in Oxide.all { @target.is_met(result.portions, oxide) }
   }
 
+  // The oxides that it names are just those that are outside their tolerances.
+  claim if succeeds {
+    every oxide in Oxide.all {
+      result.misses.has(oxide) == not @target.is_met(result.portions, oxide)
+    }
+  }
+
+  // Both glazes have a unity formula to print, and nothing that burns away entirely pads the batch.
+  claim if succeeds {
+    flux_in(@target.original) > 0 and flux_in(result.portions) > 0
+  }
+
+  claim if succeeds {
+    every portion in result.portions {
+      portion.weight == 0 or any amount in portion.material.yields { amount > 0 }
+    }
+  }
+
+  // The reason that's given for making no blend is true.
+  claim if fails Obstacle(obstacle) { @is_blocked_by(obstacle) }
+
   // In a match, both glazes have enough flux for their formulas to be trusted.
   claim if succeeds and result.is_match() {
     is_fluxed(@target.original) and is_fluxed(result.portions)
@@ -81,7 +121,11 @@ pub fn Job.rebuild(self) -> Substitute {
   finder = Search { blender, batch }
   steps = finder.run() catch search.Unsolved(_) { fail Obstacle.unsolved }
   portions = @weigh(steps)
+  if chemistry.flux_amount(portions) == 0 { fail Obstacle.unsolved }
   misses = @target.misses(portions)
+
+  // A match is exactly an empty list, since any oxide that's in the list is missed.
+  prove if misses.first() is some(oxide) { not @target.is_met(portions, oxide) }
   if misses.is_empty() and not (has_enough_flux(@target.original) and has_enough_flux(portions)) {
     fail Obstacle.unsolved
   }
