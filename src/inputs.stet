@@ -12,9 +12,20 @@ Mistake is Shown {
 
 // The materials that have an analysis.
 pub type Catalog { by_key: Map<Text, Material> }
+  claim every key, material in @by_key { key == unicode.name_key(material.name) }
 
 // Names match whatever their capitals. The material has the spelling from its analysis.
-pub fn Catalog.find(self, name: Str) -> Material? { @by_key.get(unicode.name_key(name)) }
+pub fn Catalog.find(self, name: Str) -> Material? {
+  claim if result is some(material) { is_same_name(material.name, name) and @has(material) }
+
+  @by_key.get(unicode.name_key(name))
+}
+
+pub spec fn Catalog.has(self, material: Material) -> Bool {
+  @by_key.get(unicode.name_key(material.name)) == material
+}
+
+pub spec fn is_same_name(a: Str, b: Str) -> Bool { unicode.name_key(a) == unicode.name_key(b) }
 
 // `cells` are those after the material's name.
 data Row { line: Size, name: Text, cells: List<Text>, has_decimal_comma: Bool }
@@ -37,6 +48,12 @@ fn read_rows(text: Str) -> List<Row> {
 }
 
 fn read_table(text: Str) -> Table {
+  claim if succeeds {
+    every j in 0..result.rows.size {
+      every i in 0..j { not is_same_name(result.rows[i].name, result.rows[j].name) }
+    }
+  }
+
   var rows = read_rows(text)
   if rows.is_empty() { fail Mistake { line: 1, message: "the file is empty" } }
   header = rows.remove(0)
@@ -45,7 +62,12 @@ fn read_table(text: Str) -> Table {
   }
 
   var seen = Set<Text>()
-  for row in rows {
+  for at, row in rows {
+    invariant every i in 0..at { seen.has(unicode.name_key(rows[i].name)) }
+    invariant every j in 0..at {
+      every i in 0..j { not is_same_name(rows[i].name, rows[j].name) }
+    }
+
     if row.cells.size != header.cells.size {
       fail row.mistake("expected {header.cells.size + 1} cells, but found {row.cells.size + 1}")
     }
@@ -100,6 +122,8 @@ pub fn read_analyses(text: Str) -> Catalog {
   columns = read_columns(header)
   var by_key = Map<Text, Material>()
   for row in rows {
+    invariant every key, material in by_key { key == unicode.name_key(material.name) }
+
     var analysis = Analysis { percents: [0; oxide_count], loss: 0 }
     for at, column in columns {
       if row.cells[at].is_empty() { continue }
@@ -121,15 +145,38 @@ pub fn read_analyses(text: Str) -> Catalog {
   Catalog { by_key }
 }
 
+// No material is listed twice, or the sheet could ask for its stock twice over.
+pub spec fn has_no_repeats(portions: [Portion]) -> Bool {
+  every j in 0..portions.size {
+    every i in 0..j {
+      not is_same_name(portions[i].material.name, portions[j].material.name)
+    }
+  }
+}
+
 // Reads a recipe or a stock list, whose only other column has to have this heading.
 pub fn read_portions(text: Str, heading: Str, catalog: Catalog) -> List<Portion> {
+  claim if succeeds { has_no_repeats(result) }
+  claim if succeeds {
+    every portion in result { catalog.has(portion.material) }
+  }
+
   Table { header, rows } = read_table(text)
   if header.cells.size != 1 or not header.cells[0].equals_no_case_ascii(heading) {
     fail header.mistake("the columns must be \"material\" and \"{heading}\"")
   }
 
-  rows.map(row => Portion {
-    material: catalog.find(row.name) else fail row.mistake("{row.name} has no analysis"),
-    weight: row.number(0, heading, chemistry.max_grams),
-  })
+  var portions = List<Portion>()
+  for at, row in rows {
+    invariant portions.size == at and every i in 0..at {
+      catalog.has(portions[i].material) and is_same_name(portions[i].material.name, rows[i].name)
+    }
+
+    portions.push(Portion {
+      material: catalog.find(row.name) else fail row.mistake("{row.name} has no analysis"),
+      weight: row.number(0, heading, chemistry.max_grams),
+    })
+  }
+
+  portions
 }

@@ -2,7 +2,7 @@
 import cli
 import io
 import system
-import ./inputs { Catalog }
+import ./inputs { Catalog, is_same_name }
 import ./matching { Target }
 import ./oxides { Oxide, Tolerance, oxide_count }
 import ./sheet
@@ -49,14 +49,40 @@ fn read_file<T: Owned>(file: cli.File, parse: fn(Str) -> T fails inputs.Mistake)
 
 // A misspelled name is refused, or the material that she meant would stay in the blend.
 fn read_exclusions(names: [Text], catalog: Catalog) -> List<Text> {
+  claim succeeds == every name in names { catalog.find(name) is not none }
+  claim if succeeds {
+    result.size == names.size
+      and every i in 0..names.size { catalog.find(names[i])?.name == result[i] }
+  }
+
   names.map(
     name => catalog.find(name)?.name else fail bad_input("--exclude: {name} has no analysis")
   )
 }
 
+// Each tolerance that's given names an oxide and is used for it, and the others keep their
+// defaults.
+spec fn are_as_given(tolerances: [Tolerance; oxide_count], given: [(Text, Tolerance)]) -> Bool {
+  are_used = every pair in given {
+    Oxide.from_symbol(pair.0) is some(oxide) and tolerances[Int(oxide)] == pair.1
+  }
+
+  are_used and every oxide in Oxide.all {
+    tolerances[Int(oxide)] == oxide.default_tolerance
+      or any pair in given { Oxide.from_symbol(pair.0) == oxide }
+  }
+}
+
 fn read_tolerances(given: [(Text, Tolerance)]) -> [Tolerance; oxide_count] {
+  claim if succeeds { are_as_given(result, given) }
+
   var tolerances = matching.default_tolerances(), seen = Set<Oxide>()
-  for (symbol, tolerance) in given {
+  for at, (symbol, tolerance) in given {
+    invariant are_as_given(tolerances, given[..at])
+    invariant every pair in given[..at] {
+      Oxide.from_symbol(pair.0) is some(named) and seen.has(named)
+    }
+
     oxide = Oxide.from_symbol(symbol)
       else fail bad_input("--tolerance: {symbol} isn't one of {oxides.symbols()}")
     if not seen.add(oxide) { fail bad_input("--tolerance: {oxide.symbol} is given twice") }
@@ -67,6 +93,22 @@ fn read_tolerances(given: [(Text, Tolerance)]) -> [Tolerance; oxide_count] {
 }
 
 fn read_job(options: Options) -> Job {
+  claim if succeeds {
+    result.batch == options.batch
+      and result.step == options.step
+      and are_as_given(result.target.tolerances, options.tolerance)
+  }
+
+  claim if succeeds { inputs.has_no_repeats(result.stock) }
+
+  // A material in stock is excluded exactly when an `--exclude` names it, whatever the capitals.
+  claim if succeeds {
+    every jar in result.stock {
+      result.excluded.has(jar.material.name)
+        == any name in options.exclude { is_same_name(name, jar.material.name) }
+    }
+  }
+
   catalog = read_file(options.analyses, text => inputs.read_analyses(text))
   original = read_file(options.recipe, text => inputs.read_portions(text, "parts", catalog))
   Job {

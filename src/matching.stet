@@ -8,6 +8,8 @@ import ./oxides { Oxide, Tolerance, oxide_count }
 pub data Target { original: List<Portion>, tolerances: [Tolerance; oxide_count] }
 
 pub fn default_tolerances() -> [Tolerance; oxide_count] {
+  claim every oxide in Oxide.all { result[Int(oxide)] == oxide.default_tolerance }
+
   var tolerances: [Tolerance; oxide_count] = [1; oxide_count]
   for oxide in Oxide.all { tolerances[Int(oxide)] = oxide.default_tolerance }
   tolerances
