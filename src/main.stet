@@ -139,6 +139,25 @@ fn run(options: Options) -> Outcome {
 }
 
 fn main() -> u8 {
+  // Apart from the help, all that's printed is the sheet of the blend for these options.
+  claim never uses Console except [cli.read, cli.report, io.write_stdout]
+  claim before io.write_stdout(printed) {
+    any cli.read<Options>(_, _, _, _, _) returned options {
+      any sheet.render(job, substitute) returned text {
+        printed == text.bytes
+          and read_job(options) returned job
+          and Job.rebuild(job) returned substitute
+      }
+    }
+  }
+
+  // Apart from the help, it reports success only for a match whose sheet was written.
+  claim if result == 0 {
+    cli.report called
+      or (io.write_stdout returned _
+        and any Job.rebuild(_) returned substitute { substitute.is_match() })
+  }
+
   options = cli.read<Options>("glaze", reject_repeats: true) catch e { return cli.report(e) }
   outcome = run(options) catch failure {
     return io.report(failure.outcome.exit_code, "glaze: {system.unquoted_line(failure.message)}")

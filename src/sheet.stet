@@ -1,12 +1,14 @@
 // Words the result for the potter.
 import printf
 import unicode
-import ./chemistry { Grams, Portion, Thousandths, firing_loss, unity }
+import ./chemistry { Grams, Portion, Thousandths, firing_loss, oxide_in, unity }
 import ./expansion
 import ./oxides { Oxide }
 import ./substitution { Job, Obstacle, Substitute }
 
 pub fn render(job: Job, substitute: Substitute) -> Text {
+  claim result.starts_with(if substitute.is_match() { "MATCH" } else { "NO MATCH" })
+
   [
     verdict(substitute) + cautions(job, substitute.portions),
     weighing(job, substitute.portions),
@@ -16,6 +18,8 @@ pub fn render(job: Job, substitute: Substitute) -> Text {
 }
 
 fn verdict(substitute: Substitute) -> Text {
+  claim result.starts_with(if substitute.is_match() { "MATCH" } else { "NO MATCH" })
+
   if substitute.is_match() {
     return "MATCH: as weighed, this blend meets every oxide tolerance.\n"
   }
@@ -26,21 +30,46 @@ fn verdict(substitute: Substitute) -> Text {
   "{line}A blend matches before rounding, so try a finer scale or a larger batch.\n"
 }
 
-// A poison is worth knowing about even in an amount that's within its tolerance.
-fn cautions(job: Job, portions: [Portion]) -> Text {
-  var lines = ""
-  for oxide in [Oxide.lead, Oxide.barium] {
-    if unity(job.target.original, oxide) > 0.0 { continue }
-    for portion in portions {
-      if portion.weight == 0 or portion.material.yield_of(oxide) == 0 { continue }
-      name = printf.replace_control_chars(portion.material.name)
-      lines.add(
-        "CAUTION: {name} brings in {oxide.name} ({oxide.symbol}), which the old glaze doesn't have.\n"
-      )
+// A poison is worth knowing about even in an amount that's within its tolerance. Returns each one
+// that the old glaze lacks, with the position of a material that brings it in.
+fn new_poisons(original: [Portion], portions: [Portion]) -> List<(Oxide, Int)> {
+  claim every oxide in Oxide.all {
+    is_new_poison = (oxide is :lead | :barium) and oxide_in(original, oxide) == 0
+    every at, portion in portions {
+      result.has((oxide, at)) == (is_new_poison and oxide_in([portion], oxide) > 0)
     }
   }
 
-  lines
+  new_sources(:lead, original, portions) + new_sources(:barium, original, portions)
+}
+
+fn new_sources(oxide: Oxide, original: [Portion], portions: [Portion]) -> List<(Oxide, Int)> {
+  claim every pair in result { pair.0 == oxide }
+  claim every at, portion in portions {
+    result.has((oxide, at)) == (oxide_in(original, oxide) == 0 and oxide_in([portion], oxide) > 0)
+  }
+
+  var sources = List<(Oxide, Int)>()
+  if chemistry.amount_of(original, oxide) != 0 { return sources }
+  for at, portion in portions {
+    invariant every pair in sources { pair.0 == oxide and pair.1 < at }
+    invariant every i in 0..at {
+      sources.has((oxide, i)) == (oxide_in([portions[i]], oxide) > 0)
+    }
+
+    if portion.weight > 0 and portion.material.yield_of(oxide) > 0 { sources.push((oxide, at)) }
+  }
+
+  sources
+}
+
+fn cautions(job: Job, portions: [Portion]) -> Text {
+  new_poisons(job.target.original, portions)
+    .map(((oxide, at)) => {
+      name = printf.replace_control_chars(portions[at].material.name)
+      "CAUTION: {name} brings in {oxide.name} ({oxide.symbol}), which the old glaze doesn't have.\n"
+    })
+    .join("")
 }
 
 // Shows as many decimals as the scale does, which loses nothing from a whole number of its steps.
