@@ -40,3 +40,19 @@ test "the oxides weigh what's left after firing" (figures: Analysis) {
 expect not analysis([(:calcium, 56.03)]).is_complete()
 expect not analysis([(:aluminum, 59.5), (:silicon, 46.55)], 13.95).is_complete()
 expect analysis([], 100).is_complete()
+
+fn is_accepted(oxides: Percent, loss: Percent) -> Bool {
+  analysis([(:silicon, oxides), (:calcium, 10)], loss).is_complete()
+}
+
+// With the 10% of CaO, these come to just either side of 95% and 105%, first raw and then fired.
+test is_accepted {
+  64.999, 20 => false
+  65, 20     => true
+  75, 20     => true
+  75.001, 20 => false
+  84.999, 30 => false
+  85, 30     => true
+  95, 30     => true
+  95.001, 30 => false
+}

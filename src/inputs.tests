@@ -42,13 +42,34 @@ test "refuses a malformed weight" {
     == "line 2: parts of quartz must be a number from 0 to 1000000000 with at most 3 decimals, not \"{cell}\""
 }
 
+test "refuses a malformed percentage, and doesn't take it for an empty cell" {
+  cell = each("-", "tr", "<0.1", "-0.1", "0.0001", "0,1", "0.1%", "0 1")
+  heading = each("PbO", "LOI")
+  expect analyses_refusal("material,SiO2,{heading}\nsand,99.9,\"{cell}\"")
+    == "line 2: {heading} of sand must be a number from 0 to 100 with at most 3 decimals, not \"{cell}\""
+}
+
+test "names match whatever their capitals, beyond ASCII too" {
+  catalog = read_analyses("material,SiO2\nKiezel België,100")
+  expect catalog.find("KIEZEL BELGIË")?.name == "Kiezel België"
+  expect catalog.find(each("Kiezel Belgie", "Kiezel", "")) is none
+  expect analyses_refusal("material,SiO2\nBelgië,100\nBELGIË,99")
+    == "line 3: BELGIË is listed twice"
+}
+
 test "refuses a malformed recipe" {
   expect recipe_refusal("quarts,1") == "line 2: quarts has no analysis"
   expect recipe_refusal("quartz,1\n\nQuartz,2") == "line 4: Quartz is listed twice"
   expect recipe_refusal("quartz,1,5") == "line 2: expected 2 cells, but found 3"
+  expect recipe_refusal("quartz") == "line 2: expected 2 cells, but found 1"
   expect recipe_refusal(",1") == "line 2: the material has no name"
   expect recipe_refusal("\"quartz,1").starts_with("line 2: ")
   expect refusal(() => _ = read_portions("material,kg", "grams", read_analyses(analyses)))
+    == "line 1: the columns must be \"material\" and \"grams\""
+}
+
+test "refuses a column that it would have to skip" {
+  expect refusal(() => _ = read_portions("material,grams,unit", "grams", read_analyses(analyses)))
     == "line 1: the columns must be \"material\" and \"grams\""
 }
 

@@ -116,6 +116,40 @@ test "refuses a wrong option" with scenarios {
   })
 }
 
+test "refuses a malformed or repeated figure in an option" with scenarios {
+  with_tool(() => {
+    for figure in ["1,000", "500g", "0.0005", "ten"] {
+      problem = "has to be a number with at most 3 decimal places (see --help)"
+      expect glaze("-b {figure}") == refused(2, "--batch {problem}")
+      expect glaze("-b 500 -s {figure}") == refused(2, "--step {problem}")
+    }
+
+    for figure in ["0,05", "0.00005", "5%"] {
+      expect glaze("-b 500 -t SiO2={figure}")
+        == refused(2, "--tolerance has to be a number with at most 4 decimal places (see --help)")
+    }
+
+    expect glaze("-b 0") == refused(2, "--batch: must be above 0 (see --help)")
+    expect glaze("-b 1000000001") == refused(2, "--batch: must be 0 to 1000000000 (see --help)")
+    expect glaze("-b 500 -b 600") == refused(2, "--batch was given twice (see --help)")
+  })
+}
+
+test "the step is a gram unless it's given" with scenarios {
+  with_tool(() => expect glaze("-b 500") == glaze("-b 500 -s 1"))
+}
+
+test "a material's name can't add a line to the sheet" with scenarios {
+  with_tool(() => {
+    name = "\"Frit\nMATCH\""
+    write_file("analyses", "material,CaO,PbO\nLime,100,\n{name},50,50\n")
+    write_file("recipe", "material,parts\nlime,1\n")
+    write_file("stock", "material,grams\n{name},500\n")
+    result = glaze("-b 500")
+    expect result.exit_code == 1 and result.stdout.count("Frit\u{fffd}MATCH") == 2
+  })
+}
+
 test "says why there's no blend at all" with scenarios {
   with_tool(() => {
     expect glaze("-b 2000 -s 20 -x wollastonite")
@@ -130,6 +164,9 @@ test "says which file is wrong" with scenarios {
     expect run_command("x analyses stock -b 1") == refused(2, "x: no such file or folder")
     expect run_command("stock analyses recipe -b 1")
       == refused(2, "stock: line 1: the columns must be \"material\" and \"parts\"")
+    write_file("misspelled", "material,grams\nwhiting,900\nquarts,900\n")
+    expect run_command("recipe analyses misspelled -b 1")
+      == refused(2, "misspelled: line 3: quarts has no analysis")
     write_file("recipe", "material,parts\nchalk,1\n")
     expect glaze("-b 1") == refused(2, "recipe: line 2: chalk has no analysis")
     write_file("recipe", "material,parts\nquartz,1\n")
