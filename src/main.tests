@@ -75,6 +75,20 @@ test "says what a large change in expansion may do" with scenarios {
   })
 }
 
+// Lime expands by 130 and magnesia by 60, so 3% less takes 5.57% magnesia by moles, or 4.07% by
+// weight.
+test "a change in expansion gets a word only above 3%" with scenarios {
+  with_tool(() => {
+    write_file("analyses", "material,CaO,MgO\nLime,100,\nMagnesia,,100\n")
+    write_file("recipe", "material,parts\nlime,1\n")
+    write_file("stock", "material,grams\nlime,960\nmagnesia,40\n")
+    expect glaze("-b 1000").stdout.ends_with("130.0 old, 126.2 new, change -3.8.\n")
+    write_file("stock", "material,grams\nlime,959\nmagnesia,41\n")
+    expect glaze("-b 1000").stdout
+      .ends_with("change -3.9.\nThe new glaze is more likely to shiver.\n")
+  })
+}
+
 test "says when the scale is what prevents a match" with scenarios {
   with_tool(() => {
     hint = "\nA blend matches before rounding, so try a finer scale or a larger batch.\n"
