@@ -60,6 +60,20 @@ test "a blend that isn't a match is pruned too" {
   expect substitute.weights() == [1000, 0] and substitute.misses == [:tin]
 }
 
+// In this batch, a tolerance of tin is about 6.5 g.
+test "pruning takes a missed oxide at most half a tolerance further" {
+  original: List<(Sample, Grams)> = [(:wollastonite, 90), (:tin_oxide, 10)]
+  expect job(original, [(:wollastonite, 5000), (:tin_oxide, 3)]).rebuild().weights() == [1000, 0]
+  expect job(original, [(:wollastonite, 5000), (:tin_oxide, 4)]).rebuild().weights() == [996, 4]
+}
+
+// Without the dolomite, MgO would be off by 1.03 tolerances, and with the 8 g it's off by 0.78.
+test "pruning a blend that isn't a match takes no other oxide out of tolerance" {
+  original: List<(Sample, Grams)> = [(:wollastonite, 88), (:dolomite, 3), (:tin_oxide, 9)]
+  substitute = job(original, [(:wollastonite, 5000), (:dolomite, 8)]).rebuild()
+  expect substitute.weights() == [992, 8] and substitute.misses == [:tin]
+}
+
 test "gum isn't used to pad the batch" {
   var padded = job([(:wollastonite, 1)], [(:wollastonite, 999)])
   padded.stock.push(Portion {
@@ -103,4 +117,15 @@ test "finds a match on a coarse scale" (parts: [Few; 9], errors: [Few; 9]) {
   if total == 0 { return }
   coarse = job(original, Sample.all.map(sample => (sample, Grams(100))), Weight(total))
   if coarse.target.misses(recipe(whole)).is_empty() { expect coarse.rebuild().is_match() }
+}
+
+type Spare = Int where 0 <= it <= 300
+
+// The shelf has only just enough of what the old recipe uses, apart from what's in `spare`.
+test "finds a match when the old recipe can be weighed" (parts: [Part; 9], spare: [Spare; 9]) {
+  original = List.filled_by(9, at => (Sample.all[at], Grams(parts[at])))
+  stock = List.filled_by(9, at => (Sample.all[at], Grams(parts[at] + spare[at])))
+  if chemistry.flux_amount(recipe(original)) == 0 { return }
+  substitute = job(original, stock, Weight(parts.sum())).rebuild()
+  expect substitute.is_match() and not substitute.is_scale_too_coarse
 }
