@@ -79,6 +79,7 @@ test "refuses malformed analyses" {
   expect analyses_refusal("material,Si02")
     .starts_with("line 1: \"Si02\" isn't LOI or one of Li2O, ")
   expect analyses_refusal("material,CaO,cao") == "line 1: there are two columns for cao"
+  expect analyses_refusal("material,LOI,loi") == "line 1: there are two columns for loi"
   expect analyses_refusal("material,CaO\nlime,101")
     == "line 2: CaO of lime must be a number from 0 to 100 with at most 3 decimals, not \"101\""
   expect analyses_refusal("material,CaO\nwhiting,56.03")

@@ -60,6 +60,14 @@ test "a blend that isn't a match is pruned too" {
   expect substitute.weights() == [1000, 0] and substitute.misses == [:tin]
 }
 
+// Quartz would thin out the flux, and so bring the tin a little closer, at a greater cost in
+// silica.
+test "with no match, other oxides aren't spoiled for the sake of the worst" {
+  shelf: List<(Sample, Grams)> = [(:wollastonite, 5000), (:tin_oxide, 40), (:quartz, 5000)]
+  substitute = job([(:wollastonite, 90), (:tin_oxide, 10)], shelf).rebuild()
+  expect substitute.weights() == [960, 40, 0] and substitute.misses == [:tin]
+}
+
 // In this batch, a tolerance of tin is about 6.5 g.
 test "pruning takes a missed oxide at most half a tolerance further" {
   original: List<(Sample, Grams)> = [(:wollastonite, 90), (:tin_oxide, 10)]
