@@ -87,10 +87,7 @@ pub proof fn oxides_weigh_what_is_left(analysis: Analysis, yields: [Attomoles; o
   spec weight = Oxide.all.sum(oxide => yields[Int(oxide)] * oxide.molar_mass.units)
   claim (weight - gram / 100_000 * (100_000 - analysis.loss.units)).abs() <= gram / 1_000_000
 
-  total = analysis.percents.sum(percent => percent.units)
-  left = gram / 100_000 * (100_000 - analysis.loss.units)
   first_oxides_weigh_their_share(analysis, yields, oxide_count)
-  prove (weight - left).abs() * total <= oxide_count * 300_000 * total
 }
 
 pub fn Material.yield_of(self, oxide: Oxide) -> Attomoles { @yields[Int(oxide)] }

@@ -44,6 +44,7 @@ pub fn Target.accepts(self, blend: [Portion], oxide: Oxide) -> Bool {
 // The oxides that are outside their tolerances. A blend is a match if there are none.
 pub fn Target.misses(self, blend: [Portion]) -> List<Oxide> {
   claim every oxide in Oxide.all { result.has(oxide) == not @is_met(blend, oxide) }
+  claim result.is_empty() == every oxide in Oxide.all { @is_met(blend, oxide) }
 
   var missed = List<Oxide>()
   for at, oxide in Oxide.all {

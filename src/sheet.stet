@@ -53,9 +53,6 @@ fn new_sources(oxide: Oxide, original: [Portion], portions: [Portion]) -> List<(
   if chemistry.amount_of(original, oxide) != 0 { return sources }
   for at, portion in portions {
     invariant every pair in sources { pair.0 == oxide and pair.1 < at }
-    invariant every i in 0..at {
-      sources.has((oxide, i)) == (oxide_in([portions[i]], oxide) > 0)
-    }
 
     if portion.weight > 0 and portion.material.yield_of(oxide) > 0 { sources.push((oxide, at)) }
   }

@@ -123,9 +123,6 @@ pub fn Job.rebuild(self) -> Substitute {
   portions = @weigh(steps)
   if chemistry.flux_amount(portions) == 0 { fail Obstacle.unsolved }
   misses = @target.misses(portions)
-
-  // A match is exactly an empty list, since any oxide that's in the list is missed.
-  prove if misses.first() is some(oxide) { not @target.is_met(portions, oxide) }
   if misses.is_empty() and not (has_enough_flux(@target.original) and has_enough_flux(portions)) {
     fail Obstacle.unsolved
   }

@@ -20,12 +20,8 @@ proof fn first_oxides_weigh_their_share(
     oxide = Oxide.all[count - 1]
     part = yields[count - 1] * oxide.molar_mass.units
     prove Int(oxide) == count - 1 and analysis.leaves(oxide, yields[count - 1])
-    prove (part * total - analysis.percents[count - 1].units * left).abs() <= 300_000 * total by {
-      cases oxide
-    }
+    prove (part * total - analysis.percents[count - 1].units * left).abs() <= 300_000 * total
 
-    prove weight
-      == Oxide.all[..count - 1].sum(each => yields[Int(each)] * each.molar_mass.units) + part
     prove share
       == analysis.percents[..count - 1].sum(percent => percent.units)
         + analysis.percents[count - 1].units
@@ -47,25 +43,15 @@ proof fn ratio_barely_moves(
   claim flux > 0
   claim (amount * rounded_flux - rounded * flux).abs() * 1_000_000 <= flux * rounded_flux
 
+  // The left side is error * rounded_flux - rounded * (the flux's error). The second term is the
+  // larger, and comes to at most 0.45 of the right side.
   error = amount - scale * rounded
-  flux_error = flux - scale * rounded_flux
   slack = scale * weight
-  prove slack * 1_000_000_000_000 <= scale * rounded_flux
-  prove flux > 0 and 500_000_000_000 * slack <= flux
-  prove amount * rounded_flux - rounded * flux == error * rounded_flux - rounded * flux_error
   prove 2 * (error * rounded_flux).abs() <= slack * rounded_flux
-  prove 2 * (rounded * flux_error).abs() <= 9 * slack * rounded
-  prove slack * rounded <= 100_000 * slack * rounded_flux
-  prove 500_000_000_000 * slack * rounded_flux <= flux * rounded_flux
 }
 
 proof fn amount_is_bounded(recipe: [Portion], oxide: Oxide) {
   claim 0 <= oxide_in(recipe, oxide) <= weight_of(recipe) * (attomoles_per_mole / 10)
 
-  if recipe.last() is some(last) {
-    amount_is_bounded(recipe[..recipe.size - 1], oxide)
-    prove 0
-      <= last.weight.units * last.material.yields[Int(oxide)]
-      <= last.weight.units * (attomoles_per_mole / 10)
-  }
+  if recipe.last() is some(last) { amount_is_bounded(recipe[..recipe.size - 1], oxide) }
 }
