@@ -353,3 +353,69 @@ test "the least trace of a poison gets a caution" with scenarios {
   ash = Jar { name: "ash", percents, loss: 99.999, grams: 1 }
   with_tool(() => expect run_checked(Request { jars: [lime, ash], step: 1, step_count: 100 }) == 0)
 }
+
+const studio_analyses = """
+  material,Na2O,K2O,MgO,CaO,SrO,Al2O3,B2O3,SiO2,TiO2,P2O5,Fe2O3,MnO,CoO,LOI
+  Potash feldspar,2.7,11.8,,0.3,,18.4,,66.3,,,0.1,,,0.4
+  Colemanite,,,2,27,1,,40,5,,,,,,25
+  Delft frit,7.2,2.3,1.2,11.8,,7.5,13.5,56.5,,,,,,
+  Bone ash,,,,55.8,,,,,,42.4,,,,1.8
+  Bentonite,3,1,2,1,,20,,59,,,3.5,,,10.5
+  Ball clay,0.3,2.3,0.4,0.3,,29,,55,1.2,,1.1,,,10.4
+  Quartz,,,,,,0.1,,99.7,,,,,,0.2
+  Whiting,,,0.3,55.8,,,,,,,,,,43.9
+  Rutile,,,,,,,,,90,,10,,,
+  Red iron,,,,,,,,3,,,95,,,2
+  Manganese,,,,,,,,,,,,81.6,,18.4
+  Cobalt carbonate,,,,,,,,,,,,,63,37
+  Dolomite,,,21.7,30.5,,,,,,,,,,47.8
+  Calcium borate frit,,,,27,,5,50,18,,,,,,
+  Kaolin,0.1,1.6,0.3,0.1,,37.2,,47.3,,,0.7,,,12.7
+  Wood ash,1,10,5,35,,2,,12,,4,1,1.5,,28.5
+  Cobalt oxide,,,,,,,,,,,,,93.35,6.65
+  Nepheline syenite,10.5,4.7,,0.4,,23.6,,60.2,,,0.1,,,0.5
+  Soda ash,58.5,,,,,,,,,,,,,41.5
+  """
+
+// Returns the exit code for a recipe and a stock of those materials, given without their headers.
+fn in_studio(recipe: Str, stock: Str, options: Str) -> Int {
+  write_file("analyses", studio_analyses)
+  write_file("recipe", "material,parts\n{recipe}")
+  write_file("stock", "material,grams\n{stock}")
+  glaze(options).exit_code
+}
+
+// Partway through this one, all of the solver's costs tie.
+test "finds a match when many blends are equally good" with scenarios {
+  recipe = """
+    Potash feldspar,1390
+    Colemanite,604
+    Delft frit,474
+    Bone ash,199
+    Bentonite,2320
+    """
+
+  stock = """
+    Ball clay,1574
+    Quartz,5000
+    Whiting,139
+    Bentonite,2330
+    Rutile,5000
+    Red iron,2454
+    Manganese,5000
+    Cobalt carbonate,698
+    Dolomite,5000
+    Potash feldspar,1400
+    Calcium borate frit,5000
+    Delft frit,5000
+    Bone ash,316
+    Kaolin,5000
+    Wood ash,5000
+    Cobalt oxide,5000
+    Nepheline syenite,5000
+    Soda ash,5000
+    Colemanite,600
+    """
+
+  with_tool(() => expect in_studio(recipe, stock, "-b 5000 -s 10") == 0)
+}
