@@ -1,3 +1,4 @@
+import random
 import ./samples { is_near }
 
 fn at_most(take factors: List<F64>, bound: F64) -> Constraint { Constraint { factors, bound } }
@@ -40,4 +41,25 @@ test "agrees with trying every corner" (rows: [(Small, Small, Small); 5], costs:
 
 fn is_feasible(edges: [(F64, F64, F64)], x: F64, y: F64) -> Bool {
   edges.all(((a, b, c)) => a * x + b * y <= c + 1e-6)
+}
+
+// The constraints are built around a point that meets them all. Like a blend's, they differ in
+// scale, and many of the costs tie.
+test "finds values whenever there are some" (seed: u64, cost_range: Cost) {
+  var rng = random.new(seed)
+  point = List.filled_by(15, _ => F64(rng.below(2) * rng.below(10)))
+  constraints = List.filled_by(40, _ => {
+    scale = F64(10).powi(rng.below(5) - 2)
+    factors = point.map(_ => scale * F64(rng.below(19) - 9))
+    at_most(factors, weighted_sum(factors, point) + scale * F64(rng.below(4)))
+  })
+
+  costs = point.map(_ => F64(rng.below(cost_range + 1)))
+  values = minimize(costs, constraints) else panic("the point meets the constraints")
+  expect constraints.all(row => weighted_sum(row.factors, values) <= row.bound + 1e-6)
+  expect weighted_sum(costs, values) <= weighted_sum(costs, point) + 1e-3
+}
+
+fn weighted_sum(factors: [F64], values: [F64]) -> F64 {
+  List.filled_by(values.size, at => factors[at] * values[at]).sum()
 }
