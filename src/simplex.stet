@@ -7,6 +7,9 @@ pub data Constraint { factors: List<F64>, bound: F64 }
 // Anything this small is taken for rounding error.
 const noise = 1e-9
 
+// Enough to tell two costs apart from noise, and too little to change which values are cheap.
+const nudge = 1e-6
+
 // Each row defines a basic variable as its bound minus its factors times the columns' variables,
 // which are all 0. Variables are numbered with the caller's first, and then each row's slack.
 type Tableau {
@@ -17,7 +20,7 @@ type Tableau {
 }
 
 // Returns the nonnegative values of least cost that meet the constraints. Returns none if there are
-// no such values, or if rounding error or a cycle keeps it from finding them.
+// no such values, or if rounding error keeps it from finding them.
 pub fn minimize(take costs: List<F64>, take constraints: List<Constraint>) -> List<F64>? {
   require costs.all(cost => cost >= 0.0)
   require constraints.all(constraint => constraint.factors.size == costs.size)
@@ -31,12 +34,19 @@ pub fn minimize(take costs: List<F64>, take constraints: List<Constraint>) -> Li
   }
 
   // A solution usually takes fewer pivots than there are rows and columns.
-  for _ in 0..=20 * (tableau.rows.size + count) {
+  usual = tableau.rows.size + count
+  for pivots in 1..=20 * usual + 1 {
     row = tableau.most_violated_row() else return tableau.values()
+    if pivots % usual == 0 { tableau.break_ties() }
     tableau.pivot(row, try tableau.entering_column(row))
   }
 
   none
+}
+
+// While costs tie, a pivot makes no progress, and the pivots can go round in a circle.
+fn Tableau.break_ties(edit self) {
+  for column, edit cost in @costs { cost += nudge * F64(column + 2).sqrt() }
 }
 
 fn Tableau.most_violated_row(self) -> Size? {
