@@ -419,3 +419,30 @@ test "finds a match when many blends are equally good" with scenarios {
 
   with_tool(() => expect in_studio(recipe, stock, "-b 5000 -s 10") == 0)
 }
+
+// There's only one blend, which isn't a match.
+test "prints a sheet when the batch takes all of the stock" with scenarios {
+  stock = """
+    Potash feldspar,3132
+    Colemanite,973
+    Delft frit,3
+    Bone ash,19
+    Bentonite,8
+    Ball clay,4288
+    Quartz,3355
+    Whiting,8
+    Rutile,3
+    Red iron,1791
+    Manganese,9
+    Cobalt carbonate,17
+    Dolomite,17
+    Calcium borate frit,16
+    Kaolin,4201
+    Wood ash,3943
+    Cobalt oxide,738
+    Nepheline syenite,16
+    Soda ash,13
+    """
+
+  with_tool(() => expect in_studio("Kaolin,45\nQuartz,5\nDelft frit,78", stock, "-b 22550") == 1)
+}
