@@ -43,15 +43,17 @@ fn is_feasible(edges: [(F64, F64, F64)], x: F64, y: F64) -> Bool {
   edges.all(((a, b, c)) => a * x + b * y <= c + 1e-6)
 }
 
+type Room = Int where 0 <= it <= 3
+
 // The constraints are built around a point that meets them all. Like a blend's, they differ in
-// scale, and many of the costs tie.
-test "finds values whenever there are some" (seed: u64, cost_range: Cost) {
+// scale, many of the costs tie, and with no room, that point is the only one.
+fn expect_solved(seed: u64, cost_range: Cost, room: Room) {
   var rng = random.new(seed)
   point = List.filled_by(15, _ => F64(rng.below(2) * rng.below(10)))
   constraints = List.filled_by(40, _ => {
     scale = F64(10).powi(rng.below(5) - 2)
     factors = point.map(_ => scale * F64(rng.below(19) - 9))
-    at_most(factors, weighted_sum(factors, point) + scale * F64(rng.below(4)))
+    at_most(factors, weighted_sum(factors, point) + scale * F64(rng.below(room + 1)))
   })
 
   costs = point.map(_ => F64(rng.below(cost_range + 1)))
@@ -59,6 +61,13 @@ test "finds values whenever there are some" (seed: u64, cost_range: Cost) {
   expect constraints.all(row => weighted_sum(row.factors, values) <= row.bound + 1e-6)
   expect weighted_sum(costs, values) <= weighted_sum(costs, point) + 1e-3
 }
+
+test "finds values whenever there are some" (seed: u64, cost_range: Cost, room: Room) {
+  for offset in 0..50 { expect_solved(seed +% u64(offset), cost_range, room) }
+}
+
+// Rounding error leaves this one 5e-9 outside a constraint that no pivot can mend.
+test "finds the only values that there are" { expect_solved(1_678_982_016_768_046_867, 1, 3) }
 
 fn weighted_sum(factors: [F64], values: [F64]) -> F64 {
   List.filled_by(values.size, at => factors[at] * values[at]).sum()
