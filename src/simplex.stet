@@ -7,6 +7,9 @@ pub data Constraint { factors: List<F64>, bound: F64 }
 // Anything this small is taken for rounding error.
 const noise = 1e-9
 
+// Over many pivots, rounding error can add up to this much in a bound, or more with large factors.
+const drift = 1e-6
+
 // Enough to tell two costs apart from noise, and too little to change which values are cheap.
 const nudge = 1e-6
 
@@ -38,11 +41,18 @@ pub fn minimize(take costs: List<F64>, take constraints: List<Constraint>) -> Li
   for pivots in 1..=20 * usual + 1 {
     row = tableau.most_violated_row() else return tableau.values()
     if pivots % usual == 0 { tableau.break_ties() }
-    tableau.pivot(row, try tableau.entering_column(row))
+    match tableau.entering_column(row) {
+      some(column) => tableau.pivot(row, column)
+      none if tableau.rows[row].is_nearly_met() => tableau.rows[row].bound = 0.0
+      none => return none
+    }
   }
 
   none
 }
+
+// Where only one solution fits, rounding error can be enough to put it outside.
+fn Constraint.is_nearly_met(self) -> Bool { -@bound <= drift + noise * (@factors.max() else 0.0) }
 
 // While costs tie, a pivot makes no progress, and the pivots can go round in a circle.
 fn Tableau.break_ties(edit self) {

@@ -58,7 +58,11 @@ fn expect_solved(seed: u64, cost_range: Cost, room: Room) {
 
   costs = point.map(_ => F64(rng.below(cost_range + 1)))
   values = minimize(costs, constraints) else panic("the point meets the constraints")
-  expect constraints.all(row => weighted_sum(row.factors, values) <= row.bound + 1e-6)
+  for row in constraints {
+    scale = row.factors.sum(factor => factor.abs())
+    expect weighted_sum(row.factors, values) <= row.bound + 1e-6 * scale
+  }
+
   expect weighted_sum(costs, values) <= weighted_sum(costs, point) + 1e-3
 }
 
@@ -66,8 +70,13 @@ test "finds values whenever there are some" (seed: u64, cost_range: Cost, room: 
   for offset in 0..50 { expect_solved(seed +% u64(offset), cost_range, room) }
 }
 
-// Rounding error leaves this one 5e-9 outside a constraint that no pivot can mend.
-test "finds the only values that there are" { expect_solved(1_678_982_016_768_046_867, 1, 3) }
+// Rounding error leaves these 5e-9 and 1.5e-6 outside a constraint that no pivot can mend.
+test "finds the only values that there are" {
+  expect_solved(1_678_982_016_768_046_867, 1, 3)
+  for offset in 0..50 {
+    expect_solved(15_369_061_655_031_209_569 + u64(offset), 3, 0)
+  }
+}
 
 fn weighted_sum(factors: [F64], values: [F64]) -> F64 {
   List.filled_by(values.size, at => factors[at] * values[at]).sum()
