@@ -375,6 +375,9 @@ const studio_analyses = """
   Cobalt oxide,,,,,,,,,,,,,93.35,6.65
   Nepheline syenite,10.5,4.7,,0.4,,23.6,,60.2,,,0.1,,,0.5
   Soda ash,58.5,,,,,,,,,,,,,41.5
+  Wollastonite,,,0.6,46,,0.5,,51,,,0.3,,,1.6
+  Soda feldspar,9.8,0.6,,1.5,,19,,68.5,,,0.1,,,0.5
+  Alumina hydrate,,,,,,65.4,,,,,,,,34.6
   """
 
 // Returns the exit code for a recipe and a stock of those materials, given without their headers.
@@ -445,4 +448,22 @@ test "prints a sheet when the batch takes all of the stock" with scenarios {
     """
 
   with_tool(() => expect in_studio("Kaolin,45\nQuartz,5\nDelft frit,78", stock, "-b 22550") == 1)
+}
+
+// The old recipe is itself 200 whole grams of what's in stock.
+test "finds a match when a gram of cobalt is many tolerances" with scenarios {
+  recipe = "Cobalt oxide,5\nWhiting,55\nBentonite,92\nNepheline syenite,21\nWollastonite,27"
+  stock = """
+    Wollastonite,5000
+    Bentonite,5000
+    Cobalt oxide,5000
+    Nepheline syenite,42
+    Soda feldspar,5000
+    Alumina hydrate,62
+    Whiting,5000
+    Red iron,54
+    Dolomite,5000
+    """
+
+  with_tool(() => expect in_studio(recipe, stock, "-b 200") == 0)
 }
