@@ -1,3 +1,4 @@
+import random
 import ./samples { Sample, recipe }
 
 fn job(
@@ -136,4 +137,36 @@ test "finds a match when the old recipe can be weighed" (parts: [Part; 9], spare
   if chemistry.flux_amount(recipe(original)) == 0 { return }
   substitute = job(original, stock, Weight(parts.sum())).rebuild()
   expect substitute.is_match() and not substitute.is_scale_too_coarse
+}
+
+fn pure(oxide: Oxide) -> chemistry.Material {
+  chemistry.Material(oxide.symbol, samples.analysis([(oxide, 100)]))
+}
+
+// A gram of a colorant is many tolerances, and the pure oxides give a great many blends that match
+// before rounding. The seeds are fixed because the search is bounded, and misses a few in 10,000.
+test "finds a match when an old recipe with colorants can be weighed" {
+  var rng = random.new(each(0..40))
+  colorants = [Oxide.manganese, :copper, :nickel, :cobalt, :chromium]
+  var original = recipe([(:soda_frit, Grams(10 + rng.below(20)))])
+  for _ in 0..3 {
+    sample = Sample.all[rng.below(Sample.all.size)]
+    original.push(Portion { material: sample.material(), weight: Grams(1 + rng.below(30)) })
+  }
+
+  for _ in 0..2 {
+    colorant = pure(colorants[rng.below(colorants.size)])
+    original.push(Portion { material: colorant, weight: Grams(1 + rng.below(3)) })
+  }
+
+  shelf = Sample.all.map(sample => sample.material()) + Oxide.all.map(oxide => pure(oxide))
+  colored = Job {
+    target: Target { original, tolerances: matching.default_tolerances() },
+    stock: shelf.map(material => Portion { material, weight: 1000 }),
+    excluded: [],
+    batch: original.sum(portion => portion.weight),
+    step: 1,
+  }
+
+  expect colored.rebuild().is_match()
 }
