@@ -65,6 +65,11 @@ pub fn Blender.errors(self, amounts: [F64]) -> List<F64> {
   gaps
 }
 
+// How far a unit of the material moves the oxide that it moves most, in tolerances.
+pub fn Blender.strength(self, material: Size) -> F64 {
+  worst(@effects[material].gaps.map(gap => gap.abs()))
+}
+
 pub fn worst(errors: [F64]) -> F64 { errors.max() else 0.0 }
 
 // Returns each material's share of the closest blend, or none if the solver finds no blend with

@@ -21,6 +21,10 @@ const max_moves = 100
 const tries_to_match = 2000
 const tries_to_prune = 20
 
+// One unlucky weight can have more roundings below it than there are tries. So after this many, the
+// search goes back to the closest blend that it has set aside.
+const tries_before_going_back = 20
+
 // When there's no match, pruning may take an oxide that's already missed this much further off, in
 // tolerances.
 const pruning_allowance = 0.5
@@ -35,6 +39,9 @@ fn Goal.is_met(self, errors: [F64]) -> Bool {
 
   true
 }
+
+// Ranges that are still to be tried. `cost` is that of the blend which they were split from.
+data Branch { ranges: List<Range>, cost: F64 }
 
 // Returns a match if it finds one, and otherwise the closest blend, with as few ingredients as it
 // can. Some material in the batch has to have a flux.
@@ -85,28 +92,32 @@ fn Search.ranges(self, materials: [Int]) -> List<Range> {
 fn Search.attempt(self, materials: [Int], goal: Goal, tries: Size) -> List<Size>? {
   claim if result is some(steps) { @batch.allows(steps) }
 
-  var pending: List<List<Range>> = [@ranges(materials)]
-  for _ in 0..tries {
-    ranges = try pending.pop()
+  var pending: List<Branch> = [Branch { ranges: @ranges(materials), cost: 0.0 }]
+  for tried in 0..tries {
+    if tried % tries_before_going_back == 0 { pending.sort_by(branch => -branch.cost) }
+    ranges = (try pending.pop()).ranges
     shares = @blender.closest(ranges, goal.aim) else continue
-    if not goal.is_met(@blender.errors(shares)) { continue }
+    errors = @blender.errors(shares)
+    if not goal.is_met(errors) { continue }
     steps = @polished(shares, goal.aim)
     if goal.is_met(@errors(steps)) { return steps }
-    pending.append(@branches(ranges, shares))
+    for half in @halves(ranges, shares) {
+      pending.push(Branch { ranges: half, cost: goal.aim.cost(errors) })
+    }
   }
 
   none
 }
 
-// Splits the range of the material that's furthest from a whole step. The nearer half comes last,
+// Splits the range of the material whose rounding does the most harm. The nearer half comes last,
 // so that it's tried first.
-fn Search.branches(self, ranges: [Range], shares: [F64]) -> List<List<Range>> {
+fn Search.halves(self, ranges: [Range], shares: [F64]) -> List<List<Range>> {
   total = F64(@batch.total)
   counts = shares.map(share => share * total)
-  material =
-    counts.find_max_by(count => (count - count.round()).abs()) else panic("a blend has a material")
+  fractions = counts.map(count => (count - count.round()).abs())
+  uneven = List.filled_by(counts.size, at => at).filter(at => fractions[at] >= 1e-6)
+  material = uneven.max_by(at => fractions[at] * @blender.strength(at)) else return []
   count = counts[material]
-  if (count - count.round()).abs() < 1e-6 { return [] }
 
   var below = copy ranges, above = copy ranges
   below[material].high = count.floor() / total

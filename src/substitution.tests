@@ -144,7 +144,7 @@ fn pure(oxide: Oxide) -> chemistry.Material {
 }
 
 // A gram of a colorant is many tolerances, and the pure oxides give a great many blends that match
-// before rounding. The seeds are fixed because the search is bounded, and misses a few in 10,000.
+// before rounding. The seeds are fixed because a bounded search can't promise this of all.
 test "finds a match when an old recipe with colorants can be weighed" {
   var rng = random.new(each(0..40))
   colorants = [Oxide.manganese, :copper, :nickel, :cobalt, :chromium]
