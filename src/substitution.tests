@@ -83,6 +83,19 @@ test "pruning a blend that isn't a match takes no other oxide out of tolerance" 
   expect substitute.weights() == [992, 8] and substitute.misses == [:tin]
 }
 
+// Kaolin in place of the 7 g of quartz leaves no oxide worse off.
+test "with no match, an ingredient is dropped even if the closest blend without it won't do" {
+  original: List<(Sample, Grams)> = [(:kaolin, 33), (:feldspar, 54), (:lime_frit, 44)]
+  shelf: List<(Sample, Grams)> = [
+    (:feldspar, 30),
+    (:quartz, 360),
+    (:kaolin, 5000),
+    (:wollastonite, 5000),
+    (:soda_frit, 5000),
+  ]
+  expect job(original, shelf).rebuild().weights()[1] == 0
+}
+
 test "gum isn't used to pad the batch" {
   var padded = job([(:wollastonite, 1)], [(:wollastonite, 999)])
   padded.stock.push(Portion {
