@@ -183,3 +183,41 @@ test "finds a match when an old recipe with colorants can be weighed" {
 
   expect colored.rebuild().is_match()
 }
+
+// Whether the other blend has every oxide either within its tolerance or closer than this one has.
+fn Job.is_no_worse(self, other: [Portion], portions: [Portion]) -> Bool {
+  chemistry.flux_amount(other) > 0 and Oxide.all.all(oxide => {
+    wanted = chemistry.unity(@target.original, oxide)
+    allowed = 0.9999 * F64(@target.tolerance(oxide))
+    (chemistry.unity(other, oxide) - wanted).abs()
+      <= max(allowed, (chemistry.unity(portions, oxide) - wanted).abs())
+  })
+}
+
+test "no ingredient could give way to another on the sheet at no cost" (seed: u64) {
+  var rng = random.new(seed)
+  shelf = Sample.all.map(sample => sample.material()) + Oxide.all.map(oxide => pure(oxide))
+  var sparse = job([(:soda_frit, 50)], [(:soda_frit, 1000)])
+  for material in shelf.filter(material => material.name != "soda_frit") {
+    if rng.below(5) == 0 {
+      sparse.target.original.push(Portion { material, weight: Grams(rng.below(30)) })
+    }
+
+    if rng.below(2) == 0 {
+      sparse.stock.push(Portion { material, weight: Grams(rng.below(500)) })
+    }
+  }
+
+  portions = sparse.rebuild().portions
+  for from, dropped in portions {
+    for to, kept in portions {
+      weight = dropped.weight + kept.weight
+      if from == to or dropped.weight == 0 or kept.weight == 0 { continue }
+      if weight > sparse.stock[to].weight { continue }
+      var shorter = copy portions
+      shorter[from].weight = 0
+      shorter[to].weight = weight
+      expect not sparse.is_no_worse(shorter, portions)
+    }
+  }
+}
