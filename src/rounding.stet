@@ -37,14 +37,14 @@ pub fn Batch.round(self, shares: [F64]) -> List<Size> {
   steps
 }
 
-// Returns none if the first material has no step to give, or the second is at its limit.
-pub fn Batch.move_step(self, steps: [Size], from: Size, to: Size) -> List<Size>? {
+// Returns none if the first material hasn't that many steps, or the second has no room for them.
+pub fn Batch.move_steps(self, steps: [Size], from: Size, to: Size, count: Size) -> List<Size>? {
   proved require @allows(steps)
   claim if result is some(moved) { @allows(moved) }
 
-  if from == to or steps[from] == 0 or steps[to] == @limits[to] { return none }
+  if from == to or steps[from] < count or steps[to] + count > @limits[to] { return none }
   var moved = copy steps
-  moved[from] -= 1
-  moved[to] += 1
+  moved[from] -= count
+  moved[to] += count
   moved
 }

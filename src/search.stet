@@ -138,8 +138,25 @@ fn Search.pruned(self, start: [Size], goal: Goal) -> List<Size> {
       if steps[material] == 0 { steps = @thinned(steps, [material], goal) }
     }
 
-    if ingredients(steps).size == count { return steps }
+    if ingredients(steps).size == count { steps = @merged(steps, goal) else return steps }
   }
+}
+
+// Gives all of one ingredient's weight to another, if the goal allows that. It may, even when the
+// closest blend without the ingredient puts one oxide too far off for the sake of the rest.
+fn Search.merged(self, steps: [Size], goal: Goal) -> List<Size>? {
+  proved require @batch.allows(steps)
+  claim if result is some(moved) { @batch.allows(moved) }
+
+  used = ingredients(steps)
+  for from in used {
+    for to in used {
+      moved = @batch.move_steps(steps, from, to, steps[from]) else continue
+      if goal.is_met(@errors(moved)) { return moved }
+    }
+  }
+
+  none
 }
 
 // Tries to do without each ingredient in turn, with the help of the extra materials. Returns the
@@ -186,7 +203,7 @@ fn Search.best_move(self, steps: [Size], materials: [Int], aim: Aim) -> List<Siz
   var best: List<Size>? = none, least = aim.cost(@errors(steps))
   for from in materials {
     for to in materials {
-      moved = @batch.move_step(steps, from, to) else continue
+      moved = @batch.move_steps(steps, from, to, 1) else continue
       cost = aim.cost(@errors(moved))
       if cost < least {
         least = cost
