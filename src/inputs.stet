@@ -156,6 +156,15 @@ pub spec fn has_no_repeats(portions: [Portion]) -> Bool {
 
 // Reads a recipe or a stock list, whose only other column has to have this heading.
 pub fn read_portions(text: Str, heading: Str, catalog: Catalog) -> List<Portion> {
+  // No row is left out.
+  claim if succeeds {
+    any read_table(given) returned table {
+      given == text
+        and result.size == table.rows.size
+        and every i in 0..result.size { is_same_name(result[i].material.name, table.rows[i].name) }
+    }
+  }
+
   claim if succeeds { has_no_repeats(result) }
   claim if succeeds {
     every portion in result { catalog.has(portion.material) }

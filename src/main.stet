@@ -99,6 +99,12 @@ fn read_job(options: Options) -> Job {
       and are_as_given(result.target.tolerances, options.tolerance)
   }
 
+  // The old recipe and the stock are just as they were read, whatever is excluded.
+  claim if succeeds {
+    inputs.read_portions(heading: "parts") returned result.target.original
+      and inputs.read_portions(heading: "grams") returned result.stock
+  }
+
   claim if succeeds { inputs.has_no_repeats(result.stock) }
 
   // A material in stock is excluded exactly when an `--exclude` names it, whatever the capitals.
@@ -153,7 +159,7 @@ fn main() -> u8 {
 
   // Apart from the help, it reports success only for a match whose sheet was written.
   claim if result == 0 {
-    cli.report called
+    cli.report returned 0
       or (io.write_stdout returned _
         and any Job.rebuild(_) returned substitute { substitute.is_match() })
   }
