@@ -1,6 +1,15 @@
 # Notes
 
 ## Open questions
+- Should more lead or barium get a caution too? Today only an old glaze with none at all does. If its
+  analysis shows a trace of 0.001% PbO, a blend with 0.8% is a match with no caution, though the sheet
+  prints the old figure as 0.0000. The alternative is a caution whenever the printed figure rises.
+- Should a material that almost burns away be left out, as gum is? One with 99.9% LOI can make up half
+  of a match when the rest of the stock is short, and only the loss in firing shows it. The
+  alternative is a limit on LOI, such as 90%.
+- Is a slower search worth a shorter recipe? About 3 matches in 1,000 had more ingredients than one
+  that was known, at worst five more, even with all of the old recipe in stock. The alternative is to
+  search again from the old recipe's own materials.
 - SPEC.md gives no tolerances. The defaults are a guess at what a potter would accept, and she can
   change each one. Would she rather have Na2O and K2O judged together, as KNaO?
 - SPEC.md names no way to estimate thermal expansion. The program uses Appen's factors, which were
@@ -20,18 +29,23 @@
 - An analysis is refused unless its oxides come to 95 to 105%, either with its LOI (as raw) or without
   it (as fired). The oxides are then scaled to the weight that's left after firing.
 - Weights, parts and percentages have at most 3 decimals, and tolerances 4. A weight is at most
-  1,000,000,000 g. A tolerance is above 0, and a difference that equals it is inside it.
+  1,000,000,000 g. A tolerance is above 0, and a difference that equals it is inside it. But that's
+  judged after the moles are rounded, so a tie on paper may fall on either side.
 - A number with a point is refused in a file with semicolons, since 2.500 could mean 2500. Options
   always take a decimal point.
 - The batch is the raw weight, and has to be a whole number of steps. Less than a step left in a jar
   isn't used.
-- A material that burns away entirely, such as gum, is never in the new blend.
+- A material that burns away entirely, such as gum, is never in the new blend. One whose analysis
+  has no oxides counts as that, even if its LOI is under 100%.
 - An old recipe with no flux is refused. One with almost none may end with "no blend could be worked
   out", as may other figures that differ by many orders of magnitude. It always ends so, in place of
   a match, if the old recipe or the blend has less than a micromole of flux in each gram.
-- Among matches, fewer ingredients come before closeness.
+- Among matches, fewer ingredients come before closeness. No ingredient stays on a sheet if the same
+  weight of another one there would leave every oxide within its tolerance or no further off.
 - With no match, the blend keeps the total of the errors small, each measured in its tolerance.
   Pruning then takes no other oxide out of tolerance, and a missed one at most half a tolerance further.
+- With no match, the sheet suggests a finer scale or a larger batch if a blend matches before
+  rounding. That counts only the whole steps in each jar, and the stock may not cover a larger batch.
 - The sheet warns of each material that brings in lead or barium that the old glaze lacks, and of a
   change in expansion of more than 3%. Neither changes the verdict.
 - Cr2O3 is left out of the expansion estimate, since there's no factor for it.

@@ -1,5 +1,5 @@
-// Decides whether a blend matches the old glaze. It uses whole numbers, so that a figure on the
-// edge of its tolerance can't be rounded to the wrong side.
+// Decides whether a blend matches the old glaze. It uses whole numbers, so that nothing is rounded
+// after the materials' yields.
 import big { Integer }
 import ./chemistry { Portion, amount_of, flux_amount, flux_in, oxide_in }
 import ./oxides { Oxide, Tolerance, oxide_count }

@@ -60,7 +60,7 @@ pub fn Search.run(self) -> List<Size> {
   @pruned(closest, Goal { aim: :least_total, ceilings })
 }
 
-// Whether there would be a match if the scale could weigh any amount.
+// Whether there would be a match if the scale could weigh any amount up to each material's limit.
 pub fn Search.matches_unrounded(self) -> Bool {
   shares =
     @blender.closest(@ranges(positive_positions(@batch.limits)), :least_worst) else return false
