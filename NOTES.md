@@ -8,7 +8,7 @@
   of a match when the rest of the stock is short, and only the loss in firing shows it. The
   alternative is a limit on LOI, such as 90%.
 - Is a slower search worth a shorter recipe? About 3 matches in 1,000 had more ingredients than one
-  that was known, at worst five more, even with all of the old recipe in stock. The alternative is to
+  that was known, by as many as six, even with all of the old recipe in stock. The alternative is to
   search again from the old recipe's own materials.
 - SPEC.md gives no tolerances. The defaults are a guess at what a potter would accept, and she can
   change each one. Would she rather have Na2O and K2O judged together, as KNaO?
