@@ -380,11 +380,16 @@ const studio_analyses = """
   Alumina hydrate,,,,,,65.4,,,,,,,,34.6
   """
 
-// Returns the exit code for a recipe and a stock of those materials, given without their headers.
-fn in_studio(recipe: Str, stock: Str, options: Str) -> Int {
-  write_file("analyses", studio_analyses)
+// The recipe and the stock are given without their headers.
+fn write_inputs(materials: Str, recipe: Str, stock: Str) {
+  write_file("analyses", materials)
   write_file("recipe", "material,parts\n{recipe}")
   write_file("stock", "material,grams\n{stock}")
+}
+
+// Returns the exit code for a recipe and a stock of the studio's materials.
+fn in_studio(recipe: Str, stock: Str, options: Str) -> Int {
+  write_inputs(studio_analyses, recipe, stock)
   glaze(options).exit_code
 }
 
@@ -466,4 +471,147 @@ test "finds a match when a gram of cobalt is many tolerances" with scenarios {
     """
 
   with_tool(() => expect in_studio(recipe, stock, "-b 200") == 0)
+}
+
+test "warns of more lead when the old glaze has a trace" with scenarios {
+  materials = """
+    material,SiO2,Na2O,K2O,CaO,B2O3,MgO,Al2O3,TiO2,P2O5,PbO,SnO2,Fe2O3,LOI
+    Old frit,55.3,6.3,0.7,14.1,13.7,,9.9,,,0.001,,,
+    Kaolin,45.7,,0.3,0.2,,0.1,37.4,0.4,0.2,,,0.8,13.9
+    Tin oxide,,,,,,,,,,,100,,
+    New frit,55.1,6.3,0.7,14,13.6,,9.9,,,0.4,,,
+    """
+
+  recipe = "Old frit,80\nKaolin,11\nTin oxide,9"
+  stock = "New frit,800\nKaolin,110\nTin oxide,90"
+  stdout = """
+    MATCH: as weighed, this blend meets every oxide tolerance.
+    CAUTION: New frit brings in lead (PbO), and the new glaze has more than the old.
+
+    Weighing sheet for 1000 g, in steps of 1 g
+    Material   Grams  Running total  Percent
+    New frit     800            800    80.00
+    Kaolin       110            910    11.00
+    Tin oxide     90           1000     9.00
+
+    Unity formula, in moles for each mole of flux
+    Oxide     Old     New  Difference  Tolerance
+    Na2O   0.2809  0.2809      0.0000     0.0300
+    K2O    0.0218  0.0218      0.0000     0.0300
+    MgO    0.0010  0.0010      0.0000     0.0200
+    CaO    0.6963  0.6914     -0.0049     0.0300
+    PbO    0.0000  0.0050     +0.0049     0.0050
+    Al2O3  0.4094  0.4094      0.0000     0.0200
+    B2O3   0.5439  0.5399     -0.0040     0.0300
+    SiO2   2.8363  2.8271     -0.0092     0.1000
+    SnO2   0.2063  0.2063      0.0000     0.0050
+    TiO2   0.0019  0.0019      0.0000     0.0100
+    P2O5   0.0005  0.0005      0.0000     0.0100
+    Fe2O3  0.0019  0.0019      0.0000     0.0050
+
+    Loss in firing: 1.5% old, 1.5% new. The batch fires to 984.7 g.
+    Estimated thermal expansion (10^-7/K): 58.7 old, 58.8 new, change +0.1.
+
+    """
+
+  with_tool(() => {
+    write_inputs(materials, recipe, stock)
+    expect glaze("--batch 1000 --step 1") == CommandResult { stdout }
+  })
+}
+
+test "warns of each source of more barium in the stock's order, and not of less lead"
+    with scenarios {
+  materials = """
+    material,SiO2,Na2O,K2O,CaO,B2O3,MgO,Al2O3,TiO2,P2O5,BaO,PbO,Fe2O3,LOI
+    Lead bisilicate,33,,,,,,2,,,,65,,
+    Barium frit,54,6,,14,13.5,,9.5,,,3,,,
+    Potash feldspar,68.5,3,10,0.3,,,17,,,,,0.1,0.3
+    Kaolin,45.7,,0.3,0.2,,0.1,37.4,0.4,0.2,,,0.8,13.9
+    Spar,68,3,11,,,,17,,,0.6,,,0.4
+    """
+
+  recipe = "Lead bisilicate,30\nBarium frit,50\nPotash feldspar,12\nKaolin,8"
+  stock = "Spar,120\nLead bisilicate,298\nBarium frit,502\nKaolin,80"
+  stdout = """
+    MATCH: as weighed, this blend meets every oxide tolerance.
+    CAUTION: Spar brings in barium (BaO), and the new glaze has more than the old.
+    CAUTION: Barium frit brings in barium (BaO), and the new glaze has more than the old.
+
+    Weighing sheet for 1000 g, in steps of 1 g
+    Material         Grams  Running total  Percent
+    Barium frit        502            502    50.20
+    Lead bisilicate    298            800    29.80
+    Spar               120            920    12.00
+    Kaolin              80           1000     8.00
+
+    Unity formula, in moles for each mole of flux
+    Oxide     Old     New  Difference  Tolerance
+    Na2O   0.1868  0.1866     -0.0002     0.0300
+    K2O    0.0451  0.0489     +0.0038     0.0300
+    MgO    0.0007  0.0007      0.0000     0.0200
+    CaO    0.4330  0.4308     -0.0021     0.0300
+    BaO    0.0337  0.0353     +0.0016     0.0050
+    PbO    0.3008  0.2976     -0.0031     0.0050
+    Al2O3  0.3523  0.3509     -0.0014     0.0200
+    B2O3   0.3338  0.3339     +0.0001     0.0300
+    SiO2   2.8010  2.7857     -0.0154     0.1000
+    TiO2   0.0014  0.0014      0.0000     0.0100
+    P2O5   0.0004  0.0004      0.0000     0.0100
+    Fe2O3  0.0017  0.0014     -0.0003     0.0050
+
+    Loss in firing: 1.1% old, 1.2% new. The batch fires to 988.4 g.
+    Estimated thermal expansion (10^-7/K): 64.0 old, 64.5 new, change +0.4.
+
+    """
+
+  with_tool(() => {
+    write_inputs(materials, recipe, stock)
+    expect glaze("--batch 1000 --step 1") == CommandResult { stdout }
+  })
+}
+
+test "a rise too small to print gets a caution only if the old glaze has none" with scenarios {
+  materials = """
+    material,SiO2,Na2O,K2O,CaO,B2O3,Al2O3,BaO,PbO,SnO2,LOI
+    Frit 3124,55.3,6.3,0.7,14.1,13.7,9.9,,,,
+    Washed kaolin,46.3,,,,,39.6,0.001,,,14.1
+    Tin oxide,,,,,,,,,100,
+    China clay,46.3,,,,,39.6,0.002,,,14.1
+    Tin ash,,,,,,,,0.01,99.9,
+    """
+
+  recipe = "Frit 3124,80\nWashed kaolin,11\nTin oxide,9"
+  stock = "Frit 3124,800\nChina clay,110\nTin ash,90"
+  stdout = """
+    MATCH: as weighed, this blend meets every oxide tolerance.
+    CAUTION: Tin ash brings in lead (PbO), which the old glaze doesn't have.
+
+    Weighing sheet for 1000 g, in steps of 1 g
+    Material    Grams  Running total  Percent
+    Frit 3124     800            800    80.00
+    China clay    110            910    11.00
+    Tin ash        90           1000     9.00
+
+    Unity formula, in moles for each mole of flux
+    Oxide     Old     New  Difference  Tolerance
+    Na2O   0.2819  0.2819      0.0000     0.0300
+    K2O    0.0206  0.0206      0.0000     0.0300
+    CaO    0.6974  0.6974      0.0000     0.0300
+    BaO    0.0000  0.0000      0.0000     0.0050
+    PbO    0.0000  0.0000      0.0000     0.0050
+    Al2O3  0.4174  0.4174      0.0000     0.0200
+    B2O3   0.5458  0.5458      0.0000     0.0300
+    SiO2   2.8468  2.8468     -0.0001     0.1000
+    SnO2   0.2071  0.2070      0.0000     0.0050
+
+    Loss in firing: 1.6% old, 1.6% new. The batch fires to 984.5 g.
+    Estimated thermal expansion (10^-7/K): 58.5 old, 58.5 new, change 0.0.
+
+    """
+
+  with_tool(() => {
+    write_inputs(materials, recipe, stock)
+    expect glaze("--batch 1000 --step 1") == CommandResult { stdout }
+  })
 }
