@@ -354,6 +354,28 @@ test "the least trace of a poison gets a caution" with scenarios {
   with_tool(() => expect run_checked(Request { jars: [lime, ash], step: 1, step_count: 100 }) == 0)
 }
 
+// Of each poison it has none, a trace near the last digit that's printed, or up to 20%.
+fn tainted_lime(edit rng: random.Rng, name: Str) -> Jar {
+  var percents = Map<Text, Figure>()
+  for symbol in ["PbO", "BaO"] {
+    percents[symbol] = Figure.units(rng.below([1, 60, 60, 20_000][rng.below(4)]))
+  }
+
+  percents["CaO"] = 100 - percents.values().sum()
+  Jar { name, percents }
+}
+
+test "whenever the sheet shows more of a poison, it warns of every source" (seed: u64)
+    with scenarios {
+  var rng = random.new(seed)
+  var jars: List<Jar> = [Jar { ..tainted_lime(edit rng, "dropped"), parts: 1 }]
+  for at in 0..3 {
+    jars.push(Jar { ..tainted_lime(edit rng, "lime{at}"), grams: 60 })
+  }
+
+  with_tool(() => _ = run_checked(Request { jars, step: 1, step_count: 100 }))
+}
+
 const studio_analyses = """
   material,Na2O,K2O,MgO,CaO,SrO,Al2O3,B2O3,SiO2,TiO2,P2O5,Fe2O3,MnO,CoO,LOI
   Potash feldspar,2.7,11.8,,0.3,,18.4,,66.3,,,0.1,,,0.4

@@ -131,7 +131,7 @@ pub fn Request.check(self, exit_code: Int, printed: Str) {
     }
 
   expect heading.lines().filter(line => line.starts_with("CAUTION")).join("\n")
-    == @cautions(weights).join("\n")
+    == @cautions(weights, formula.lines()).join("\n")
   @check_firing(firing.lines()[0], weights)
 }
 
@@ -187,16 +187,29 @@ fn Request.check_formula(self, lines: [Str], weights: [Figure]) -> List<Text> {
   missed
 }
 
-fn Request.cautions(self, weights: [Figure]) -> List<Text> {
+// Whether the table prints a New figure for the oxide that's above the Old one.
+fn shows_a_rise(formula: [Str], symbol: Str) -> Bool {
+  row = formula.first_where(line => line.starts_with("{symbol} ")) else return false
+  [before, after] = row.words().list()[1..3].filter_map(cell => cell.to_float())
+    else panic("a row begins with two figures")
+  after > before
+}
+
+fn Request.cautions(self, weights: [Figure], formula: [Str]) -> List<Text> {
   var lines = List<Text>()
   for (poison, symbol) in [("lead", "PbO"), ("barium", "BaO")] {
     oxide = oxides.find_where(row => row.0 == symbol) else panic("it's listed")
-    if @jars.any(jar => jar.parts > 0 and jar.moles()[oxide] > 0.0) { continue }
+    had_some = @jars.any(jar => jar.parts > 0 and jar.moles()[oxide] > 0.0)
+    if had_some and not shows_a_rise(formula, symbol) { continue }
+    ending = if had_some {
+      "and the new glaze has more than the old"
+    } else {
+      "which the old glaze doesn't have"
+    }
+
     for at, jar in @jars {
       if weights[at] == 0 or jar.moles()[oxide] == 0.0 { continue }
-      lines.push(
-        "CAUTION: {jar.name} brings in {poison} ({symbol}), which the old glaze doesn't have."
-      )
+      lines.push("CAUTION: {jar.name} brings in {poison} ({symbol}), {ending}.")
     }
   }
 
