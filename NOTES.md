@@ -1,9 +1,6 @@
 # Notes
 
 ## Open questions
-- Should more lead or barium get a caution too? Today only an old glaze with none at all does. If its
-  analysis shows a trace of 0.001% PbO, a blend with 0.8% is a match with no caution, though the sheet
-  prints the old figure as 0.0000. The alternative is a caution whenever the printed figure rises.
 - Should a material that almost burns away be left out, as gum is? One with 99.9% LOI can make up half
   of a match when the rest of the stock is short, and only the loss in firing shows it. The
   alternative is a limit on LOI, such as 90%.
@@ -22,6 +19,8 @@
 4. The sheet never asks for more of a material than I have, nor for a negative amount.
 5. A blend is called a match only if the weights on the sheet, as rounded, meet every oxide tolerance.
 6. A misspelled name or a malformed number is refused, and never skipped or guessed at.
+7. Whenever the sheet shows more lead or barium than the old glaze had, it warns me of every material
+   on it that brings some in.
 
 ## Other rules
 - Names of materials and oxides match whatever their capitals. A material may be listed only once in
@@ -46,6 +45,8 @@
   Pruning then takes no other oxide out of tolerance, and a missed one at most half a tolerance further.
 - With no match, the sheet suggests a finer scale or a larger batch if a blend matches before
   rounding. That counts only the whole steps in each jar, and the stock may not cover a larger batch.
-- The sheet warns of each material that brings in lead or barium that the old glaze lacks, and of a
-  change in expansion of more than 3%. Neither changes the verdict.
+- The sheet shows more lead or barium when the New figure, as printed, is above the Old one, whatever
+  the Difference column says. If the old glaze has none at all, the least trace gets a caution, which
+  says that instead. Cautions follow the verdict, lead before barium and then in the stock's order.
+- The sheet warns of a change in expansion of more than 3%. No warning changes the verdict.
 - Cr2O3 is left out of the expansion estimate, since there's no factor for it.

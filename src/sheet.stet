@@ -1,7 +1,7 @@
 // Words the result for the potter.
 import printf
 import unicode
-import ./chemistry { Grams, Portion, Thousandths, firing_loss, oxide_in, unity }
+import ./chemistry { Grams, Portion, Thousandths, amount_of, firing_loss, oxide_in, unity }
 import ./expansion
 import ./oxides { Oxide }
 import ./substitution { Job, Obstacle, Substitute }
@@ -31,26 +31,32 @@ fn verdict(substitute: Substitute) -> Text {
 }
 
 // A poison is worth knowing about even in an amount that's within its tolerance. Returns each one
-// that the old glaze lacks, with the position of a material that brings it in.
-fn new_poisons(original: [Portion], portions: [Portion]) -> List<(Oxide, Int)> {
+// that the old glaze lacks or the sheet shows more of, with the position of a material that brings
+// it in.
+fn added_poisons(original: [Portion], portions: [Portion]) -> List<(Oxide, Int)> {
   claim every oxide in Oxide.all {
-    is_new_poison = (oxide is :lead | :barium) and oxide_in(original, oxide) == 0
+    is_added_poison = (oxide is :lead | :barium)
+      and (oxide_in(original, oxide) == 0 or shows_more(oxide, original, portions))
     every at, portion in portions {
-      result.has((oxide, at)) == (is_new_poison and oxide_in([portion], oxide) > 0)
+      result.has((oxide, at)) == (is_added_poison and oxide_in([portion], oxide) > 0)
     }
   }
 
-  new_sources(:lead, original, portions) + new_sources(:barium, original, portions)
+  added_sources(:lead, original, portions) + added_sources(:barium, original, portions)
 }
 
-fn new_sources(oxide: Oxide, original: [Portion], portions: [Portion]) -> List<(Oxide, Int)> {
+fn added_sources(oxide: Oxide, original: [Portion], portions: [Portion]) -> List<(Oxide, Int)> {
   claim every pair in result { pair.0 == oxide }
   claim every at, portion in portions {
-    result.has((oxide, at)) == (oxide_in(original, oxide) == 0 and oxide_in([portion], oxide) > 0)
+    is_added = oxide_in(original, oxide) == 0 or shows_more(oxide, original, portions)
+    result.has((oxide, at)) == (is_added and oxide_in([portion], oxide) > 0)
   }
 
   var sources = List<(Oxide, Int)>()
-  if chemistry.amount_of(original, oxide) != 0 { return sources }
+  if amount_of(original, oxide) != 0 and not shows_more(oxide, original, portions) {
+    return sources
+  }
+
   for at, portion in portions {
     invariant every pair in sources { pair.0 == oxide and pair.1 < at }
 
@@ -60,11 +66,26 @@ fn new_sources(oxide: Oxide, original: [Portion], portions: [Portion]) -> List<(
   sources
 }
 
+const formula_decimals = 4
+
+// Whether the oxide's New figure is above its Old one, as the sheet prints them.
+fn shows_more(oxide: Oxide, original: [Portion], portions: [Portion]) -> Bool {
+  before = unity(original, oxide)
+  after = unity(portions, oxide)
+  after > before and after.to_fixed(formula_decimals) != before.to_fixed(formula_decimals)
+}
+
 fn cautions(job: Job, portions: [Portion]) -> Text {
-  new_poisons(job.target.original, portions)
+  added_poisons(job.target.original, portions)
     .map(((oxide, at)) => {
       name = printf.replace_control_chars(portions[at].material.name)
-      "CAUTION: {name} brings in {oxide.name} ({oxide.symbol}), which the old glaze doesn't have.\n"
+      comparison = if amount_of(job.target.original, oxide) == 0 {
+        "which the old glaze doesn't have"
+      } else {
+        "and the new glaze has more than the old"
+      }
+
+      "CAUTION: {name} brings in {oxide.name} ({oxide.symbol}), {comparison}.\n"
     })
     .join("")
 }
@@ -116,9 +137,9 @@ fn differences(job: Job, substitute: Substitute) -> Text {
     if before == 0.0 and after == 0.0 { continue }
     var row: List<Text> = [
       oxide.symbol,
-      before.to_fixed(4),
-      after.to_fixed(4),
-      signed(after - before, 4),
+      before.to_fixed(formula_decimals),
+      after.to_fixed(formula_decimals),
+      signed(after - before, formula_decimals),
       job.target.tolerance(oxide).text(),
     ]
 
