@@ -637,3 +637,66 @@ test "a rise too small to print gets a caution only if the old glaze has none" w
     expect glaze("--batch 1000 --step 1") == CommandResult { stdout }
   })
 }
+
+test "gum with some ash isn't usable stock" with scenarios {
+  materials = """
+    material,SiO2,Na2O,K2O,CaO,B2O3,MgO,Al2O3,TiO2,P2O5,SnO2,Fe2O3,LOI
+    Frit 3124,55.3,6.3,0.7,14.1,13.7,,9.9,,,,,
+    Kaolin,45.7,,0.3,0.2,,0.1,37.4,0.4,0.2,,0.8,13.9
+    Tin oxide,,,,,,,,,,100,,
+    Gum arabic,,,1,1.5,,0.5,,,,,,97
+    """
+
+  recipe = "Frit 3124,80\nKaolin,11\nTin oxide,9"
+  stock = "Frit 3124,640\nKaolin,88\nTin oxide,72\nGum arabic,500"
+  with_tool(() => {
+    write_inputs(materials, recipe, stock)
+    expect glaze("--batch 1000 --step 1")
+      == refused(3, "the usable stock comes to 800 g, which is less than the batch")
+  })
+}
+
+test "an LOI of 90 is usable, and gum's ash counts in the old recipe" with scenarios {
+  materials = """
+    material,SiO2,Na2O,K2O,CaO,B2O3,MgO,Al2O3,TiO2,P2O5,Fe2O3,LOI
+    Frit 3124,55.3,6.3,0.7,14.1,13.7,,9.9,,,,
+    Kaolin,45.7,,0.3,0.2,,0.1,37.4,0.4,0.2,0.8,13.9
+    Lime water,,,,10,,,,,,,90
+    Gum arabic,,,1,1.5,,0.5,,,,,97
+    Thin lime water,,,,9.999,,,,,,,90.001
+    """
+
+  recipe = "Frit 3124,80\nKaolin,11\nLime water,9\nGum arabic,3"
+  stock = "Thin lime water,500\nFrit 3124,800\nKaolin,110\nLime water,90"
+  stdout = """
+    MATCH: as weighed, this blend meets every oxide tolerance.
+
+    Weighing sheet for 1000 g, in steps of 1 g
+    Material    Grams  Running total  Percent
+    Frit 3124     800            800    80.00
+    Kaolin        110            910    11.00
+    Lime water     90           1000     9.00
+
+    Unity formula, in moles for each mole of flux
+    Oxide     Old     New  Difference  Tolerance
+    Na2O   0.2649  0.2662     +0.0013     0.0300
+    K2O    0.0216  0.0206     -0.0009     0.0300
+    MgO    0.0021  0.0009     -0.0012     0.0200
+    CaO    0.7114  0.7123     +0.0009     0.0300
+    Al2O3  0.3860  0.3879     +0.0019     0.0200
+    B2O3   0.5128  0.5153     +0.0025     0.0300
+    SiO2   2.6742  2.6873     +0.0131     0.1000
+    TiO2   0.0018  0.0018      0.0000     0.0100
+    P2O5   0.0005  0.0005      0.0000     0.0100
+    Fe2O3  0.0018  0.0018      0.0000     0.0050
+
+    Loss in firing: 12.2% old, 9.6% new. The batch fires to 903.7 g.
+    Estimated thermal expansion (10^-7/K): 63.9 old, 63.8 new, change -0.1.
+
+    """
+
+  with_tool(() => {
+    write_inputs(materials, recipe, stock)
+    expect glaze("--batch 1000 --step 1") == CommandResult { stdout }
+  })
+}

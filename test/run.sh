@@ -47,6 +47,14 @@ expect_exit 1 glaze "$example/stock.csv" --batch 3000 --exclude 'Delft frit'
 expect_weights 3000 6
 expect_text out 'outside the tolerance for SnO2.'
 
+# Gum doesn't hide that shortage by padding the batch.
+{ cat "$example/analyses.csv"; echo 'Gum arabic,,,,,1,1.5,0.5,,,,,,,97'; } > gum-analyses.csv
+{ cat "$example/stock.csv"; echo 'Gum arabic,1000'; } > gum-stock.csv
+expect_exit 1 "$PROGRAM" "$example/recipe.csv" gum-analyses.csv gum-stock.csv \
+  --batch 3000 --exclude 'Delft frit'
+expect_text out 'outside the tolerance for SnO2.'
+if grep -q 'Gum arabic' out; then echo 'gum is on the sheet'; exit 1; fi
+
 # The largest batch, in the finest steps.
 sed '2,$s/,.*/,1000000000/' "$example/stock.csv" > warehouse.csv
 expect_exit 0 glaze warehouse.csv --batch 1000000000 --step 0.001 --exclude 'Delft frit'
