@@ -350,8 +350,17 @@ test "a formula is right to its last digit with just over a micromole of flux a 
 test "the least trace of a poison gets a caution" with scenarios {
   lime = Jar { ..raw_material("lime", [("CaO", 100)]), parts: 1, grams: 99 }
   percents: Map<Text, Figure> = Map.of_pairs([("CaO", 99.999), (each("PbO", "BaO"), 0.001)])
-  ash = Jar { name: "ash", percents, loss: 99.999, grams: 1 }
+  ash = Jar { name: "ash", percents, loss: 90, grams: 1 }
   with_tool(() => expect run_checked(Request { jars: [lime, ash], step: 1, step_count: 100 }) == 0)
+}
+
+// The batch can't be made without the ash, which is analyzed as fired.
+test "a material is usable only if it loses at most 90%" with scenarios {
+  loss: Figure = each(0, 89.999, 90, 90.001, 97, 99.999, 100)
+  lime = Jar { ..raw_material("lime", [("CaO", 100)]), parts: 1, grams: 99 }
+  ash = Jar { ..lime, name: "ash", loss, grams: 1 }
+  request = Request { jars: [lime, ash], step: 1, step_count: 100 }
+  with_tool(() => expect run_checked(request) == if loss <= 90 { 0 } else { 3 })
 }
 
 // Of each poison it has none, a trace near the last digit that's printed, or up to 20%.

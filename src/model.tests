@@ -89,6 +89,8 @@ fn Jar.moles(self) -> List<F64> {
 
 fn Jar.has_flux(self) -> Bool { @moles()[..flux_count].sum() > 0.0 }
 
+fn Jar.is_usable(self) -> Bool { not @is_excluded and @loss <= 90 and @moles().sum() > 0.0 }
+
 fn Request.formula(self, weights: [Figure]) -> List<F64> {
   var moles = List.filled(oxides.size, 0.0)
   for at, jar in @jars {
@@ -106,8 +108,7 @@ fn Request.loss(self, weights: [Figure]) -> F64 {
 // The exit code, if there should be no sheet.
 fn Request.refusal(self) -> Int? {
   if not @jars.any(jar => jar.parts > 0 and jar.has_flux()) { return 2 }
-  usable =
-    @jars.filter(jar => not jar.is_excluded and jar.grams >= @step and jar.moles().sum() > 0.0)
+  usable = @jars.filter(jar => jar.is_usable() and jar.grams >= @step)
   is_enough = usable.sum(jar => jar.grams.units / @step.units) >= @step_count
   if is_enough and usable.any(jar => jar.has_flux()) { none } else { 3 }
 }
@@ -148,7 +149,7 @@ fn Request.check_weighing(self, lines: [Str]) -> List<Figure> {
     [name, grams, total, percent] = line.words().list() else panic("a row has four cells")
     at = @jars.find_where(jar => jar.name == name) else panic("a row names a material")
     weight = Figure.read(grams) else panic("a weight is a number")
-    expect weights[at] == 0 and not @jars[at].is_excluded and @jars[at].moles().sum() > 0.0
+    expect weights[at] == 0 and @jars[at].is_usable()
     expect 0 < weight <= min(@jars[at].grams, previous) and weight % @step == 0
     weights[at] = weight
     previous = weight

@@ -47,6 +47,7 @@ fn Job.in_steps(self) -> Batch {
 // The whole steps that the new blend may take from a jar.
 spec fn Job.steps_in(self, jar: Portion) -> Int {
   is_allowed = not @excluded.has(jar.material.name)
+    and jar.material.loss <= 90
     and any amount in jar.material.yields { amount > 0 }
   if is_allowed { jar.weight.units / @step.units } else { 0 }
 }
@@ -101,6 +102,11 @@ pub fn Job.rebuild(self) -> Substitute {
     every portion in result.portions {
       portion.weight == 0 or any amount in portion.material.yields { amount > 0 }
     }
+  }
+
+  // Nothing that loses more than 90% in firing is on the sheet.
+  claim if succeeds {
+    every portion in result.portions { portion.weight == 0 or portion.material.loss <= 90 }
   }
 
   // The reason that's given for making no blend is true.
