@@ -1,9 +1,6 @@
 # Notes
 
 ## Open questions
-- Should a material that almost burns away be left out, as gum is? One with 99.9% LOI can make up half
-  of a match when the rest of the stock is short, and only the loss in firing shows it. The
-  alternative is a limit on LOI, such as 90%.
 - Is a slower search worth a shorter recipe? About 3 matches in 1,000 had more ingredients than one
   that was known, by as many as six, even with all of the old recipe in stock. The alternative is to
   search again from the old recipe's own materials.
@@ -21,6 +18,7 @@
 6. A misspelled name or a malformed number is refused, and never skipped or guessed at.
 7. Whenever the sheet shows more lead or barium than the old glaze had, it warns me of every material
    on it that brings some in.
+8. A material that loses more than 90% in firing is never on the sheet.
 
 ## Other rules
 - Names of materials and oxides match whatever their capitals. A material may be listed only once in
@@ -34,8 +32,6 @@
   always take a decimal point.
 - The batch is the raw weight, and has to be a whole number of steps. Less than a step left in a jar
   isn't used.
-- A material that burns away entirely, such as gum, is never in the new blend. One whose analysis
-  has no oxides counts as that, even if its LOI is under 100%.
 - An old recipe with no flux is refused. One with almost none may end with "no blend could be worked
   out", as may other figures that differ by many orders of magnitude. It always ends so, in place of
   a match, if the old recipe or the blend has less than a micromole of flux in each gram.

@@ -322,12 +322,14 @@ test "each oxide matches just inside its default tolerance, and not just outside
   )
 }
 
-// With yields in whole picomoles, this was called a match though its ZrO2 was 22 tolerances off.
+// A blend of the two zirconias meets every tolerance, but has a tenth of a micromole of flux a
+// gram.
 test "a glaze with almost no flux isn't called a match" with scenarios {
   request = Request {
     jars: [
       Jar { ..raw_material("zirconia", [("ZrO2", 70.436)]), parts: 64.499, grams: 250_000_000 },
       Jar { ..raw_material("sawdust", [("K2O", 0.001)]), parts: 0.001, grams: 250_000_000 },
+      Jar { ..raw_material("impure", [("ZrO2", 70.436), ("K2O", 0.001)]), grams: 250_000_000 },
       Jar { ..raw_material("potash", [("K2O", 54.833)]), parts: 0.001 },
     ],
     step: 25,

@@ -1,6 +1,6 @@
 // Rebuilds a glaze from the shelf. The rules that the potter relies on are claimed here.
 import ./blending { Blender }
-import ./chemistry { Grams, Portion, flux_in, has_enough_flux, is_fluxed }
+import ./chemistry { Grams, Percent, Portion, flux_in, has_enough_flux, is_fluxed }
 import ./matching { Target }
 import ./oxides { Oxide }
 import ./rounding { Batch }
@@ -29,10 +29,13 @@ pub type Obstacle =
   | short_stock(usable_steps: Int)
   | unsolved
 
-// A material that burns away entirely is left out too. It wouldn't change the formula, so the
-// search could use it to pad the batch.
+const max_usable_loss: Percent = 90
+
+// A material that burns away, or nearly, is left out too. It would hardly change the formula, so
+// the search could use it to pad the batch.
 fn Job.usable_steps(self, jar: Portion) -> Size {
-  if @excluded.has(jar.material.name) or jar.material.yields.all(amount => amount == 0) { return 0 }
+  burns_away = jar.material.loss > max_usable_loss or jar.material.yields.all(amount => amount == 0)
+  if burns_away or @excluded.has(jar.material.name) { return 0 }
   jar.weight.units / @step.units
 }
 
