@@ -711,3 +711,64 @@ test "an LOI of 90 is usable, and gum's ash counts in the old recipe" with scena
     expect glaze("--batch 1000 --step 1") == CommandResult { stdout }
   })
 }
+
+test "the old recipe doesn't come back longer when the jars hold just enough" with scenarios {
+  materials = """
+    material,SiO2,Na2O,K2O,CaO,B2O3,MgO,Al2O3,TiO2,Fe2O3,LOI
+    Frit 3195,48.4,5.7,,11.3,22.4,0.1,12.1,,,
+    Frit 3134,46.5,10.3,,20.1,23.1,,,,,
+    Ball clay,55.2,0.3,1,0.3,,0.4,27.9,1.2,1.1,12.6
+    Borax,,16.3,,,36.5,,,,,47.2
+    Quartz,99.7,,,,,,0.1,,,0.2
+    Frit 3124,55.3,6.3,0.7,14.1,13.7,,9.9,,,
+    Iron oxide,,,,,,,,,100,
+    Rutile,,,,,,,,90,10,
+    Frit 3249,42.1,,,3.5,28.9,12.2,13.3,,,
+    Alumina hydrate,,,,,,,65.4,,,34.6
+    """
+
+  recipe = "Frit 3195,40\nFrit 3134,30\nBall clay,30"
+  stock = """
+    Borax,1000
+    Quartz,1000
+    Frit 3124,1000
+    Iron oxide,1000
+    Frit 3134,60
+    Rutile,1000
+    Frit 3249,1000
+    Alumina hydrate,1000
+    Ball clay,60
+    Frit 3195,80
+    """
+
+  stdout = """
+    MATCH: as weighed, this blend meets every oxide tolerance.
+
+    Weighing sheet for 200 g, in steps of 1 g
+    Material   Grams  Running total  Percent
+    Frit 3195     80             80    40.00
+    Frit 3134     60            140    30.00
+    Ball clay     60            200    30.00
+
+    Unity formula, in moles for each mole of flux
+    Oxide     Old     New  Difference  Tolerance
+    Na2O   0.3091  0.3091      0.0000     0.0300
+    K2O    0.0112  0.0112      0.0000     0.0300
+    MgO    0.0139  0.0139      0.0000     0.0200
+    CaO    0.6658  0.6658      0.0000     0.0300
+    Al2O3  0.4546  0.4546      0.0000     0.0200
+    B2O3   0.8009  0.8009      0.0000     0.0300
+    SiO2   2.9124  2.9124      0.0000     0.1000
+    TiO2   0.0158  0.0158      0.0000     0.0100
+    Fe2O3  0.0073  0.0073      0.0000     0.0050
+
+    Loss in firing: 3.8% old, 3.8% new. The batch fires to 192.4 g.
+    Estimated thermal expansion (10^-7/K): 59.4 old, 59.4 new, change 0.0.
+
+    """
+
+  with_tool(() => {
+    write_inputs(materials, recipe, stock)
+    expect glaze("--batch 200 --step 1") == CommandResult { stdout }
+  })
+}
