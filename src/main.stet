@@ -105,7 +105,9 @@ fn read_job(options: Options) -> Job {
       and inputs.read_portions(heading: "grams") returned result.stock
   }
 
-  claim if succeeds { inputs.has_no_repeats(result.stock) }
+  claim if succeeds {
+    inputs.has_no_repeats(result.target.original) and inputs.has_no_repeats(result.stock)
+  }
 
   // A material in stock is excluded exactly when an `--exclude` names it, whatever the capitals.
   claim if succeeds {

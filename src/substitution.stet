@@ -1,6 +1,7 @@
 // Rebuilds a glaze from the shelf. The rules that the potter relies on are claimed here.
 import ./blending { Blender }
-import ./chemistry { Grams, Percent, Portion, flux_in, has_enough_flux, is_fluxed }
+import ./chemistry { Grams, Percent, Portion, flux_in, has_enough_flux, is_fluxed, weight_of }
+import ./inputs { has_no_repeats }
 import ./matching { Target }
 import ./oxides { Oxide }
 import ./rounding { Batch }
@@ -67,6 +68,21 @@ spec fn Job.is_blocked_by(self, obstacle: Obstacle) -> Bool {
   }
 }
 
+// Scaled to the batch, each material of the old recipe comes to whole steps, within its usable
+// stock.
+spec fn Job.can_weigh_original(self) -> Bool {
+  parts = weight_of(@target.original)
+  parts > 0 and @batch.units % @step.units == 0 and every portion in @target.original {
+    scaled = portion.weight.units * (@batch.units / @step.units)
+    portion.weight == 0
+      or (scaled % parts == 0 and any jar in @stock {
+        jar.material == portion.material and scaled / parts <= @steps_in(jar)
+      })
+  }
+}
+
+spec fn length_of(recipe: [Portion]) -> Int { recipe.count(portion => portion.weight > 0) }
+
 pub fn Job.rebuild(self) -> Substitute {
   // The weights add up to the batch exactly.
   claim if succeeds {
@@ -118,6 +134,13 @@ pub fn Job.rebuild(self) -> Substitute {
   // In a match, both glazes have enough flux for their formulas to be trusted.
   claim if succeeds and result.is_match() {
     is_fluxed(@target.original) and is_fluxed(result.portions)
+  }
+
+  // If the old recipe can be weighed, and has enough flux, the answer is a match that's no longer.
+  claim if has_no_repeats(@target.original)
+      and @can_weigh_original()
+      and is_fluxed(@target.original) {
+    succeeds and result.is_match() and length_of(result.portions) <= length_of(@target.original)
   }
 
   if chemistry.flux_amount(@target.original) == 0 { fail Obstacle.no_flux_in_recipe }

@@ -184,6 +184,37 @@ test "finds a match when an old recipe with colorants can be weighed" {
   expect colored.rebuild().is_match()
 }
 
+// The jars hold just enough for the old recipe, whose parts aren't the grams of the batch.
+fn weighable_job(edit rng: random.Rng) -> Job {
+  var shelf = Sample.all.map(sample => sample.material())
+  rng.shuffle(edit shelf)
+  shelf.extend(Oxide.all.map(oxide => pure(oxide)).filter(_ => rng.below(2) == 0))
+  var weighable = job([], [], step: [Weight(0.1), 1, 5][rng.below(3)])
+  length = 2 + rng.below(4)
+  scale = 1 + rng.below(4)
+  var total = 0
+  for at, material in shelf {
+    parts = if at < length { 1 + rng.below(50) } else { 0 }
+    steps = if at < length { parts * scale } else { 1000 }
+    weighable.target.original.push(Portion { material, weight: Grams(parts) })
+    weighable.stock.push(Portion { material, weight: weighable.step * steps })
+    total += parts * scale
+  }
+
+  rng.shuffle(edit weighable.stock)
+  Job { ..weighable, batch: weighable.step * total }
+}
+
+test "an old recipe that can be weighed gets a match that's no longer" (seed: u64) {
+  var rng = random.new(seed)
+  weighable = weighable_job(edit rng)
+  if chemistry.flux_amount(weighable.target.original) == 0 { return }
+  substitute = weighable.rebuild()
+  expect substitute.is_match()
+  expect substitute.weights().count(weight => weight > 0)
+    <= weighable.target.original.count(portion => portion.weight > 0)
+}
+
 // Whether the other blend has every oxide either within its tolerance or closer than this one has.
 fn Job.is_no_worse(self, other: [Portion], portions: [Portion]) -> Bool {
   chemistry.flux_amount(other) > 0 and Oxide.all.all(oxide => {
