@@ -1,9 +1,6 @@
 # Notes
 
 ## Open questions
-- Is a slower search worth a shorter recipe? About 3 matches in 1,000 had more ingredients than one
-  that was known, by as many as six, even with all of the old recipe in stock. The alternative is to
-  search again from the old recipe's own materials.
 - SPEC.md gives no tolerances. The defaults are a guess at what a potter would accept, and she can
   change each one. Would she rather have Na2O and K2O judged together, as KNaO?
 - SPEC.md names no way to estimate thermal expansion. The program uses Appen's factors, which were
@@ -19,6 +16,8 @@
 7. Whenever the sheet shows more lead or barium than the old glaze had, it warns me of every material
    on it that brings some in.
 8. A material that loses more than 90% in firing is never on the sheet.
+9. If I can weigh my old recipe from my stock, I'm given a match that's no longer than it. The only
+   exception is the refusal of an old recipe with almost no flux.
 
 ## Other rules
 - Names of materials and oxides match whatever their capitals. A material may be listed only once in
@@ -34,9 +33,12 @@
   isn't used.
 - An old recipe with no flux is refused. One with almost none may end with "no blend could be worked
   out", as may other figures that differ by many orders of magnitude. It always ends so, in place of
-  a match, if the old recipe or the blend has less than a micromole of flux in each gram.
+  a match, if the old recipe or the blend has less than a micromole of flux in each gram. But an old
+  recipe that has that much, and can be weighed, is never refused.
 - Among matches, fewer ingredients come before closeness. No ingredient stays on a sheet if the same
   weight of another one there would leave every oxide within its tolerance or no further off.
+- An old recipe that can be weighed may still come back as a different match of the same length, if
+  the search of the whole shelf finds that one.
 - With no match, the blend keeps the total of the errors small, each measured in its tolerance.
   Pruning then takes no other oxide out of tolerance, and a missed one at most half a tolerance further.
 - With no match, the sheet suggests a finer scale or a larger batch if a blend matches before

@@ -50,7 +50,7 @@ pub fn Search.run(self) -> List<Size> {
   claim if succeeds { @batch.allows(result) }
 
   shelf = positive_positions(@batch.limits)
-  matching = Goal { aim: :least_worst, ceilings: List.filled(@blender.gap_count, safe_error) }
+  matching = @matching()
   if @attempt(shelf, matching, tries_to_match) is some(steps) { return @pruned(steps, matching) }
 
   shares = @blender.closest(@ranges(shelf), :least_total) else fail Unsolved {}
@@ -58,6 +58,18 @@ pub fn Search.run(self) -> List<Size> {
   ceilings = @errors(closest)
     .map(error => if error <= safe_error { safe_error } else { error + pruning_allowance })
   @pruned(closest, Goal { aim: :least_total, ceilings })
+}
+
+// Looks for a match with fewer ingredients, starting from this one.
+pub fn Search.shortened(self, steps: [Size]) -> List<Size> {
+  proved require @batch.allows(steps)
+  claim @batch.allows(result)
+
+  @pruned(steps, @matching())
+}
+
+fn Search.matching(self) -> Goal {
+  Goal { aim: :least_worst, ceilings: List.filled(@blender.gap_count, safe_error) }
 }
 
 // Whether there would be a match if the scale could weigh any amount up to each material's limit.

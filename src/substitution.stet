@@ -1,11 +1,15 @@
 // Rebuilds a glaze from the shelf. The rules that the potter relies on are claimed here.
 import ./blending { Blender }
-import ./chemistry { Grams, Percent, Portion, flux_in, has_enough_flux, is_fluxed, weight_of }
+import ./chemistry {
+  Grams, Percent, Portion, flux_in, has_enough_flux, is_fluxed, oxide_in, weight_of,
+}
 import ./inputs { has_no_repeats }
 import ./matching { Target }
 import ./oxides { Oxide }
 import ./rounding { Batch }
 import ./search { Search }
+
+part proofs/substitution
 
 pub type Weight = Grams where it > 0, "must be above 0"
 
@@ -69,16 +73,20 @@ spec fn Job.is_blocked_by(self, obstacle: Obstacle) -> Bool {
 }
 
 // Scaled to the batch, each material of the old recipe comes to whole steps, within its usable
-// stock.
+// stock. No file that's read has repeats.
 spec fn Job.can_weigh_original(self) -> Bool {
   parts = weight_of(@target.original)
-  parts > 0 and @batch.units % @step.units == 0 and every portion in @target.original {
-    scaled = portion.weight.units * (@batch.units / @step.units)
-    portion.weight == 0
-      or (scaled % parts == 0 and any jar in @stock {
-        jar.material == portion.material and scaled / parts <= @steps_in(jar)
-      })
-  }
+  has_no_repeats(@target.original)
+    and has_no_repeats(@stock)
+    and parts > 0
+    and @batch.units % @step.units == 0
+    and every portion in @target.original {
+      scaled = portion.weight.units * (@batch.units / @step.units)
+      portion.weight == 0
+        or (scaled % parts == 0 and any jar in @stock {
+          jar.material == portion.material and scaled / parts <= @steps_in(jar)
+        })
+    }
 }
 
 spec fn length_of(recipe: [Portion]) -> Int { recipe.count(portion => portion.weight > 0) }
@@ -137,13 +145,16 @@ pub fn Job.rebuild(self) -> Substitute {
   }
 
   // If the old recipe can be weighed, and has enough flux, the answer is a match that's no longer.
-  claim if has_no_repeats(@target.original)
-      and @can_weigh_original()
-      and is_fluxed(@target.original) {
+  claim if @can_weigh_original() and is_fluxed(@target.original) {
     succeeds and result.is_match() and length_of(result.portions) <= length_of(@target.original)
   }
 
   if chemistry.flux_amount(@target.original) == 0 { fail Obstacle.no_flux_in_recipe }
+  original_steps = @original_steps()
+  if original_steps is some(original) {
+    proof stock_is_enough(self, original)
+  }
+
   batch = @in_steps()
   if not @stock.any(jar => @usable_steps(jar) > 0 and jar.material.flux_yield() > 0) {
     fail Obstacle.no_flux_in_stock
@@ -151,8 +162,23 @@ pub fn Job.rebuild(self) -> Substitute {
 
   blender = Blender(@target, @stock.map(jar => jar.material))
   finder = Search { blender, batch }
-  steps = finder.run() catch search.Unsolved(_) { fail Obstacle.unsolved }
+  steps = match original_steps {
+    some(original) => @shortest_match(finder, original)
+    none => finder.run() catch search.Unsolved(_) { fail Obstacle.unsolved }
+  }
+
   portions = @weigh(steps)
+  proof weighing_keeps_length(self, steps, portions, steps.size)
+  prove if original_steps == steps and is_fluxed(@target.original) {
+    @is_sound_match(portions)
+  } by {
+    original_matches(self, steps, portions)
+  }
+
+  prove if original_steps is not none and is_fluxed(@target.original) {
+    @is_sound_match(portions) and length_of(portions) <= length_of(@target.original)
+  }
+
   if chemistry.flux_amount(portions) == 0 { fail Obstacle.unsolved }
   misses = @target.misses(portions)
   if misses.is_empty() and not (has_enough_flux(@target.original) and has_enough_flux(portions)) {
@@ -164,6 +190,64 @@ pub fn Job.rebuild(self) -> Substitute {
     misses,
     is_scale_too_coarse: not misses.is_empty() and finder.matches_unrounded(),
   }
+}
+
+// The old recipe as steps of each jar, or none if it can't be weighed.
+fn Job.original_steps(self) -> List<Size>? {
+  claim if @can_weigh_original() { result is not none }
+  claim if result is some(steps) { @has_weighed(steps, @target.original) }
+
+  parts = @target.original.sum(portion => i128(portion.weight.units))
+  if parts == 0 or @batch % @step != 0 { return none }
+  total = @batch.units / @step.units
+  var steps: List<Size> = List.filled(@stock.size, 0)
+  proof nothing_is_weighed(self, steps)
+  for done, portion in @target.original {
+    invariant @has_weighed(steps, @target.original[..done])
+    invariant every i in 0..steps.size {
+      steps[i] == 0 or any j in 0..done { @target.original[j].material == @stock[i].material }
+    }
+
+    if portion.weight == 0 {
+      proof nothing_is_added(self, steps, done)
+      continue
+    }
+
+    scaled = i128(portion.weight.units) * total
+    at = try @stock.find_where(jar => jar.material == portion.material)
+    if scaled % parts != 0 or scaled / parts > @usable_steps(@stock[at]) - steps[at] { return none }
+    spec before = steps
+    steps[at] += Size(scaled / parts)
+    proof portion_is_added(self, before, steps, done, at)
+  }
+
+  steps
+}
+
+// The search is bounded and works in floats, so the old recipe stands unless a blend that it
+// proposes is as good. Of two that are equally short, the one from the whole shelf is taken.
+fn Job.shortest_match(self, finder: Search, original: [Size]) -> List<Size> {
+  proved require finder.batch.allows(original)
+  claim finder.batch.allows(result)
+  claim result == original or @is_sound_match(@weigh(result))
+  claim result.count(count => count > 0) <= original.count(count => count > 0)
+
+  found = finder.run() catch search.Unsolved(_) { copy original }
+  var best = copy original
+  shortened = finder.shortened(original)
+  if @is_as_good(shortened, best) { best = shortened }
+  if @is_as_good(found, best) { best = found }
+  best
+}
+
+// Whether the proposal is a match with enough flux, and is no longer than its rival.
+fn Job.is_as_good(self, proposal: [Size], rival: [Size]) -> Bool {
+  claim if result { @is_sound_match(@weigh(proposal)) }
+
+  portions = @weigh(proposal)
+  proposal.count(count => count > 0) <= rival.count(count => count > 0)
+    and has_enough_flux(portions)
+    and @target.misses(portions).is_empty()
 }
 
 fn Job.weigh(self, steps: [Size]) -> List<Portion> {

@@ -184,6 +184,52 @@ test "finds a match when an old recipe with colorants can be weighed" {
   expect colored.rebuild().is_match()
 }
 
+test "the old recipe can be weighed only in whole steps of its own usable stock" {
+  original: List<(Sample, Grams)> = [(:quartz, 3), (:tin_oxide, 0), (:whiting, 5)]
+  exact = job(original, [(:whiting, 625), (:wollastonite, 5000), (:quartz, 375)], step: 5)
+  expect exact.original_steps() == [125, 0, 75]
+
+  var spoiled = copy exact
+  match each(0..4) {
+    0 => spoiled.step = 10
+    1 => spoiled.stock[2].weight = 374.999
+    2 => spoiled.excluded.push("quartz")
+    else => spoiled.stock.truncate(2)
+  }
+
+  expect spoiled.original_steps() is none
+}
+
+test "the largest old recipe can be weighed in the finest steps" {
+  most: List<(Sample, Grams)> = [(:whiting, 1_000_000_000), (:quartz, 1_000_000_000)]
+  largest = job(most, most, 1_000_000_000, 0.001)
+  expect largest.rebuild().weights() == [500_000_000, 500_000_000]
+}
+
+test "a match that's shorter than the old recipe is still better" {
+  expect job([(:whiting, 625), (:quartz, 375)], lime_shelf).rebuild().weights() == [0, 0, 1000]
+}
+
+// Without the potash, it's still a match, but has under a micromole of flux in each gram.
+test "the old recipe stands if a shorter match has too little flux" {
+  sand = chemistry.Material("sand", samples.analysis([(:silicon, 99.99), (:potassium, 0.009)]))
+  var sandy = job([], [])
+  sandy.stock = [
+    Portion { material: sand, weight: 999.9 },
+    Portion { material: pure(:potassium), weight: 0.1 },
+  ]
+  sandy.target.original = sandy.stock
+  sandy.stock[0].weight = 1000
+  sandy.step = 0.1
+  sandy.target.tolerances[Int(Oxide.silicon)] = 100_000
+  expect sandy.rebuild().weights() == [999.9, 0.1]
+}
+
+test "an old recipe with almost no flux is refused even if it can be weighed" {
+  sandy: List<(Sample, Grams)> = [(:quartz, 999.99), (:whiting, 0.01)]
+  expect job(sandy, sandy, step: 0.01).rebuild() fails :unsolved
+}
+
 // The jars hold just enough for the old recipe, whose parts aren't the grams of the batch.
 fn weighable_job(edit rng: random.Rng) -> Job {
   var shelf = Sample.all.map(sample => sample.material())

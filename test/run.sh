@@ -81,3 +81,8 @@ awk 'BEGIN {
 printf 'material,parts\nm0,1\nm1,1\nm2,1\n' > recipe.csv
 expect_exit 0 "$PROGRAM" recipe.csv analyses.csv stock.csv --batch 1000
 expect_weights 1000 8
+
+# From the same shelf, an old recipe of five whole jars can be weighed.
+printf 'material,parts\nm1,1\nm2,1\nm3,1\nm4,1\nm5,1\n' > recipe.csv
+expect_exit 0 "$PROGRAM" recipe.csv analyses.csv stock.csv --batch 1000 --tolerance SiO2=0.0001
+expect_weights 1000 5

@@ -1,0 +1,249 @@
+part of substitution
+
+// The amount of an oxide in the steps of the first `end` jars, if each step were a milligram.
+spec fn Job.oxide_in_steps(self, steps: [Size], oxide: Oxide, end: Int) -> Int {
+  if not (0 < end <= min(steps.size, @stock.size)) { return 0 }
+  @oxide_in_steps(steps, oxide, end - 1)
+    + steps[end - 1] * @stock[end - 1].material.yields[Int(oxide)]
+}
+
+// The steps are these portions of the old recipe, scaled to the batch and taken from usable stock.
+spec fn Job.has_weighed(self, steps: [Size], portions: [Portion]) -> Bool {
+  opaque
+  parts = weight_of(@target.original)
+  total = @batch.units / @step.units
+  parts > 0
+    and @batch.units % @step.units == 0
+    and steps.size == @stock.size
+    and (every i in 0..steps.size { steps[i] <= @steps_in(@stock[i]) })
+    and steps.sum() * parts == weight_of(portions) * total
+    and steps.count(count => count > 0) <= length_of(portions)
+    and every oxide in Oxide.all {
+      @oxide_in_steps(steps, oxide, steps.size) * parts == oxide_in(portions, oxide) * total
+    }
+}
+
+proof fn no_source_gives_nothing(job: Job, steps: [Size], oxide: Oxide, end: Int) {
+  require steps.size == job.stock.size
+  require every i in 0..steps.size {
+    steps[i] == 0 or job.stock[i].material.yields[Int(oxide)] == 0
+  }
+
+  claim job.oxide_in_steps(steps, oxide, end) == 0
+
+  if end > 0 { no_source_gives_nothing(job, steps, oxide, end - 1) }
+}
+
+proof fn nothing_is_weighed(job: Job, steps: [Size]) {
+  require weight_of(job.target.original) > 0, job.batch.units % job.step.units == 0
+  require steps.size == job.stock.size, every count in steps { count == 0 }
+  claim job.has_weighed(steps, job.target.original[..0])
+
+  prove every oxide in Oxide.all { job.oxide_in_steps(steps, oxide, steps.size) == 0 } by {
+    no_source_gives_nothing(job, steps, oxide, steps.size)
+  }
+
+  prove steps.sum() == 0 and steps.count(count => count > 0) == 0
+}
+
+proof fn nothing_is_added(job: Job, steps: [Size], done: Int) {
+  spec original = job.target.original
+
+  require 0 <= done < original.size, original[done].weight == 0
+  require job.has_weighed(steps, original[..done])
+
+  claim job.has_weighed(steps, original[..done + 1])
+
+  prove weight_of(original[..done + 1]) == weight_of(original[..done])
+  prove length_of(original[..done + 1]) == length_of(original[..done])
+  prove every oxide in Oxide.all {
+    oxide_in(original[..done + 1], oxide) == oxide_in(original[..done], oxide)
+  }
+}
+
+proof fn one_jar_changes(job: Job, before: [Size], after: [Size], at: Int, oxide: Oxide, end: Int) {
+  require 0 <= at < before.size, 0 <= end <= before.size, before.size == job.stock.size
+  require after.size == before.size, every i in 0..before.size { i == at or after[i] == before[i] }
+
+  spec added = (after[at] - before[at]) * job.stock[at].material.yields[Int(oxide)]
+  claim job.oxide_in_steps(after, oxide, end)
+    == job.oxide_in_steps(before, oxide, end) + if at < end { added } else { 0 }
+
+  if end > 0 { one_jar_changes(job, before, after, at, oxide, end - 1) }
+}
+
+proof fn portion_is_added(job: Job, before: [Size], after: [Size], done: Int, at: Int) {
+  spec original = job.target.original
+  spec parts = weight_of(original)
+  spec total = job.batch.units / job.step.units
+
+  require 0 <= done < original.size, original[done].weight > 0
+  require 0 <= at < job.stock.size, before.size == job.stock.size, after.size == before.size
+  require job.has_weighed(before, original[..done]),
+    job.stock[at].material == original[done].material
+  require after == before.with_item_at(at, after[at]), after[at] <= job.steps_in(job.stock[at])
+  require (after[at] - before[at]) * parts == original[done].weight.units * total
+
+  claim job.has_weighed(after, original[..done + 1])
+
+  prove weight_of(original[..done + 1]) == weight_of(original[..done]) + original[done].weight.units
+  prove after.sum() == before.sum() + after[at] - before[at]
+  prove after.sum() * parts == weight_of(original[..done + 1]) * total
+  prove length_of(original[..done + 1]) == length_of(original[..done]) + 1
+  count_with(before, at, after[at], count => count > 0)
+  prove every oxide in Oxide.all {
+    job.oxide_in_steps(after, oxide, after.size) * parts
+      == oxide_in(original[..done + 1], oxide) * total
+  } by {
+    one_jar_changes(job, before, after, at, oxide, after.size)
+    spec yield = original[done].material.yields[Int(oxide)]
+    prove job.stock[at].material.yields[Int(oxide)] == yield
+    prove oxide_in(original[..done + 1], oxide)
+      == oxide_in(original[..done], oxide) + original[done].weight.units * yield
+    prove job.oxide_in_steps(before, oxide, after.size) * parts
+      == oxide_in(original[..done], oxide) * total
+    prove (after[at] - before[at]) * yield * parts == original[done].weight.units * yield * total
+  }
+}
+
+proof fn steps_are_in_stock(job: Job, steps: [Size], end: Int) {
+  require steps.size == job.stock.size, 0 <= end <= steps.size
+  require every i in 0..steps.size { steps[i] <= job.steps_in(job.stock[i]) }
+  claim steps[..end].sum() <= job.stock[..end].sum(jar => job.steps_in(jar))
+
+  if end > 0 { steps_are_in_stock(job, steps, end - 1) }
+}
+
+proof fn flux_is_counted(material: chemistry.Material, oxide: Oxide) {
+  require oxide.is_flux
+  claim material.yields[Int(oxide)] <= material.flux_yield() by { cases oxide }
+}
+
+// A stock that the old recipe can be weighed from isn't short, and has a flux.
+proof fn stock_is_enough(job: Job, steps: [Size]) {
+  spec original = job.target.original
+  spec total = job.batch.units / job.step.units
+
+  require job.has_weighed(steps, original), flux_in(original) > 0
+
+  claim steps.sum() == total
+  claim job.stock.sum(jar => job.steps_in(jar)) * job.step.units >= job.batch.units
+  claim any jar in job.stock { job.steps_in(jar) > 0 and jar.material.flux_yield() > 0 }
+
+  prove steps.sum() == total and total > 0
+  steps_are_in_stock(job, steps, steps.size)
+  if every jar in job.stock { job.steps_in(jar) == 0 or jar.material.flux_yield() == 0 } {
+    prove every oxide in Oxide.all {
+      if oxide.is_flux { oxide_in(original, oxide) == 0 }
+    } by {
+      prove every i in 0..steps.size {
+        job.stock[i].material.yields[Int(oxide)] <= job.stock[i].material.flux_yield()
+      } by {
+        flux_is_counted(job.stock[i].material, oxide)
+      }
+
+      no_source_gives_nothing(job, steps, oxide, steps.size)
+    }
+  }
+}
+
+// The portions are these steps of each jar.
+spec fn Job.is_weighing(self, steps: [Size], portions: [Portion]) -> Bool {
+  steps.size == @stock.size and portions.size == steps.size and every i in 0..steps.size {
+    portions[i].material == @stock[i].material
+      and portions[i].weight.units == steps[i] * @step.units
+  }
+}
+
+proof fn weighing_keeps_oxides(
+  job: Job,
+  steps: [Size],
+  portions: [Portion],
+  oxide: Oxide,
+  end: Int,
+) {
+  require job.is_weighing(steps, portions), 0 <= end <= steps.size
+  claim oxide_in(portions[..end], oxide) == job.oxide_in_steps(steps, oxide, end) * job.step.units
+
+  if end > 0 {
+    weighing_keeps_oxides(job, steps, portions, oxide, end - 1)
+    prove portions[end - 1].material.yields[Int(oxide)]
+      == job.stock[end - 1].material.yields[Int(oxide)]
+    prove oxide_in(portions[..end], oxide)
+      == oxide_in(portions[..end - 1], oxide)
+        + steps[end - 1] * job.step.units * job.stock[end - 1].material.yields[Int(oxide)]
+  }
+}
+
+proof fn weighing_keeps_length(job: Job, steps: [Size], portions: [Portion], end: Int) {
+  require job.is_weighing(steps, portions), 0 <= end <= steps.size
+  claim length_of(portions[..end]) == steps[..end].count(count => count > 0)
+
+  if end > 0 { weighing_keeps_length(job, steps, portions, end - 1) }
+}
+
+// Scaling a recipe leaves its unity formula as it is.
+proof fn scaled_recipe_matches(target: Target, blend: [Portion]) {
+  spec original = target.original
+
+  require weight_of(original) > 0, weight_of(blend) > 0, is_fluxed(original)
+  require every oxide in Oxide.all {
+    oxide_in(blend, oxide) * weight_of(original) == oxide_in(original, oxide) * weight_of(blend)
+  }
+
+  claim is_fluxed(blend) and every oxide in Oxide.all { target.is_met(blend, oxide) }
+
+  prove flux_in(blend) * weight_of(original) == flux_in(original) * weight_of(blend)
+  prove flux_in(original) >= weight_of(original) * 1_000_000_000_000
+  prove flux_in(blend) >= weight_of(blend) * 1_000_000_000_000
+  prove every oxide in Oxide.all { target.is_met(blend, oxide) } by {
+    same_ratio(
+      oxide_in(blend, oxide),
+      flux_in(blend),
+      weight_of(blend),
+      oxide_in(original, oxide),
+      flux_in(original),
+      weight_of(original),
+    )
+  }
+}
+
+proof fn same_ratio(
+  amount: Int,
+  flux: Int,
+  weight: Int,
+  old_amount: Int,
+  old_flux: Int,
+  old_weight: Int,
+) {
+  require old_weight > 0
+  require amount * old_weight == old_amount * weight, flux * old_weight == old_flux * weight
+  claim amount * old_flux == old_amount * flux
+
+  prove (amount * old_flux - old_amount * flux) * old_weight == 0
+}
+
+spec fn Job.is_sound_match(self, portions: [Portion]) -> Bool {
+  is_fluxed(portions) and every oxide in Oxide.all { @target.is_met(portions, oxide) }
+}
+
+proof fn original_matches(job: Job, steps: [Size], portions: [Portion]) {
+  spec original = job.target.original
+
+  require job.has_weighed(steps, original), is_fluxed(original)
+  require job.is_weighing(steps, portions), weight_of(portions) == job.batch.units
+
+  claim job.is_sound_match(portions)
+
+  prove every oxide in Oxide.all {
+    oxide_in(portions, oxide) * weight_of(original)
+      == oxide_in(original, oxide) * weight_of(portions)
+  } by {
+    weighing_keeps_oxides(job, steps, portions, oxide, steps.size)
+    prove job.oxide_in_steps(steps, oxide, steps.size) * weight_of(original)
+      == oxide_in(original, oxide) * (job.batch.units / job.step.units)
+    prove job.batch.units == job.batch.units / job.step.units * job.step.units
+  }
+
+  scaled_recipe_matches(job.target, portions)
+}
