@@ -39,11 +39,7 @@ proof fn nothing_is_weighed(job: Job, steps: [Size]) {
   require steps.size == job.stock.size, every count in steps { count == 0 }
   claim job.has_weighed(steps, job.target.original[..0])
 
-  prove every oxide in Oxide.all { job.oxide_in_steps(steps, oxide, steps.size) == 0 } by {
-    no_source_gives_nothing(job, steps, oxide, steps.size)
-  }
-
-  prove steps.sum() == 0 and steps.count(count => count > 0) == 0
+  prove every oxide in Oxide.all { job.oxide_in_steps(steps, oxide, steps.size) == 0 }
 }
 
 proof fn nothing_is_added(job: Job, steps: [Size], done: Int) {
@@ -54,8 +50,6 @@ proof fn nothing_is_added(job: Job, steps: [Size], done: Int) {
 
   claim job.has_weighed(steps, original[..done + 1])
 
-  prove weight_of(original[..done + 1]) == weight_of(original[..done])
-  prove length_of(original[..done + 1]) == length_of(original[..done])
   prove every oxide in Oxide.all {
     oxide_in(original[..done + 1], oxide) == oxide_in(original[..done], oxide)
   }
@@ -86,10 +80,7 @@ proof fn portion_is_added(job: Job, before: [Size], after: [Size], done: Int, at
 
   claim job.has_weighed(after, original[..done + 1])
 
-  prove weight_of(original[..done + 1]) == weight_of(original[..done]) + original[done].weight.units
   prove after.sum() == before.sum() + after[at] - before[at]
-  prove after.sum() * parts == weight_of(original[..done + 1]) * total
-  prove length_of(original[..done + 1]) == length_of(original[..done]) + 1
   count_with(before, at, after[at], count => count > 0)
   prove every oxide in Oxide.all {
     job.oxide_in_steps(after, oxide, after.size) * parts
@@ -98,11 +89,8 @@ proof fn portion_is_added(job: Job, before: [Size], after: [Size], done: Int, at
     one_jar_changes(job, before, after, at, oxide, after.size)
     spec yield = original[done].material.yields[Int(oxide)]
     prove job.stock[at].material.yields[Int(oxide)] == yield
-    prove oxide_in(original[..done + 1], oxide)
-      == oxide_in(original[..done], oxide) + original[done].weight.units * yield
     prove job.oxide_in_steps(before, oxide, after.size) * parts
       == oxide_in(original[..done], oxide) * total
-    prove (after[at] - before[at]) * yield * parts == original[done].weight.units * yield * total
   }
 }
 
@@ -116,7 +104,7 @@ proof fn steps_are_in_stock(job: Job, steps: [Size], end: Int) {
 
 proof fn flux_is_counted(material: chemistry.Material, oxide: Oxide) {
   require oxide.is_flux
-  claim material.yields[Int(oxide)] <= material.flux_yield() by { cases oxide }
+  claim material.yields[Int(oxide)] <= material.flux_yield()
 }
 
 // A stock that the old recipe can be weighed from isn't short, and has a flux.
@@ -130,7 +118,6 @@ proof fn stock_is_enough(job: Job, steps: [Size]) {
   claim job.stock.sum(jar => job.steps_in(jar)) * job.step.units >= job.batch.units
   claim any jar in job.stock { job.steps_in(jar) > 0 and jar.material.flux_yield() > 0 }
 
-  prove steps.sum() == total and total > 0
   steps_are_in_stock(job, steps, steps.size)
   if every jar in job.stock { job.steps_in(jar) == 0 or jar.material.flux_yield() == 0 } {
     prove every oxide in Oxide.all {
@@ -165,14 +152,7 @@ proof fn weighing_keeps_oxides(
   require job.is_weighing(steps, portions), 0 <= end <= steps.size
   claim oxide_in(portions[..end], oxide) == job.oxide_in_steps(steps, oxide, end) * job.step.units
 
-  if end > 0 {
-    weighing_keeps_oxides(job, steps, portions, oxide, end - 1)
-    prove portions[end - 1].material.yields[Int(oxide)]
-      == job.stock[end - 1].material.yields[Int(oxide)]
-    prove oxide_in(portions[..end], oxide)
-      == oxide_in(portions[..end - 1], oxide)
-        + steps[end - 1] * job.step.units * job.stock[end - 1].material.yields[Int(oxide)]
-  }
+  if end > 0 { weighing_keeps_oxides(job, steps, portions, oxide, end - 1) }
 }
 
 proof fn weighing_keeps_length(job: Job, steps: [Size], portions: [Portion], end: Int) {
@@ -194,33 +174,7 @@ proof fn scaled_recipe_matches(target: Target, blend: [Portion]) {
   claim is_fluxed(blend) and every oxide in Oxide.all { target.is_met(blend, oxide) }
 
   prove flux_in(blend) * weight_of(original) == flux_in(original) * weight_of(blend)
-  prove flux_in(original) >= weight_of(original) * 1_000_000_000_000
   prove flux_in(blend) >= weight_of(blend) * 1_000_000_000_000
-  prove every oxide in Oxide.all { target.is_met(blend, oxide) } by {
-    same_ratio(
-      oxide_in(blend, oxide),
-      flux_in(blend),
-      weight_of(blend),
-      oxide_in(original, oxide),
-      flux_in(original),
-      weight_of(original),
-    )
-  }
-}
-
-proof fn same_ratio(
-  amount: Int,
-  flux: Int,
-  weight: Int,
-  old_amount: Int,
-  old_flux: Int,
-  old_weight: Int,
-) {
-  require old_weight > 0
-  require amount * old_weight == old_amount * weight, flux * old_weight == old_flux * weight
-  claim amount * old_flux == old_amount * flux
-
-  prove (amount * old_flux - old_amount * flux) * old_weight == 0
 }
 
 spec fn Job.is_sound_match(self, portions: [Portion]) -> Bool {
@@ -240,8 +194,6 @@ proof fn original_matches(job: Job, steps: [Size], portions: [Portion]) {
       == oxide_in(original, oxide) * weight_of(portions)
   } by {
     weighing_keeps_oxides(job, steps, portions, oxide, steps.size)
-    prove job.oxide_in_steps(steps, oxide, steps.size) * weight_of(original)
-      == oxide_in(original, oxide) * (job.batch.units / job.step.units)
     prove job.batch.units == job.batch.units / job.step.units * job.step.units
   }
 
