@@ -141,6 +141,12 @@ test "finds a match on a coarse scale" (parts: [Few; 9], errors: [Few; 9]) {
   if coarse.target.misses(recipe(whole)).is_empty() { expect coarse.rebuild().is_match() }
 }
 
+// The search has to find a match by itself too, without the old recipe to fall back on.
+fn Job.search_finds_a_match(self) -> Bool {
+  blender = Blender(@target, @stock.map(jar => jar.material))
+  @target.misses(@weigh(Search { blender, batch: @in_steps() }.run())).is_empty()
+}
+
 type Spare = Int where 0 <= it <= 300
 
 // The shelf has only just enough of what the old recipe uses, apart from what's in `spare`.
@@ -148,8 +154,10 @@ test "finds a match when the old recipe can be weighed" (parts: [Part; 9], spare
   original = List.filled_by(9, at => (Sample.all[at], Grams(parts[at])))
   stock = List.filled_by(9, at => (Sample.all[at], Grams(parts[at] + spare[at])))
   if chemistry.flux_amount(recipe(original)) == 0 { return }
-  substitute = job(original, stock, Weight(parts.sum())).rebuild()
+  weighable = job(original, stock, Weight(parts.sum()))
+  substitute = weighable.rebuild()
   expect substitute.is_match() and not substitute.is_scale_too_coarse
+  expect weighable.search_finds_a_match()
 }
 
 fn pure(oxide: Oxide) -> chemistry.Material {
@@ -181,7 +189,7 @@ test "finds a match when an old recipe with colorants can be weighed" {
     step: 1,
   }
 
-  expect colored.rebuild().is_match()
+  expect colored.rebuild().is_match() and colored.search_finds_a_match()
 }
 
 test "the old recipe can be weighed only in whole steps of its own usable stock" {
