@@ -1,10 +1,7 @@
 # Notes
 
 ## Open questions
-- SPEC.md gives no tolerances. The defaults are a guess at what a potter would accept, and she can
-  change each one. Would she rather have Na2O and K2O judged together, as KNaO?
-- SPEC.md names no way to estimate thermal expansion. The program uses Appen's factors, which were
-  written down without a reference to hand. Someone should check them against a printed table.
+None.
 
 ## Rules that must always hold
 1. Every weight on the sheet is a whole number of steps of my scale.
@@ -47,4 +44,5 @@
   the Difference column says. If the old glaze has none at all, the least trace gets a caution, which
   says that instead. Cautions follow the verdict, lead before barium and then in the stock's order.
 - The sheet warns of a change in expansion of more than 3%. No warning changes the verdict.
+- Na2O and K2O are judged apart, each by its own tolerance.
 - Cr2O3 is left out of the expansion estimate, since there's no factor for it.
