@@ -13,12 +13,18 @@ None.
 7. Whenever the sheet shows more lead or barium than the old glaze had, it warns me of every material
    on it that brings some in.
 8. A material that loses more than 90% in firing is never on the sheet.
-9. If I can weigh my old recipe from my stock, I'm given a match that's no longer than it. The only
-   exception is the refusal of an old recipe with almost no flux.
+9. If I can weigh my old recipe from my stock, and it keeps my limits, I'm given a match that's no
+   longer than it. The only exception is the refusal of an old recipe with almost no flux.
+10. The weights on every sheet, as rounded, keep every limit that I gave.
+11. I'm told that my limits can't be kept exactly when that's so. Bad input, short stock and stock
+    with no flux are refused first.
+12. A limit never costs me whole steps, the exact batch, my stock or an exclusion.
 
 ## Other rules
-- Names of materials and oxides match whatever their capitals. A material may be listed only once in
-  a file, and each one in the recipe, the stock or an `--exclude` needs an analysis.
+- Names of materials, kinds and oxides match whatever their capitals. A material may be listed only
+  once in a file, and each one in the recipe, the stock or an `--exclude` needs an analysis.
+- A kind may have the same name as a material, so long as no limit uses that name.
+- A limit may name a material or a kind that isn't in the usable stock. Its share is then 0.
 - An analysis is refused unless its oxides come to 95 to 105%, either with its LOI (as raw) or without
   it (as fired). The oxides are then scaled to the weight that's left after firing.
 - Weights, parts and percentages have at most 3 decimals, and tolerances 4. A weight is at most
@@ -31,15 +37,17 @@ None.
 - An old recipe with no flux is refused. One with almost none may end with "no blend could be worked
   out", as may other figures that differ by many orders of magnitude. It always ends so, in place of
   a match, if the old recipe or the blend has less than a micromole of flux in each gram. But an old
-  recipe that has that much, and can be weighed, is never refused.
+  recipe that has that much, can be weighed and keeps the limits is never refused.
+- If the blend that I'd get without limits keeps them, it's the blend that I get with them.
 - Among matches, fewer ingredients come before closeness. No ingredient stays on a sheet if the same
   weight of another one there would leave every oxide within its tolerance or no further off.
 - An old recipe that can be weighed may still come back as a different match of the same length, if
   the search of the whole shelf finds that one.
 - With no match, the blend keeps the total of the errors small, each measured in its tolerance.
   Pruning then takes no other oxide out of tolerance, and a missed one at most half a tolerance further.
-- With no match, the sheet suggests a finer scale or a larger batch if a blend matches before
-  rounding. That counts only the whole steps in each jar, and the stock may not cover a larger batch.
+- With no match, the sheet suggests a finer scale or a larger batch if a blend within the limits
+  matches before rounding. That takes the limits as I gave them, and not rounded to whole steps. It
+  counts only the whole steps in each jar, and the stock may not cover a larger batch.
 - The sheet shows more lead or barium when the New figure, as printed, is above the Old one, whatever
   the Difference column says. If the old glaze has none at all, the least trace gets a caution, which
   says that instead. Cautions follow the verdict, lead before barium and then in the stock's order.
