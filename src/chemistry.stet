@@ -23,6 +23,7 @@ pub data Analysis { percents: [Percent; oxide_count], loss: Percent }
 // `Material.new` sets them.
 pub type Material {
   pub name: Text,
+  pub kind: Text?,
   pub readonly yields: [Attomoles; oxide_count],
   pub readonly loss: Percent,
 }
@@ -50,7 +51,7 @@ pub spec fn Analysis.leaves(self, oxide: Oxide, amount: Int) -> Bool {
   if percent == 0 { amount == 0 } else { -divisor <= 2 * (amount * divisor - dividend) <= divisor }
 }
 
-pub fn Material.new(name: Str, analysis: Analysis) -> Material {
+pub fn Material.new(name: Str, analysis: Analysis, take kind: Text? = none) -> Material {
   claim result.name == name and result.loss == analysis.loss
   claim every oxide in Oxide.all { analysis.leaves(oxide, result.yields[Int(oxide)]) }
 
@@ -74,7 +75,7 @@ pub fn Material.new(name: Str, analysis: Analysis) -> Material {
     ) else panic("a gram of an oxide is less than a mole")
   }
 
-  Material { name, yields, loss: analysis.loss }
+  Material { name, kind, yields, loss: analysis.loss }
 }
 
 // The conversion neither loses weight nor makes any up. Turned back into grams, a material's oxides

@@ -1,7 +1,8 @@
 // Reads the potter's CSV files. Each has a header, and then a row for each material.
 import csv
 import unicode
-import ./chemistry { Analysis, Grams, Material, Percent, Portion, Thousandths }
+import ./chemistry { Analysis, Grams, Material, Portion, Thousandths }
+import ./limits { Subject }
 import ./oxides { Oxide, oxide_count }
 
 pub data Mistake { line: Size, message: Text }
@@ -19,6 +20,13 @@ pub fn Catalog.find(self, name: Str) -> Material? {
   claim if result is some(material) { is_same_name(material.name, name) and @has(material) }
 
   @by_key.get(unicode.name_key(name))
+}
+
+// Every kind and then every material, each in the order of the analyses.
+pub fn Catalog.subjects(self) -> List<Subject> {
+  kinds = Set.of(@by_key.filter_map((_, material) => material.kind))
+  kinds.map(kind => Subject.kind(kind))
+    + @by_key.map((_, material) => Subject.material(material.name))
 }
 
 pub spec fn Catalog.has(self, material: Material) -> Bool {
@@ -95,13 +103,15 @@ fn Row.number(self, column: Size, heading: Str, limit: Thousandths) -> Thousandt
   fail @mistake("{heading} of {@name} must be a number {range}, not \"{cell}\"")
 }
 
-type Column = oxide(Oxide) | loss
+type Column = oxide(Oxide) | loss | kind
 
 fn read_columns(header: Row) -> List<Column> {
   var columns = List<Column>()
   for heading in header.cells {
     column: Column = if heading.equals_no_case_ascii("LOI") {
       :loss
+    } else if heading.equals_no_case_ascii("kind") {
+      :kind
     } else {
       :oxide(
         Oxide.from_symbol(heading)
@@ -116,21 +126,24 @@ fn read_columns(header: Row) -> List<Column> {
   columns
 }
 
-// Reads a table with a column for each oxide and for LOI, in which an empty cell means 0.
+// Reads a table with a column for each oxide and for LOI, in which an empty cell means 0. It may
+// have one for the kind too, and each kind keeps the spelling that it first has there.
 pub fn read_analyses(text: Str) -> Catalog {
   Table { header, rows } = read_table(text)
   columns = read_columns(header)
-  var by_key = Map<Text, Material>()
+  var by_key = Map<Text, Material>(), spellings = Map<Text, Text>()
   for row in rows {
     invariant every key, material in by_key { key == unicode.name_key(material.name) }
 
     var analysis = Analysis { percents: [0; oxide_count], loss: 0 }
+    var kind: Text? = none
     for at, column in columns {
-      if row.cells[at].is_empty() { continue }
-      percent: Percent = row.number(at, header.cells[at], 100)
+      cell = row.cells[at]
+      if cell.is_empty() { continue }
       match column {
-        :oxide(oxide) => analysis.percents[Int(oxide)] = percent
-        :loss => analysis.loss = percent
+        :oxide(oxide) => analysis.percents[Int(oxide)] = row.number(at, header.cells[at], 100)
+        :loss => analysis.loss = row.number(at, header.cells[at], 100)
+        :kind => kind = spellings.get_or_insert(unicode.name_key(cell), cell)
       }
     }
 
@@ -139,7 +152,7 @@ pub fn read_analyses(text: Str) -> Catalog {
       fail row.mistake("the oxides and LOI of {row.name} add up to {total}%, and not to about 100%")
     }
 
-    by_key[unicode.name_key(row.name)] = Material(row.name, analysis)
+    by_key[unicode.name_key(row.name)] = Material(row.name, analysis, kind)
   }
 
   Catalog { by_key }

@@ -57,6 +57,13 @@ test "names match whatever their capitals, beyond ASCII too" {
     == "line 3: BELGIË is listed twice"
 }
 
+test "a kind is spelled and ordered as it first appears" {
+  catalog = read_analyses("material,SiO2,KIND\na,100,Sand\nb,100,\nc,100, België \nd,100,SAND")
+  expect ["a", "b", "c", "d"].map(name => catalog.find(name)?.kind else "none")
+    == ["Sand", "none", "België", "Sand"]
+  expect catalog.subjects().map(subject => subject.label()).join(" ") == "Sand België a b c d"
+}
+
 test "refuses a malformed recipe" {
   expect recipe_refusal("quarts,1") == "line 2: quarts has no analysis"
   expect recipe_refusal("quartz,1\n\nQuartz,2") == "line 4: Quartz is listed twice"
@@ -79,6 +86,7 @@ test "refuses malformed analyses" {
   expect analyses_refusal("material,Si02")
     .starts_with("line 1: \"Si02\" isn't LOI or one of Li2O, ")
   expect analyses_refusal("material,CaO,cao") == "line 1: there are two columns for cao"
+  expect analyses_refusal("material,kind,CaO,Kind") == "line 1: there are two columns for Kind"
   expect analyses_refusal("material,LOI,loi") == "line 1: there are two columns for loi"
   expect analyses_refusal("material,CaO\nlime,101")
     == "line 2: CaO of lime must be a number from 0 to 100 with at most 3 decimals, not \"101\""

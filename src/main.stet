@@ -11,7 +11,7 @@ import ./substitution { Job, Weight }
 // Rebuilds a pottery glaze from the materials on the shelf.
 data Options {
   recipe: cli.File,     // the old recipe, as CSV: material, parts
-  analyses: cli.File,   // the materials, as CSV: material, each oxide's percentage, LOI
+  analyses: cli.File,   // the materials, as CSV: material, each oxide's percentage, LOI, kind
   stock: cli.File,      // what's on the shelf, as CSV: material, grams
   batch: Weight,        // how much to make
   step: Weight = 1,     // the smallest step of the scale
@@ -125,6 +125,7 @@ fn read_job(options: Options) -> Job {
     excluded: read_exclusions(options.exclude, catalog),
     batch: options.batch,
     step: options.step,
+    subjects: catalog.subjects(),
   }
 }
 

@@ -779,3 +779,70 @@ test "the old recipe doesn't come back longer when the jars hold just enough" wi
     expect glaze("--batch 200 --step 1") == CommandResult { stdout }
   })
 }
+
+const analyses_with_kinds = """
+  material,kind,SiO2,Na2O,K2O,CaO,B2O3,MgO,Al2O3,TiO2,P2O5,SnO2,Fe2O3,LOI
+  Delft frit,,56.5,7.2,2.3,11.8,13.5,1.2,7.5,,,,,
+  Majolica frit,,55.7,6.5,2.1,10.8,12.1,1.2,11.6,,,,,
+  Soft frit,,52.5,7.9,2.6,13,14.9,1.3,7.8,,,,,
+  Kaolin,clay,45.7,,0.3,0.2,,0.1,37.4,0.4,0.2,,0.8,13.9
+  Borax,soluble,,16.3,,,36.5,,,,,,,47.2
+  Quartz,,99.7,,,,,,0.1,,,,,0.2
+  Tin oxide,,,,,,,,,,,100,,
+  """
+
+// The old recipe has 10% clay, and the shortest match has none.
+fn glaze_with_kinds(options: Str) -> CommandResult {
+  write_inputs(
+    analyses_with_kinds,
+    "Delft frit,80\nKaolin,10\nTin oxide,10",
+    "Majolica frit,90\nSoft frit,60\nKaolin,500\nBorax,100\nQuartz,500\nTin oxide,50",
+  )
+  glaze("--batch 100 --step 5 {options}")
+}
+
+test "shows the share of each kind, which doesn't change the blend" with scenarios {
+  stdout = """
+    MATCH: as weighed, this blend meets every oxide tolerance.
+
+    Weighing sheet for 100 g, in steps of 5 g
+    Material       Grams  Running total  Percent
+    Majolica frit     70             70    70.00
+    Soft frit         15             85    15.00
+    Tin oxide         10             95    10.00
+    Quartz             5            100     5.00
+
+    Shares, in percent of the raw weight
+    Name       Old   New  Min  Max
+    clay     10.00  0.00    -    -
+    soluble   0.00  0.00    -    -
+
+    Unity formula, in moles for each mole of flux
+    Oxide     Old     New  Difference  Tolerance
+    Na2O   0.3041  0.3009     -0.0033     0.0300
+    K2O    0.0650  0.0642     -0.0008     0.0300
+    MgO    0.0788  0.0835     +0.0047     0.0200
+    CaO    0.5521  0.5514     -0.0007     0.0300
+    Al2O3  0.3140  0.2964     -0.0176     0.0200
+    B2O3   0.5077  0.5000     -0.0077     0.0300
+    SiO2   2.7138  2.8060     +0.0921     0.1000
+    SnO2   0.2172  0.2158     -0.0014     0.0050
+    TiO2   0.0017  0.0000     -0.0017     0.0100
+    P2O5   0.0005  0.0000     -0.0005     0.0100
+    Fe2O3  0.0017  0.0000     -0.0017     0.0050
+
+    Loss in firing: 1.4% old, 0.0% new. The batch fires to 100.0 g.
+    Estimated thermal expansion (10^-7/K): 64.2 old, 63.8 new, change -0.4.
+
+    """
+
+  with_tool(() => expect glaze_with_kinds("") == CommandResult { stdout })
+}
+
+test "a column of kinds that's empty adds no table" with scenarios {
+  with_tool(() => {
+    before = glaze("-b 500")
+    write_file("analyses", analyses.replace("\n", ",\n").replace("LOI,", "LOI,kind") + ",")
+    expect glaze("-b 500") == before
+  })
+}

@@ -11,7 +11,7 @@ pub fn render(job: Job, substitute: Substitute) -> Text {
 
   [
     verdict(substitute) + cautions(job, substitute.portions),
-    weighing(job, substitute.portions),
+    weighing(job, substitute.portions) + shares(job, substitute.portions),
     differences(job, substitute),
     firing(job, substitute.portions) + expansion_change(job, substitute.portions),
   ].join("\n")
@@ -115,6 +115,25 @@ fn weighing(job: Job, portions: [Portion]) -> Text {
 
   title = "Weighing sheet for {grams(job.batch)}, in steps of {grams(job.step)}"
   "{title}\n{unicode.format_table(rows, [:left, :right, :right, :right])}"
+}
+
+// Begins with the blank line that sets it apart, since a sheet with no kinds has no such table.
+fn shares(job: Job, portions: [Portion]) -> Text {
+  var rows: List<List<Text>> = [["Name", "Old", "New", "Min", "Max"]]
+  for subject in job.subjects {
+    if subject is :material(_) { continue }
+    rows.push([
+      subject.label(),
+      subject.share_of(job.target.original).to_fixed(2),
+      subject.share_of(portions).to_fixed(2),
+      "-",
+      "-",
+    ])
+  }
+
+  if rows.size == 1 { return "" }
+  title = "Shares, in percent of the raw weight"
+  "\n{title}\n{unicode.format_table(rows, [:left, :right, :right, :right, :right])}"
 }
 
 // A change that rounds to zero has no sign.

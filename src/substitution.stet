@@ -4,6 +4,7 @@ import ./chemistry {
   Grams, Percent, Portion, flux_in, has_enough_flux, is_fluxed, oxide_in, weight_of,
 }
 import ./inputs { has_no_repeats }
+import ./limits { Subject }
 import ./matching { Target }
 import ./oxides { Oxide }
 import ./rounding { Batch }
@@ -14,12 +15,14 @@ part proofs/substitution
 pub type Weight = Grams where it > 0, "must be above 0"
 
 // `excluded` has names as their analyses spell them. `step` is the least that the scale can weigh.
+// `subjects` has every kind and material in the analyses, in the order for the sheet.
 pub data Job {
   target: Target,
   stock: List<Portion>,
   excluded: List<Text>,
   batch: Weight,
   step: Weight,
+  subjects: List<Subject> = [],
 }
 
 // `portions` has a weight for each material in stock, in the same order, which is 0 if it's unused.
