@@ -1,50 +1,152 @@
 // Turns shares of a batch into whole steps of the scale.
 
-// A batch in steps of the scale: its size, and the most that each material can give.
-pub data Batch { total: Size, limits: List<Size> }
+// The fewest and the most steps that each of several things may have.
+pub data Bounds { least: List<Int>, most: List<Int> } where least.size == most.size
 
-// The steps add up to the batch, and no material gives more than it can.
-pub spec fn Batch.allows(self, steps: [Size]) -> Bool {
-  steps.size == @limits.size
-    and steps.sum() == @total
-    and every i in 0..steps.size { steps[i] <= @limits[i] }
+pub spec fn Bounds.allows(self, counts: [Int]) -> Bool {
+  counts.size == @least.size and every i in 0..counts.size { @least[i] <= counts[i] <= @most[i] }
 }
 
-// Rounds the running total and not each share, so that the errors don't pile up. If the shares add
-// up to 1 and are within the limits, each material gets its share to within a step.
-pub fn Batch.round(self, shares: [F64]) -> List<Size> {
-  require shares.size == @limits.size, @limits.sum() >= @total
-  claim @allows(result)
+fn Bounds.is_possible(self) -> Bool {
+  claim result == every i in 0..@least.size { @least[i] <= @most[i] }
 
-  var steps = List<Size>(), given = 0, room_after = @limits.sum(), running_share = 0.0
-  for at, limit in @limits {
-    invariant steps.size == at
-      and steps.sum() == given
-      and every i in 0..at { steps[i] <= @limits[i] }
-    invariant room_after == @limits[at..].sum() and 0 <= @total - given <= room_after
-
-    running_share += shares[at]
-    room_after -= limit
-    left = @total - given
-    wanted = (running_share * F64(@total)).round().to_int_clamped(0, @total) - given
-
-    // A material has to give whatever those after it can't.
-    count = wanted.clamp(max(left - room_after, 0), min(limit, left))
-    steps.push(count)
-    given += count
+  for at, least in @least {
+    if least > @most[at] { return false }
   }
 
-  steps
+  true
 }
 
-// Returns none if the first material hasn't that many steps, or the second has no room for them.
+// A batch in steps of the scale. Each material is in one group, and `groups` bounds what the
+// members of each give together.
+pub data Batch { total: Size, materials: Bounds, group_of: List<Size>, groups: Bounds }
+  where group_of.size == materials.least.size
+    and every group in group_of { group < groups.least.size }
+
+// What the members of a group have together, among the first `end` counts.
+pub spec fn sum_in(group_of: [Size], group: Int, counts: [Int], end: Int) -> Int {
+  if not (0 < end <= min(group_of.size, counts.size)) { return 0 }
+  sum_in(group_of, group, counts, end - 1)
+    + if group_of[end - 1] == group { counts[end - 1] } else { 0 }
+}
+
+// The steps add up to the batch, and every material and every group is within its bounds.
+pub spec fn Batch.allows(self, steps: [Size]) -> Bool {
+  @materials.allows(steps) and steps.sum() == @total and every group in 0..@groups.least.size {
+    @groups.least[group] <= sum_in(@group_of, group, steps, steps.size) <= @groups.most[group]
+  }
+}
+
+fn group_sums(group_of: [Size], group_count: Size, counts: [Int]) -> List<Int> {
+  require counts.size == group_of.size
+  claim result.size == group_count and every group in 0..group_count {
+    result[group] == sum_in(group_of, group, counts, counts.size)
+  }
+
+  var sums = List.filled(group_count, 0)
+  for at, count in counts { sums[group_of[at]] += count }
+  sums
+}
+
+fn Batch.by_group(self, counts: [Int]) -> List<Int> {
+  group_sums(@group_of, @groups.least.size, counts)
+}
+
+// The bounds of the groups, narrowed to what their members can give.
+fn Batch.reach(self) -> Bounds {
+  least = @by_group(@materials.least)
+  most = @by_group(@materials.most)
+  Bounds {
+    least: List.filled_by(least.size, group => max(least[group], @groups.least[group])),
+    most: List.filled_by(most.size, group => min(most[group], @groups.most[group])),
+  }
+}
+
+// Whether it allows any steps at all.
+pub fn Batch.is_possible(self) -> Bool {
+  reach = @reach()
+  @materials.is_possible()
+    and reach.is_possible()
+    and reach.least.sum() <= @total <= reach.most.sum()
+}
+
+// If the shares add up to 1 and are within the bounds, each material and each group gets its share
+// to within a step.
+pub fn Batch.round(self, shares: [F64]) -> List<Size> {
+  require shares.size == @group_of.size, @is_possible()
+  claim @allows(result)
+
+  wanted = @nearest(shares)
+  reach = @reach()
+  totals = reach.divide([@total], List.filled(reach.least.size, 0), @by_group(wanted))
+  @materials.divide(totals, @group_of, wanted).map(count => Size(count))
+}
+
+// Rounds the running total and not each share, so that the errors don't pile up. It goes group by
+// group, so that they don't within a group either.
+fn Batch.nearest(self, shares: [F64]) -> List<Int> {
+  var counts = List.filled(shares.size, 0), given = 0, running_share = 0.0
+  for at in List.filled_by(shares.size, at => at).sorted_by(at => @group_of[at]) {
+    running_share += shares[at]
+    counts[at] = (running_share * F64(@total)).round().to_int_clamped(0, @total) - given
+    given += counts[at]
+  }
+
+  counts
+}
+
+// Divides each group's total among its members. What one can't take of the count that's wanted for
+// it passes to the next.
+fn Bounds.divide(self, totals: [Int], group_of: [Size], wanted: [Int]) -> List<Int> {
+  var counts = List<Int>(), left = copy totals, owed = List.filled(totals.size, 0)
+  var least_after = group_sums(group_of, totals.size, @least)
+  var most_after = group_sums(group_of, totals.size, @most)
+  for at, group in group_of {
+    least_after[group] -= @least[at]
+    most_after[group] -= @most[at]
+    owed[group] += wanted[at]
+
+    // A member has to give whatever those after it can't, and to leave them what they must give.
+    count = owed[group].clamp(
+      max(left[group] - most_after[group], @least[at]),
+      min(left[group] - least_after[group], @most[at]),
+    )
+
+    counts.push(count)
+    left[group] -= count
+    owed[group] -= count
+  }
+
+  counts
+}
+
+// Returns none if that would take either material, or its group, out of its bounds.
 pub fn Batch.move_steps(self, steps: [Size], from: Size, to: Size, count: Size) -> List<Size>? {
   proved require @allows(steps)
   claim if result is some(moved) { @allows(moved) }
 
-  if from == to or steps[from] < count or steps[to] + count > @limits[to] { return none }
+  if from == to or not @materials.can_move(steps, from, to, count) { return none }
+  (source, target) = (@group_of[from], @group_of[to])
+  if source != target and not @groups.can_move(@by_group(steps), source, target, count) {
+    return none
+  }
+
   var moved = copy steps
   moved[from] -= count
   moved[to] += count
   moved
+}
+
+fn Bounds.can_move(self, counts: [Int], from: Size, to: Size, count: Size) -> Bool {
+  counts[from] - count >= @least[from] and counts[to] + count <= @most[to]
+}
+
+// A batch that's bounded only by the most that each material can give.
+pub fn Batch.new(total: Size, most: [Int]) -> Batch {
+  Batch {
+    total,
+    materials: Bounds { least: List.filled(most.size, 0), most },
+    group_of: List.filled(most.size, 0),
+    groups: Bounds { least: [0], most: [total] },
+  }
 }

@@ -46,10 +46,10 @@ data Branch { ranges: List<Range>, cost: F64 }
 // Returns a match if it finds one, and otherwise the closest blend, with as few ingredients as it
 // can. Some material in the batch has to have a flux.
 pub fn Search.run(self) -> List<Size> {
-  require @batch.total > 0, @batch.limits.sum() >= @batch.total
+  require @batch.total > 0, @batch.is_possible()
   claim if succeeds { @batch.allows(result) }
 
-  shelf = positive_positions(@batch.limits)
+  shelf = positive_positions(@batch.materials.most)
   matching = @matching()
   if @attempt(shelf, matching, tries_to_match) is some(steps) { return @pruned(steps, matching) }
 
@@ -74,12 +74,12 @@ fn Search.matching(self) -> Goal {
 
 // Whether there would be a match if the scale could weigh any amount up to each material's limit.
 pub fn Search.matches_unrounded(self) -> Bool {
-  shares =
-    @blender.closest(@ranges(positive_positions(@batch.limits)), :least_worst) else return false
+  shares = @blender.closest(@ranges(positive_positions(@batch.materials.most)), :least_worst)
+    else return false
   worst(@blender.errors(shares)) <= safe_error
 }
 
-fn positive_positions(counts: [Size]) -> List<Int> {
+fn positive_positions(counts: [Int]) -> List<Int> {
   List.filled_by(counts.size, at => at).filter(at => counts[at] > 0)
 }
 
@@ -90,11 +90,14 @@ fn Search.errors(self, steps: [Size]) -> List<F64> {
   @blender.errors(steps.map(count => F64(count)))
 }
 
-fn Search.share(self, count: Size) -> F64 { F64(count) / F64(@batch.total) }
+fn Search.share(self, count: Int) -> F64 { F64(count) / F64(@batch.total) }
 
 fn Search.ranges(self, materials: [Int]) -> List<Range> {
-  var ranges = List.filled(@batch.limits.size, Range { low: 0.0, high: 0.0 })
-  for material in materials { ranges[material].high = @share(@batch.limits[material]) }
+  var ranges = List.filled(@batch.materials.most.size, Range { low: 0.0, high: 0.0 })
+  for material in materials {
+    ranges[material].high = @share(@batch.materials.most[material])
+  }
+
   ranges
 }
 
@@ -146,7 +149,7 @@ fn Search.pruned(self, start: [Size], goal: Goal) -> List<Size> {
   var steps = @thinned(start, [], goal)
   loop {
     count = ingredients(steps).size
-    for material in positive_positions(@batch.limits) {
+    for material in positive_positions(@batch.materials.most) {
       if steps[material] == 0 { steps = @thinned(steps, [material], goal) }
     }
 

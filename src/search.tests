@@ -9,7 +9,7 @@ fn lime_search() -> Search {
   }
 
   shelf = [Sample.whiting, :quartz, :wollastonite].map(sample => sample.material())
-  Search { blender: Blender(target, shelf), batch: Batch { total: 100, limits: [100, 100, 100] } }
+  Search { blender: Blender(target, shelf), batch: Batch(100, [100, 100, 100]) }
 }
 
 test "fewer ingredients come first, and then closeness" {

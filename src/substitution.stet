@@ -50,9 +50,9 @@ fn Job.usable_steps(self, jar: Portion) -> Size {
 fn Job.in_steps(self) -> Batch {
   if @batch % @step != 0 { fail Obstacle.uneven_batch }
   total = @batch.units / @step.units
-  limits = @stock.map(jar => @usable_steps(jar))
-  if limits.sum() < total { fail Obstacle.short_stock(limits.sum()) }
-  Batch { total, limits }
+  usable = @stock.map(jar => @usable_steps(jar))
+  if usable.sum() < total { fail Obstacle.short_stock(usable.sum()) }
+  Batch(total, usable)
 }
 
 // The whole steps that the new blend may take from a jar.
