@@ -23,6 +23,9 @@ pub table Aim | weight_of_worst: F64 {
 // The least and the most of a batch that a material may be, from 0 to 1.
 pub data Range { low: F64, high: F64 }
 
+// `ranges` is for the members of each group together, and `group_of` has each material's group.
+pub data Groups { group_of: List<Size> = [], ranges: List<Range> = [] }
+
 // Of two equally close blends, this prefers the one that takes less raw weight for the same glaze.
 const cost_of_weight = 0.001
 
@@ -78,14 +81,23 @@ pub fn worst(errors: [F64]) -> F64 { errors.max() else 0.0 }
 // A unity formula is a ratio, which isn't linear. But scaling the blend to one unit of flux makes
 // the errors equal to the gaps, which are (the Charnes-Cooper transformation). The variables are
 // the amounts of the usable materials, then each oxide's error, and last the worst error.
-pub fn Blender.closest(self, ranges: [Range], aim: Aim) -> List<F64>? {
+pub fn Blender.closest(self, ranges: [Range], aim: Aim, groups: Groups = Groups {}) -> List<F64>? {
   usable = List
     .filled_by(ranges.size, material => material)
     .filter(material => ranges[material].high > 0.0)
   costs =
     List.filled(usable.size, cost_of_weight) + List.filled(@gap_count, 1.0) + [aim.weight_of_worst]
-  constraints = @error_constraints(usable)
-    + range_constraints(usable.map(material => ranges[material]), costs.size)
+  var constraints = @error_constraints(usable)
+  for material in usable {
+    constraints.append(ranges[material].constraints(usable, costs.size, other => other == material))
+  }
+
+  for group, range in groups.ranges {
+    constraints.append(
+      range.constraints(usable, costs.size, other => groups.group_of[other] == group)
+    )
+  }
+
   values = try simplex.minimize(costs, constraints)
   total = values[..usable.size].sum()
   if not (total > 0.0) { return none }
@@ -122,31 +134,29 @@ fn Blender.error_constraints(self, usable: [Int]) -> List<Constraint> {
   constraints
 }
 
-fn range_constraints(ranges: [Range], width: Size) -> List<Constraint> {
+// Keeps the share of the members, taken together, in this range.
+fn Range.constraints(
+  self,
+  usable: [Int],
+  width: Size,
+  is_member: fn(Int) -> Bool,
+) -> List<Constraint> {
   var constraints = List<Constraint>()
-  for column, range in ranges {
-    if range.high < 1.0 {
-      constraints.push(share_constraint(column, 1.0, range.high, ranges.size, width))
-    }
+  if @high < 1.0 {
+    constraints.push(share_constraint(usable.map(is_member), 1.0, @high, width))
+  }
 
-    if range.low > 0.0 {
-      constraints.push(share_constraint(column, -1.0, range.low, ranges.size, width))
-    }
+  if @low > 0.0 {
+    constraints.push(share_constraint(usable.map(is_member), -1.0, @low, width))
   }
 
   constraints
 }
 
-// Says that sign * (the column's amount - share * the sum of all the amounts) is at most 0.
-fn share_constraint(
-  column: Size,
-  sign: F64,
-  share: F64,
-  amount_count: Size,
-  width: Size,
-) -> Constraint {
-  var factors = List.filled(amount_count, -sign * share)
-  factors[column] += sign
+// Says that sign * (the members' amounts - share * the sum of all the amounts) is at most 0.
+fn share_constraint(members: [Bool], sign: F64, share: F64, width: Size) -> Constraint {
+  var factors =
+    members.map(is_member => if is_member { sign - sign * share } else { -sign * share })
   factors.grow_to(width, 0.0)
   Constraint { factors, bound: 0.0 }
 }

@@ -27,6 +27,14 @@ test "keeps each share in its range" {
   expect worst(mixer.errors(shares)) < 0.001
 }
 
+test "keeps a group's share in its range" {
+  mixer = blender([(:wollastonite, 100)], [:whiting, :wollastonite, :quartz])
+  ranges = [Range { low: 0.0, high: 1.0 }, Range { low: 0.4, high: 0.4 }]
+  groups = Groups { group_of: [1, 0, 1], ranges }
+  shares = mixer.closest(up_to([1.0; 3]), each(Aim.all), groups) else panic("there's a blend")
+  expect is_near(shares[0] + shares[2], 0.4) and worst(mixer.errors(shares)) < 0.001
+}
+
 test "without tin, the other oxides are still right" {
   mixer = blender([(:wollastonite, 90), (:tin_oxide, 10)], [:whiting, :quartz])
   shares = mixer.closest(up_to([1.0, 1.0]), :least_total) else panic("there's a blend")

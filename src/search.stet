@@ -1,7 +1,7 @@
 // Looks for a weighable blend that matches. A blend here is a count of scale steps for each
 // material.
-import ./blending { Aim, Blender, Range, worst }
-import ./rounding { Batch }
+import ./blending { Aim, Blender, Groups, Range, worst }
+import ./rounding { Batch, Bounds }
 
 pub data Search { blender: Blender, batch: Batch }
 
@@ -53,7 +53,7 @@ pub fn Search.run(self) -> List<Size> {
   matching = @matching()
   if @attempt(shelf, matching, tries_to_match) is some(steps) { return @pruned(steps, matching) }
 
-  shares = @blender.closest(@ranges(shelf), :least_total) else fail Unsolved {}
+  shares = @closest(@ranges(shelf), :least_total) else fail Unsolved {}
   closest = @polished(shares, :least_total)
   ceilings = @errors(closest)
     .map(error => if error <= safe_error { safe_error } else { error + pruning_allowance })
@@ -72,10 +72,10 @@ fn Search.matching(self) -> Goal {
   Goal { aim: :least_worst, ceilings: List.filled(@blender.gap_count, safe_error) }
 }
 
-// Whether there would be a match if the scale could weigh any amount up to each material's limit.
+// Whether there would be a match if the scale could weigh any amount within the batch's bounds.
 pub fn Search.matches_unrounded(self) -> Bool {
-  shares = @blender.closest(@ranges(positive_positions(@batch.materials.most)), :least_worst)
-    else return false
+  shares =
+    @closest(@ranges(positive_positions(@batch.materials.most)), :least_worst) else return false
   worst(@blender.errors(shares)) <= safe_error
 }
 
@@ -92,13 +92,20 @@ fn Search.errors(self, steps: [Size]) -> List<F64> {
 
 fn Search.share(self, count: Int) -> F64 { F64(count) / F64(@batch.total) }
 
-fn Search.ranges(self, materials: [Int]) -> List<Range> {
-  var ranges = List.filled(@batch.materials.most.size, Range { low: 0.0, high: 0.0 })
-  for material in materials {
-    ranges[material].high = @share(@batch.materials.most[material])
-  }
+fn Search.range(self, bounds: Bounds, at: Int) -> Range {
+  Range { low: @share(bounds.least[at]), high: @share(bounds.most[at]) }
+}
 
+// The materials have to include each one that the batch can't do without.
+fn Search.ranges(self, materials: [Int]) -> List<Range> {
+  var ranges = List.filled(@batch.group_of.size, Range { low: 0.0, high: 0.0 })
+  for material in materials { ranges[material] = @range(@batch.materials, material) }
   ranges
+}
+
+fn Search.closest(self, ranges: [Range], aim: Aim) -> List<F64>? {
+  group_ranges = List.filled_by(@batch.groups.least.size, group => @range(@batch.groups, group))
+  @blender.closest(ranges, aim, Groups { group_of: @batch.group_of, ranges: group_ranges })
 }
 
 // Tries for a weighable blend of these materials that meets the goal. If rounding spoils a blend,
@@ -111,7 +118,7 @@ fn Search.attempt(self, materials: [Int], goal: Goal, tries: Size) -> List<Size>
   for tried in 0..tries {
     if tried % tries_before_going_back == 0 { pending.sort_by(branch => -branch.cost) }
     ranges = (try pending.pop()).ranges
-    shares = @blender.closest(ranges, goal.aim) else continue
+    shares = @closest(ranges, goal.aim) else continue
     errors = @blender.errors(shares)
     if not goal.is_met(errors) { continue }
     steps = @polished(shares, goal.aim)
@@ -183,6 +190,7 @@ fn Search.thinned(self, start: [Size], extras: [Int], goal: Goal) -> List<Size> 
   order = ingredients(start) + extras
   var best = copy start, kept = order
   for dropped in order {
+    if @batch.materials.least[dropped] > 0 { continue }
     rest = kept.filter(material => material != dropped)
     steps = @attempt(rest, goal, tries_to_prune) else continue
     kept = rest

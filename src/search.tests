@@ -24,3 +24,21 @@ test "fewer ingredients come first, and then closeness" {
 test "a rounded blend moves to the closest whole steps of its own materials" {
   expect lime_search().polished([0.55, 0.45, 0.0], each(Aim.all)) == [62, 38, 0]
 }
+
+test "an ingredient that the batch needs isn't pruned" {
+  var needy = lime_search()
+  needy.batch.materials.most[0] = 0
+  expect needy.run() == [0, 0, 100]
+  needy.batch.materials.least[1] = 2
+  expect needy.run() == [0, 2, 98]
+}
+
+test "a group's least is met by as few of its members as can match" {
+  var needy = lime_search()
+  needy.batch.groups = Bounds { least: [0, 2], most: [100, 100] }
+  needy.batch.group_of = [1, 1, 0]
+  expect ingredients(needy.run()).size == 2
+  needy.batch.groups.least[1] = 40
+  steps = needy.run()
+  expect steps[2] == 0 and worst(needy.errors(steps)) < 1.0
+}
