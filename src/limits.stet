@@ -1,5 +1,6 @@
 // The least and the most of a glaze that a material, or a kind of material, may be.
-import ./chemistry { Material, Portion }
+import ./chemistry { Material, Portion, weight_of }
+import ./rounding { Batch, Bounds }
 
 // What has a share of a recipe. Its name is spelled as in the analyses.
 pub type Subject = kind(Text) | material(Text)
@@ -25,4 +26,85 @@ pub fn Subject.share_of(self, recipe: [Portion]) -> F64 {
 
 fn raw_weight(recipe: [Portion]) -> F64 {
   F64(recipe.sum(portion => i128(portion.weight.units))) / 1000.0
+}
+
+// A percentage of the batch's raw weight.
+pub type Share = Hundredths where 0 <= it <= 100, "must be 0 to 100"
+pub type Hundredths = Decimal(2)
+
+// The whole batch, in a share's units.
+pub const whole_share = 10_000
+
+pub data Limit { subject: Subject, least: Share? = none, most: Share? = none }
+
+// Whether so much of a whole keeps the limit.
+pub spec fn Limit.allows(self, part: Int, whole: Int) -> Bool {
+  (if @least is some(least) { 10_000 * part >= least.units * whole })
+    and if @most is some(most) { 10_000 * part <= most.units * whole }
+}
+
+pub spec fn Limit.is_kept_by(self, recipe: [Portion]) -> Bool {
+  @allows(@subject.weight_in(recipe), weight_of(recipe))
+}
+
+// In milligrams.
+pub spec fn Subject.weight_in(self, recipe: [Portion]) -> Int {
+  recipe.sum(portion => if @covers(portion.material) { portion.weight.units } else { 0 })
+}
+
+pub spec fn are_distinct(limits: [Limit]) -> Bool {
+  every j in 0..limits.size {
+    every i in 0..j { limits[i].subject != limits[j].subject }
+  }
+}
+
+fn Limit.fewest_steps(self, total: Size) -> Int {
+  share = @least else return 0
+  Int((i128(share.units) * total + whole_share - 1) / whole_share)
+}
+
+fn Limit.most_steps(self, total: Size) -> Int {
+  share = @most else return total
+  Int(i128(share.units) * total / whole_share)
+}
+
+// The batch whose blends keep the limits, and take no more than the usable steps of each jar.
+//
+// Each limit has the group at its own position, and the last group is for the other materials. A
+// limit on a material in stock bounds that material instead, since it may be in a kind's group too.
+pub fn bounded_batch(limits: [Limit], stock: [Portion], usable: [Size], total: Size) -> Batch {
+  require usable.size == stock.size
+
+  var materials = Bounds {
+    least: List.filled(stock.size, 0),
+    most: usable.map(steps => Int(steps)),
+  }
+
+  var groups = Bounds {
+    least: List.filled(limits.size + 1, 0),
+    most: List.filled(limits.size + 1, Int(total)),
+  }
+
+  for group, limit in limits {
+    if limit.jar(stock) is some(at) {
+      materials.least[at] = limit.fewest_steps(total)
+      materials.most[at] = min(usable[at], limit.most_steps(total))
+    } else {
+      groups.least[group] = limit.fewest_steps(total)
+      groups.most[group] = limit.most_steps(total)
+    }
+  }
+
+  Batch { total, materials, group_of: stock.map(jar => group_for(jar.material, limits)), groups }
+}
+
+// The position of the limit's material. It's none for a kind, or a material that's not in stock.
+fn Limit.jar(self, stock: [Portion]) -> Size? {
+  if @subject is :kind(_) { return none }
+  stock.find_where(jar => @subject.covers(jar.material))
+}
+
+fn group_for(material: Material, limits: [Limit]) -> Size {
+  limits.find_where(limit => limit.subject is :kind(_) and limit.subject.covers(material))
+    else limits.size
 }

@@ -134,7 +134,7 @@ fn run(options: Options) -> Outcome {
   substitute = job.rebuild() catch obstacle {
     outcome: Outcome = match obstacle {
       :uneven_batch | :no_flux_in_recipe => :bad_input
-      :no_flux_in_stock | :short_stock(_) | :unsolved => :no_blend
+      :no_flux_in_stock | :short_stock(_) | :impossible_limits(_) | :unsolved => :no_blend
     }
 
     fail Failure { outcome, message: sheet.explain(job, obstacle) }

@@ -7,15 +7,18 @@ pub spec fn Bounds.allows(self, counts: [Int]) -> Bool {
   counts.size == @least.size and every i in 0..counts.size { @least[i] <= counts[i] <= @most[i] }
 }
 
-fn Bounds.is_possible(self) -> Bool {
-  claim result == every i in 0..@least.size { @least[i] <= @most[i] }
+fn Bounds.admits(self, counts: [Int]) -> Bool {
+  claim result == @allows(counts)
 
-  for at, least in @least {
-    if least > @most[at] { return false }
+  if counts.size != @least.size { return false }
+  for at, count in counts {
+    if not (@least[at] <= count <= @most[at]) { return false }
   }
 
   true
 }
+
+fn Bounds.is_possible(self) -> Bool { @admits(@least) }
 
 // A batch in steps of the scale. Each material is in one group, and `groups` bounds what the
 // members of each give together.
@@ -35,6 +38,12 @@ pub spec fn Batch.allows(self, steps: [Size]) -> Bool {
   @materials.allows(steps) and steps.sum() == @total and every group in 0..@groups.least.size {
     @groups.least[group] <= sum_in(@group_of, group, steps, steps.size) <= @groups.most[group]
   }
+}
+
+pub fn Batch.admits(self, steps: [Size]) -> Bool {
+  claim result == @allows(steps)
+
+  @materials.admits(steps) and steps.sum() == @total and @groups.admits(@by_group(steps))
 }
 
 fn group_sums(group_of: [Size], group_count: Size, counts: [Int]) -> List<Int> {
@@ -68,6 +77,14 @@ pub fn Batch.is_possible(self) -> Bool {
   @materials.is_possible()
     and reach.is_possible()
     and reach.least.sum() <= @total <= reach.most.sum()
+}
+
+// Whether it allows any steps that have some of this material.
+pub fn Batch.can_include(self, material: Size) -> Bool {
+  if @materials.most[material] == 0 { return false }
+  var with_some = copy self
+  with_some.materials.least[material] = max(@materials.least[material], 1)
+  with_some.is_possible()
 }
 
 // If the shares add up to 1 and are within the bounds, each material and each group gets its share
@@ -139,14 +156,4 @@ pub fn Batch.move_steps(self, steps: [Size], from: Size, to: Size, count: Size) 
 
 fn Bounds.can_move(self, counts: [Int], from: Size, to: Size, count: Size) -> Bool {
   counts[from] - count >= @least[from] and counts[to] + count <= @most[to]
-}
-
-// A batch that's bounded only by the most that each material can give.
-pub fn Batch.new(total: Size, most: [Int]) -> Batch {
-  Batch {
-    total,
-    materials: Bounds { least: List.filled(most.size, 0), most },
-    group_of: List.filled(most.size, 0),
-    groups: Bounds { least: [0], most: [total] },
-  }
 }

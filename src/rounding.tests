@@ -1,14 +1,15 @@
 import random
+import ./samples { plain_batch }
 
-expect Batch(100, [100, 100, 100]).round([1.0 / 3.0; 3]) == [33, 34, 33]
-expect Batch(10, [4, 10]).round([0.9, 0.1]) == [4, 6]
-expect Batch(10, [10, 4]).round([0.1, 0.9]) == [6, 4]
+expect plain_batch(100, [100, 100, 100]).round([1.0 / 3.0; 3]) == [33, 34, 33]
+expect plain_batch(10, [4, 10]).round([0.9, 0.1]) == [4, 6]
+expect plain_batch(10, [10, 4]).round([0.1, 0.9]) == [6, 4]
 
 test "each material gets its share to within a step" (parts: [u8], total: u16) {
   whole = parts.sum(part => Int(part))
   if whole == 0 { return }
   shares = parts.map(part => F64(part) / F64(whole))
-  steps = Batch(total, List.filled(parts.size, Int(total))).round(shares)
+  steps = plain_batch(total, List.filled(parts.size, Int(total))).round(shares)
   for at, share in shares { expect (F64(steps[at]) - share * F64(total)).abs() < 1.001 }
   for at, part in parts {
     if part == 0 { expect steps[at] == 0 }
@@ -18,7 +19,7 @@ test "each material gets its share to within a step" (parts: [u8], total: u16) {
 // In the materials' own order, the first and the third would both be rounded up.
 test "a group gets its share to within a step too" {
   paired = Batch {
-    ..Batch(10, [10, 10, 10, 10]),
+    ..plain_batch(10, [10, 10, 10, 10]),
     group_of: [0, 1, 0, 1],
     groups: Bounds { least: [0, 0], most: [10, 10] },
   }
@@ -55,7 +56,12 @@ test "agrees with trying every blend of a small batch" (seed: u64, shares: [F64;
   }
 
   blends = List.filled_by(7.pow(4), n => List.filled_by(4, at => Size(n / 7.pow(at) % 7)))
+  expect blends.all(steps => batch.admits(steps) == batch.fits(steps))
   expect batch.is_possible() == blends.any(steps => batch.fits(steps))
+  for at in 0..4 {
+    expect batch.can_include(at) == blends.any(steps => steps[at] > 0 and batch.fits(steps))
+  }
+
   if not batch.is_possible() { return }
 
   steps = batch.round(shares)

@@ -1,6 +1,7 @@
 // Materials for the tests, with their textbook analyses.
 import ./chemistry { Analysis, Grams, Material, Percent, Portion }
 import ./oxides { Oxide, oxide_count }
+import ./rounding { Batch, Bounds }
 
 pub fn analysis(parts: [(Oxide, Percent)], loss: Percent = 0) -> Analysis {
   var percents: [Percent; oxide_count] = [0; oxide_count]
@@ -39,4 +40,14 @@ pub fn recipe(parts: [(Sample, Grams)]) -> List<Portion> {
 
 pub fn is_near(a: F64, b: F64, within_distance: F64 = 0.001) -> Bool {
   (a - b).abs() <= within_distance
+}
+
+// A batch that's bounded only by the most that each material can give.
+pub fn plain_batch(total: Size, most: [Int]) -> Batch {
+  Batch {
+    total,
+    materials: Bounds { least: List.filled(most.size, 0), most },
+    group_of: List.filled(most.size, 0),
+    groups: Bounds { least: [0], most: [total] },
+  }
 }

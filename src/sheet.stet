@@ -200,6 +200,15 @@ pub fn explain(job: Job, obstacle: Obstacle) -> Text {
       "none of the usable stock has a flux, so no blend of it has a unity formula"
     :short_stock(steps) =>
       "the usable stock comes to {grams(job.step * steps)}, which is less than the batch"
+    :impossible_limits(alone) => {
+      which = if alone is some(limit) {
+        "the limits on {limit.subject.label()}"
+      } else {
+        "all of the limits at once"
+      }
+
+      "no weighable blend of the usable stock, with some flux in it, keeps {which}"
+    }
     :unsolved => "no blend could be worked out, because the figures differ too greatly in size"
   }
 }

@@ -4,7 +4,7 @@ import ./chemistry {
   Grams, Percent, Portion, flux_in, has_enough_flux, is_fluxed, oxide_in, weight_of,
 }
 import ./inputs { has_no_repeats }
-import ./limits { Subject }
+import ./limits { Limit, Subject }
 import ./matching { Target }
 import ./oxides { Oxide }
 import ./rounding { Batch }
@@ -23,6 +23,7 @@ pub data Job {
   batch: Weight,
   step: Weight,
   subjects: List<Subject> = [],
+  limits: List<Limit> = [],
 }
 
 // `portions` has a weight for each material in stock, in the same order, which is 0 if it's unused.
@@ -35,6 +36,7 @@ pub type Obstacle =
   | no_flux_in_recipe
   | no_flux_in_stock
   | short_stock(usable_steps: Int)
+  | impossible_limits(impossible_alone: Limit?)
   | unsolved
 
 const max_usable_loss: Percent = 90
@@ -47,12 +49,33 @@ fn Job.usable_steps(self, jar: Portion) -> Size {
   jar.weight.units / @step.units
 }
 
-fn Job.in_steps(self) -> Batch {
+fn Job.total_steps(self) -> Size { @batch.units / @step.units }
+
+fn Job.in_steps(self, given: [Limit]) -> Batch {
+  limits.bounded_batch(given, @stock, @stock.map(jar => @usable_steps(jar)), @total_steps())
+}
+
+// Fails unless some weighable blend of the usable stock has a flux and keeps the limits.
+fn Job.check_stock(self) {
   if @batch % @step != 0 { fail Obstacle.uneven_batch }
-  total = @batch.units / @step.units
-  usable = @stock.map(jar => @usable_steps(jar))
-  if usable.sum() < total { fail Obstacle.short_stock(usable.sum()) }
-  Batch(total, usable)
+  usable = @stock.sum(jar => @usable_steps(jar))
+  if usable < @total_steps() { fail Obstacle.short_stock(usable) }
+  if not @stock.any(jar => @usable_steps(jar) > 0 and jar.material.flux_yield() > 0) {
+    fail Obstacle.no_flux_in_stock
+  }
+
+  if not @can_keep(@limits) {
+    fail Obstacle.impossible_limits(@limits.first_where(limit => not @can_keep([limit])))
+  }
+}
+
+fn Job.can_keep(self, given: [Limit]) -> Bool {
+  batch = @in_steps(given)
+  for at, jar in @stock {
+    if jar.material.flux_yield() > 0 and batch.can_include(at) { return true }
+  }
+
+  false
 }
 
 // The whole steps that the new blend may take from a jar.
@@ -71,6 +94,7 @@ spec fn Job.is_blocked_by(self, obstacle: Obstacle) -> Bool {
     :no_flux_in_stock => every jar in @stock { @steps_in(jar) == 0 or flux_in([jar]) == 0 }
     :short_stock(steps) =>
       steps == @stock.sum(jar => @steps_in(jar)) and steps * @step.units < @batch.units
+    :impossible_limits(_) => true
     :unsolved => true
   }
 }
@@ -90,6 +114,10 @@ spec fn Job.can_weigh_original(self) -> Bool {
           jar.material == portion.material and scaled / parts <= @steps_in(jar)
         })
     }
+}
+
+spec fn Job.are_limits_kept(self, recipe: [Portion]) -> Bool {
+  every limit in @limits { limit.is_kept_by(recipe) }
 }
 
 spec fn length_of(recipe: [Portion]) -> Int { recipe.count(portion => portion.weight > 0) }
@@ -147,8 +175,11 @@ pub fn Job.rebuild(self) -> Substitute {
     is_fluxed(@target.original) and is_fluxed(result.portions)
   }
 
-  // If the old recipe can be weighed, and has enough flux, the answer is a match that's no longer.
-  claim if @can_weigh_original() and is_fluxed(@target.original) {
+  // If the old recipe can be weighed, keeps the limits and has enough flux, the answer is a match
+  // that's no longer.
+  claim if @can_weigh_original()
+      and @are_limits_kept(@target.original)
+      and is_fluxed(@target.original) {
     succeeds and result.is_match() and length_of(result.portions) <= length_of(@target.original)
   }
 
@@ -158,16 +189,16 @@ pub fn Job.rebuild(self) -> Substitute {
     proof stock_is_enough(self, original)
   }
 
-  batch = @in_steps()
-  if not @stock.any(jar => @usable_steps(jar) > 0 and jar.material.flux_yield() > 0) {
-    fail Obstacle.no_flux_in_stock
-  }
-
+  @check_stock()
   blender = Blender(@target, @stock.map(jar => jar.material))
-  finder = Search { blender, batch }
-  steps = match original_steps {
-    some(original) => @shortest_match(finder, original)
-    none => finder.run() catch search.Unsolved(_) { fail Obstacle.unsolved }
+  finder = Search { blender, batch: @in_steps(@limits) }
+
+  // The search is bounded, so within the limits it might miss a blend that it finds without them.
+  unlimited = @find_blend(Search { blender, batch: @in_steps([]) }, original_steps)
+  steps = if unlimited is some(found) and finder.batch.admits(found) {
+    found
+  } else {
+    @find_blend(finder, original_steps) else fail Obstacle.unsolved
   }
 
   portions = @weigh(steps)
@@ -202,7 +233,7 @@ fn Job.original_steps(self) -> List<Size>? {
 
   parts = @target.original.sum(portion => i128(portion.weight.units))
   if parts == 0 or @batch % @step != 0 { return none }
-  total = @batch.units / @step.units
+  total = @total_steps()
   var steps: List<Size> = List.filled(@stock.size, 0)
   proof nothing_is_weighed(self, steps)
   for done, portion in @target.original {
@@ -225,6 +256,15 @@ fn Job.original_steps(self) -> List<Size>? {
   }
 
   steps
+}
+
+// Returns none if the solver is defeated.
+fn Job.find_blend(self, finder: Search, original_steps: List<Size>?) -> List<Size>? {
+  if original_steps is some(original) and finder.batch.admits(original) {
+    return @shortest_match(finder, original)
+  }
+
+  finder.run() catch search.Unsolved(_) { return none }
 }
 
 // The search is bounded and works in floats, so the old recipe stands unless a blend that it

@@ -144,7 +144,7 @@ test "finds a match on a coarse scale" (parts: [Few; 9], errors: [Few; 9]) {
 // The search has to find a match by itself too, without the old recipe to fall back on.
 fn Job.search_finds_a_match(self) -> Bool {
   blender = Blender(@target, @stock.map(jar => jar.material))
-  @target.misses(@weigh(Search { blender, batch: @in_steps() }.run())).is_empty()
+  @target.misses(@weigh(Search { blender, batch: @in_steps([]) }.run())).is_empty()
 }
 
 type Spare = Int where 0 <= it <= 300
@@ -305,4 +305,64 @@ test "no ingredient could give way to another on the sheet at no cost" (seed: u6
       expect not sparse.is_no_worse(shorter, portions)
     }
   }
+}
+
+// Wollastonite is the old recipe, and it and whiting are of the kind "lime".
+fn limited(given: [Limit], step: Weight = 10) -> Job {
+  var limy = Job { ..job([(:wollastonite, 1)], lime_shelf, step: step), limits: given }
+  for at in [0, 2] { limy.stock[at].material.kind = "lime" }
+  limy.target.original[0].material.kind = "lime"
+  limy
+}
+
+const lime: Subject = :kind("lime")
+const quartz: Subject = :material("quartz")
+
+test "a limit that the blend keeps anyway changes nothing" {
+  expect limited([Limit { subject: lime, least: 100 }]).rebuild() == limited([]).rebuild()
+}
+
+test "an old recipe that breaks a limit gives way to a longer match" {
+  substitute = limited([Limit { subject: :material("wollastonite"), most: 0 }], 5).rebuild()
+  expect substitute.weights() == [625, 375, 0] and substitute.is_match()
+}
+
+test "a limit outranks the chemistry, and is judged on whole steps" {
+  expect limited([Limit { subject: quartz, least: 70 }]).rebuild().weights() == [300, 700, 0]
+  expect limited([Limit { subject: quartz, least: 70.01 }]).rebuild().weights() == [290, 710, 0]
+  expect limited([Limit { subject: lime, most: 29.99 }]).rebuild().weights() == [290, 710, 0]
+  expect limited([Limit { subject: lime, most: 1 }]).rebuild().weights() == [10, 990, 0]
+}
+
+test "names a limit that couldn't be kept even alone" {
+  impossible = each(
+    Limit { subject: lime, most: 0.99 },
+    Limit { subject: lime, least: 50.1, most: 50.9 },
+    Limit { subject: quartz, least: 99.01 },
+    Limit { subject: :material("kaolin"), least: 0.01 },
+    Limit { subject: :kind("clay"), least: 0.01 },
+  )
+
+  harmless = Limit { subject: :material("whiting"), most: 0 }
+  expect limited([harmless, impossible]).rebuild() fails :impossible_limits(some(named))
+    and named == impossible
+}
+
+test "names no limit if they only clash with each other" {
+  rival = each(
+    Limit { subject: quartz, least: 50.01 },
+    Limit { subject: :material("whiting"), least: 60.01 },
+  )
+
+  expect limited([Limit { subject: lime, least: 50, most: 60 }, rival])
+    .rebuild() fails :impossible_limits(none)
+}
+
+test "short stock and stock with no flux are refused before the limits" {
+  impossible = limited([Limit { subject: quartz, least: 100 }])
+  expect Job { ..impossible, batch: 20_000 }.rebuild() fails :short_stock(1500)
+  expect Job {
+    ..impossible,
+    excluded: ["whiting", "wollastonite"],
+  }.rebuild() fails :no_flux_in_stock
 }
