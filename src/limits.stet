@@ -1,4 +1,5 @@
 // The least and the most of a glaze that a material, or a kind of material, may be.
+import unicode
 import ./chemistry { Material, Portion, weight_of }
 import ./rounding { Batch, Bounds }
 
@@ -9,6 +10,11 @@ pub fn Subject.label(self) -> Str {
   match self {
     :kind(name) | :material(name) => name
   }
+}
+
+// Names match whatever their capitals.
+pub fn Subject.is_named(self, name: Str) -> Bool {
+  unicode.name_key(@label()) == unicode.name_key(name)
 }
 
 pub fn Subject.covers(self, material: Material) -> Bool {

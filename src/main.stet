@@ -3,6 +3,7 @@ import cli
 import io
 import system
 import ./inputs { Catalog, is_same_name }
+import ./limits { Hundredths, Limit, Share, Subject }
 import ./matching { Target }
 import ./oxides { Oxide, Tolerance, oxide_count }
 import ./sheet
@@ -18,6 +19,8 @@ data Options {
   exclude: List<Text>,  // leave this material out
   // how far an oxide may be off in the unity formula, as in SiO2=0.05
   tolerance: List<(Text, Tolerance)>,
+  min: List<NamedShare>,  // the least share of a material or a kind, as in clay=10
+  max: List<NamedShare>,  // the most, as in soluble=0
 }
 
 Options is cli.Cli {
@@ -28,6 +31,24 @@ Options is cli.Cli {
   step as "-s --step GRAMS"
   exclude as "-x --exclude MATERIAL"
   tolerance as "-t --tolerance OXIDE=MOLES"
+  min as "--min NAME=PERCENT"
+  max as "--max NAME=PERCENT"
+}
+
+data NamedShare { name: Text, share: Share }
+
+NamedShare is Shown {
+  fn text(self) -> Text { "{@name}={@share}" }
+}
+
+NamedShare is FromText {
+  misfit = "must be a name, = and a number from 0 to 100 with at most 2 decimals"
+
+  // The name may have an equals sign too.
+  fn read(text: Str) -> NamedShare? {
+    (name, digits) = text.cut_last('=')
+    NamedShare { name, share: try Share.of(try Hundredths.read(try digits)) }
+  }
 }
 
 table Outcome | exit_code: u8 {
@@ -92,6 +113,39 @@ fn read_tolerances(given: [(Text, Tolerance)]) -> [Tolerance; oxide_count] {
   tolerances
 }
 
+fn read_shares(option: Str, given: [NamedShare], subjects: [Subject]) -> Map<Subject, Share> {
+  var shares = Map<Subject, Share>()
+  for NamedShare { name, share } in given {
+    subject = match subjects.filter(subject => subject.is_named(name)) {
+      [only] => only
+      [] => fail bad_input("{option}: {name} is neither a material nor a kind")
+      else => fail bad_input("{option}: {name} is both a material and a kind")
+    }
+
+    if shares.has(subject) { fail bad_input("{option}: {subject.label()} is given twice") }
+    shares[subject] = share
+  }
+
+  shares
+}
+
+// The limits are in the subjects' order.
+fn read_limits(options: Options, subjects: [Subject]) -> List<Limit> {
+  minimums = read_shares("--min", options.min, subjects)
+  maximums = read_shares("--max", options.max, subjects)
+  var given = List<Limit>()
+  for subject in subjects {
+    limit = Limit { subject, least: minimums.get(subject), most: maximums.get(subject) }
+    if limit.least is some(least) and limit.most is some(most) and least > most {
+      fail bad_input("the --min of {subject.label()} is above its --max")
+    }
+
+    if limit.least is not none or limit.most is not none { given.push_unique(limit) }
+  }
+
+  given
+}
+
 fn read_job(options: Options) -> Job {
   claim if succeeds {
     result.batch == options.batch
@@ -119,13 +173,15 @@ fn read_job(options: Options) -> Job {
 
   catalog = read_file(options.analyses, text => inputs.read_analyses(text))
   original = read_file(options.recipe, text => inputs.read_portions(text, "parts", catalog))
+  subjects = catalog.subjects()
   Job {
     target: Target { original, tolerances: read_tolerances(options.tolerance) },
     stock: read_file(options.stock, text => inputs.read_portions(text, "grams", catalog)),
     excluded: read_exclusions(options.exclude, catalog),
     batch: options.batch,
     step: options.step,
-    subjects: catalog.subjects(),
+    limits: read_limits(options, subjects),
+    subjects,
   }
 }
 

@@ -846,3 +846,135 @@ test "a column of kinds that's empty adds no table" with scenarios {
     expect glaze("-b 500") == before
   })
 }
+
+test "keeps a kind's least and most" with scenarios {
+  stdout = """
+    MATCH: as weighed, this blend meets every oxide tolerance.
+
+    Weighing sheet for 100 g, in steps of 5 g
+    Material       Grams  Running total  Percent
+    Soft frit         60             60    60.00
+    Majolica frit     15             75    15.00
+    Kaolin            10             85    10.00
+    Tin oxide         10             95    10.00
+    Quartz             5            100     5.00
+
+    Shares, in percent of the raw weight
+    Name       Old    New    Min   Max
+    clay     10.00  10.00  10.00     -
+    soluble   0.00   0.00      -  0.00
+
+    Unity formula, in moles for each mole of flux
+    Oxide     Old     New  Difference  Tolerance
+    Na2O   0.3041  0.3025     -0.0017     0.0300
+    K2O    0.0650  0.0664     +0.0014     0.0300
+    MgO    0.0788  0.0790     +0.0002     0.0200
+    CaO    0.5521  0.5522     +0.0001     0.0300
+    Al2O3  0.3140  0.3284     +0.0144     0.0200
+    B2O3   0.5077  0.5067     -0.0009     0.0300
+    SiO2   2.7138  2.7005     -0.0133     0.1000
+    SnO2   0.2172  0.2177     +0.0005     0.0050
+    TiO2   0.0017  0.0017      0.0000     0.0100
+    P2O5   0.0005  0.0005      0.0000     0.0100
+    Fe2O3  0.0017  0.0017      0.0000     0.0050
+
+    Loss in firing: 1.4% old, 1.4% new. The batch fires to 98.6 g.
+    Estimated thermal expansion (10^-7/K): 64.2 old, 64.0 new, change -0.2.
+
+    """
+
+  with_tool(() => {
+    expect glaze_with_kinds("--min clay=10 --max soluble=0") == CommandResult { stdout }
+  })
+}
+
+test "judges limits on whole steps, whatever the capitals of their names" with scenarios {
+  materials = """
+    material,kind,SiO2,Na2O,K2O,CaO,B2O3,MgO,Al2O3,TiO2,P2O5,SnO2,Fe2O3,LOI
+    Frit 3124,,55.3,6.3,0.7,14.1,13.7,,9.9,,,,,
+    Kaolin,Clay,45.7,,0.3,0.2,,0.1,37.4,0.4,0.2,,0.8,13.9
+    Bentonite,clay,59,3,1,1,,2,20,,,,3.5,10
+    Tin oxide,,,,,,,,,,,100,,
+    """
+
+  stock = "Frit 3124,500\nKaolin,2\nBentonite,1\nTin oxide,50"
+  stdout = """
+    MATCH: as weighed, this blend meets every oxide tolerance.
+
+    Weighing sheet for 200 g, in steps of 1 g
+    Material   Grams  Running total  Percent
+    Frit 3124    177            177    88.50
+    Tin oxide     20            197    10.00
+    Kaolin         2            199     1.00
+    Bentonite      1            200     0.50
+
+    Shares, in percent of the raw weight
+    Name         Old    New    Min    Max
+    Clay        0.00   1.50   1.10      -
+    Tin oxide  10.00  10.00  10.00  10.40
+
+    Unity formula, in moles for each mole of flux
+    Oxide     Old     New  Difference  Tolerance
+    Na2O   0.2819  0.2821     +0.0001     0.0300
+    K2O    0.0206  0.0208     +0.0002     0.0300
+    MgO    0.0000  0.0009     +0.0009     0.0200
+    CaO    0.6974  0.6962     -0.0012     0.0300
+    Al2O3  0.2693  0.2834     +0.0141     0.0200
+    B2O3   0.5458  0.5446     -0.0012     0.0300
+    SiO2   2.5529  2.5866     +0.0337     0.1000
+    SnO2   0.2045  0.2075     +0.0030     0.0050
+    TiO2   0.0000  0.0002     +0.0002     0.0100
+    P2O5   0.0000  0.0000      0.0000     0.0100
+    Fe2O3  0.0000  0.0005     +0.0005     0.0050
+
+    Loss in firing: 0.0% old, 0.2% new. The batch fires to 199.6 g.
+    Estimated thermal expansion (10^-7/K): 62.3 old, 61.8 new, change -0.5.
+
+    """
+
+  with_tool(() => {
+    write_inputs(materials, "Frit 3124,90\nTin oxide,10", stock)
+    expect glaze("--batch 200 --step 1 --max 'tin oxide=10.4' --min 'TIN OXIDE=10' --min CLAY=1.1")
+      == CommandResult { stdout }
+  })
+}
+
+test "says when the limits can't be kept" with scenarios {
+  no_blend = "no weighable blend of the usable stock, with some flux in it, keeps"
+  with_tool(() => {
+    expect glaze_with_kinds("--exclude Kaolin --min clay=10 --max soluble=0")
+      == refused(3, "{no_blend} the limits on clay")
+    expect glaze_with_kinds("--min Kaolin=10 --max clay=5")
+      == refused(3, "{no_blend} all of the limits at once")
+  })
+}
+
+test "refuses a wrong limit" with scenarios {
+  with_tool(() => {
+    expect glaze_with_kinds("--min caly=10")
+      == refused(2, "--min: caly is neither a material nor a kind")
+    expect glaze_with_kinds("--min clay=15 --max Clay=10")
+      == refused(2, "the --min of clay is above its --max")
+    expect glaze_with_kinds("--max borax=5 --max BORAX=5")
+      == refused(2, "--max: Borax is given twice")
+    for figure in ["", "=", "=1,5", "=0.001", "=5%", "=ten", "=-0.01", "=100.01"] {
+      problem = "must be a name, = and a number from 0 to 100 with at most 2 decimals"
+      expect glaze_with_kinds("--min clay{figure}") == refused(2, "--min {problem} (see --help)")
+    }
+  })
+}
+
+test "a limit's name may have an equals sign" with scenarios {
+  with_tool(() => {
+    write_inputs("material,CaO\nCaO=100,100", "CaO=100,1", "CaO=100,500")
+    expect glaze("-b 500 --min cao=100=5").stdout.contains("\nCaO=100  100.00  100.00  5.00    -\n")
+  })
+}
+
+test "a kind may share a material's name, until a limit uses it" with scenarios {
+  with_tool(() => {
+    write_inputs("material,CaO,kind\nLime,100,\nChalk,100,lime", "lime,3\nchalk,1", "lime,500")
+    expect glaze("-b 500").stdout.contains("\nlime  25.00  0.00    -    -\n")
+    expect glaze("-b 500 --max LIME=100") == refused(2, "--max: LIME is both a material and a kind")
+  })
+}

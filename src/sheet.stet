@@ -117,17 +117,19 @@ fn weighing(job: Job, portions: [Portion]) -> Text {
   "{title}\n{unicode.format_table(rows, [:left, :right, :right, :right])}"
 }
 
-// Begins with the blank line that sets it apart, since a sheet with no kinds has no such table.
+// Begins with the blank line that sets it apart, since a sheet with no kinds or limits has no such
+// table.
 fn shares(job: Job, portions: [Portion]) -> Text {
   var rows: List<List<Text>> = [["Name", "Old", "New", "Min", "Max"]]
   for subject in job.subjects {
-    if subject is :material(_) { continue }
+    limit = job.limits.first_where(limit => limit.subject == subject)
+    if subject is :material(_) and limit is none { continue }
     rows.push([
       subject.label(),
       subject.share_of(job.target.original).to_fixed(2),
       subject.share_of(portions).to_fixed(2),
-      "-",
-      "-",
+      limit?.least?.text() else "-",
+      limit?.most?.text() else "-",
     ])
   }
 
