@@ -978,3 +978,76 @@ test "a kind may share a material's name, until a limit uses it" with scenarios 
     expect glaze("-b 500 --max LIME=100") == refused(2, "--max: LIME is both a material and a kind")
   })
 }
+
+test "says when the limits cost the match, before any caution" with scenarios {
+  materials = """
+    material,SiO2,Na2O,K2O,CaO,B2O3,MgO,Al2O3,TiO2,P2O5,PbO,SnO2,Fe2O3,LOI
+    Frit 3124,55.3,6.3,0.7,14.1,13.7,,9.9,,,,,,
+    Lead bisilicate,33,,,,,,2,,,65,,,
+    Kaolin,45.7,,0.3,0.2,,0.1,37.4,0.4,0.2,,,0.8,13.9
+    Tin oxide,,,,,,,,,,,100,,
+    """
+
+  stock = "Frit 3124,78\nLead bisilicate,4\nKaolin,12\nTin oxide,10"
+  stdout = """
+    NO MATCH: the closest blend found is outside the tolerance for PbO, SnO2.
+    A blend matches without the limits.
+    CAUTION: Lead bisilicate brings in lead (PbO), which the old glaze doesn't have.
+
+    Weighing sheet for 100 g, in steps of 1 g
+    Material         Grams  Running total  Percent
+    Frit 3124           78             78    78.00
+    Kaolin              12             90    12.00
+    Tin oxide            6             96     6.00
+    Lead bisilicate      4            100     4.00
+
+    Shares, in percent of the raw weight
+    Name         Old   New  Min   Max
+    Tin oxide  10.00  6.00    -  6.00
+
+    Unity formula, in moles for each mole of flux
+    Oxide     Old     New  Difference  Tolerance
+    Na2O   0.2808  0.2697     -0.0111     0.0300
+    K2O    0.0219  0.0210     -0.0009     0.0300
+    MgO    0.0011  0.0010      0.0000     0.0200
+    CaO    0.6962  0.6686     -0.0276     0.0300
+    PbO    0.0000  0.0396     +0.0396     0.0050  too high
+    Al2O3  0.4260  0.4118     -0.0142     0.0200
+    B2O3   0.5437  0.5221     -0.0215     0.0300
+    SiO2   2.8699  2.8309     -0.0390     0.1000
+    SnO2   0.2350  0.1354     -0.0996     0.0050  too low
+    TiO2   0.0022  0.0021     -0.0001     0.0100
+    P2O5   0.0006  0.0006      0.0000     0.0100
+    Fe2O3  0.0022  0.0021     -0.0001     0.0050
+
+    Loss in firing: 1.7% old, 1.7% new. The batch fires to 98.3 g.
+    Estimated thermal expansion (10^-7/K): 57.7 old, 59.8 new, change +2.1.
+    The new glaze is more likely to craze.
+
+    """
+
+  with_tool(() => {
+    write_inputs(materials, "Frit 3124,78\nKaolin,12\nTin oxide,10", stock)
+    expect glaze("--batch 100 --step 1 --max 'Tin oxide=6'")
+      == CommandResult { exit_code: 1, stdout }
+  })
+}
+
+// The lines between the verdict and the weighing sheet.
+fn hints(options: Str) -> List<Text> {
+  glaze(options).stdout.cut_text("\n\n").0.lines()[1..].map(line => Text(line))
+}
+
+// A match has from about 3.3% to 5.6% tin, and a step of 25 g is 5%.
+test "the hint about a finer scale goes by the limits as they were given" with scenarios {
+  finer = "A blend matches before rounding, so try a finer scale or a larger batch."
+  unlimited = "A blend matches without the limits."
+  with_tool(() => {
+    expect hints("-b 500 -s 25 --max tin=4.9") == [finer, unlimited]
+    expect hints("-b 500 -s 25 --min tin=5.1") == [finer, unlimited]
+    expect hints("-b 500 -s 25 --max tin=2") == [unlimited]
+    expect hints("-b 500 -s 25 --min tin=7") == [unlimited]
+    expect hints("-b 500 -s 50 --max tin=4.9") == [finer]
+    expect hints("-b 500 -s 50 --max tin=2") == []
+  })
+}

@@ -25,9 +25,13 @@ fn verdict(substitute: Substitute) -> Text {
   }
 
   symbols = substitute.misses.map(oxide => oxide.symbol).join(", ")
-  line = "NO MATCH: the closest blend found is outside the tolerance for {symbols}.\n"
-  if not substitute.is_scale_too_coarse { return line }
-  "{line}A blend matches before rounding, so try a finer scale or a larger batch.\n"
+  var lines = "NO MATCH: the closest blend found is outside the tolerance for {symbols}.\n"
+  if substitute.is_scale_too_coarse {
+    lines.add("A blend matches before rounding, so try a finer scale or a larger batch.\n")
+  }
+
+  if substitute.matches_without_limits { lines.add("A blend matches without the limits.\n") }
+  lines
 }
 
 // A poison is worth knowing about even in an amount that's within its tolerance. Returns each one

@@ -27,7 +27,12 @@ pub data Job {
 }
 
 // `portions` has a weight for each material in stock, in the same order, which is 0 if it's unused.
-pub data Substitute { portions: List<Portion>, misses: List<Oxide>, is_scale_too_coarse: Bool }
+pub data Substitute {
+  portions: List<Portion>,
+  misses: List<Oxide>,
+  is_scale_too_coarse: Bool,
+  matches_without_limits: Bool,
+}
 
 pub fn Substitute.is_match(self) -> Bool { @misses.is_empty() }
 
@@ -53,6 +58,13 @@ fn Job.total_steps(self) -> Size { @batch.units / @step.units }
 
 fn Job.in_steps(self, given: [Limit]) -> Batch {
   limits.bounded_batch(given, @stock, @stock.map(jar => @usable_steps(jar)), @total_steps())
+}
+
+// In steps this fine, no limit has to be rounded. Each jar still gives only the scale's whole
+// steps.
+fn Job.in_fine_steps(self) -> Batch {
+  usable = @stock.map(jar => Size(@usable_steps(jar) * limits.whole_share))
+  limits.bounded_batch(@limits, @stock, usable, @total_steps() * limits.whole_share)
 }
 
 // Fails unless some weighable blend of the usable stock has a flux and keeps the limits.
@@ -222,7 +234,12 @@ pub fn Job.rebuild(self) -> Substitute {
   Substitute {
     portions,
     misses,
-    is_scale_too_coarse: not misses.is_empty() and finder.matches_unrounded(),
+    is_scale_too_coarse: not misses.is_empty()
+      and Search { blender, batch: @in_fine_steps() }.matches_unrounded(),
+    matches_without_limits: not misses.is_empty()
+      and has_enough_flux(@target.original)
+      and unlimited is some(found)
+      and @is_match(found),
   }
 }
 
@@ -287,10 +304,12 @@ fn Job.shortest_match(self, finder: Search, original: [Size]) -> List<Size> {
 fn Job.is_as_good(self, proposal: [Size], rival: [Size]) -> Bool {
   claim if result { @is_sound_match(@weigh(proposal)) }
 
-  portions = @weigh(proposal)
-  proposal.count(count => count > 0) <= rival.count(count => count > 0)
-    and has_enough_flux(portions)
-    and @target.misses(portions).is_empty()
+  proposal.count(count => count > 0) <= rival.count(count => count > 0) and @is_match(proposal)
+}
+
+fn Job.is_match(self, steps: [Size]) -> Bool {
+  portions = @weigh(steps)
+  has_enough_flux(portions) and @target.misses(portions).is_empty()
 }
 
 fn Job.weigh(self, steps: [Size]) -> List<Portion> {
