@@ -1,7 +1,7 @@
 // These tests run the real main on a simulated machine.
 import random
 import server/scenarios { CommandResult, run_command, start_command, write_file }
-import ./model { Figure, Jar, Request }
+import ./model { Figure, Jar, Percentage, Request, Rule }
 
 const analyses = """
   material,SiO2,CaO,SnO2,LOI
@@ -200,7 +200,10 @@ test "lost output isn't reported as a match" with scenarios {
 fn run_checked(request: Request) -> Int {
   for (name, text) in request.files() { write_file(name, text) }
   result = glaze(request.options())
-  request.check(result.exit_code, result.stdout)
+  request.check(result.exit_code, result.stdout, result.stderr)
+  costs_the_match =
+    result.exit_code == 1 and glaze(Request { ..request, rules: [] }.options()).exit_code == 0
+  expect result.stdout.contains("\nA blend matches without the limits.\n") == costs_the_match
   result.exit_code
 }
 
@@ -292,6 +295,42 @@ test "a printed sheet keeps every rule, whatever the oxides and tolerances" (see
     with scenarios {
   var rng = random.new(seed)
   with_tool(() => _ = run_checked(random_request(edit rng)))
+}
+
+// It's often a whole number of steps, or just beside one.
+fn random_percentage(edit rng: random.Rng, step_count: Int, most: Int) -> Percentage {
+  on_a_step = 10_000 * rng.below(step_count * most / 100 + 1) / step_count
+  units = if rng.below(2) == 0 { on_a_step + rng.below(2) } else { rng.below(100 * most + 1) }
+  Percentage.units(min(units, 10_000))
+}
+
+// The batch has few steps, so that the model can try every blend.
+fn limited_request(edit rng: random.Rng) -> Request {
+  var request = Request { ..random_request(edit rng), step_count: 1 + rng.below(40) }
+  for edit jar in request.jars {
+    jar.kind = ["", "clay", "soluble"][rng.below(3)]
+    jar.grams = Figure.units(rng.below(2 * request.step.units * request.step_count))
+  }
+
+  for name in Set.of(request.jars.map(jar => jar.name) + request.jars.map(jar => jar.kind)) {
+    if name == "" or rng.below(3) > 0 { continue }
+    least = random_percentage(edit rng, request.step_count, 40)
+    most = max(least, random_percentage(edit rng, request.step_count, 100))
+    request.rules.push(match rng.below(3) {
+      0 => Rule { name, least, most: none }
+      1 => Rule { name, least: none, most }
+      else => Rule { name, least, most }
+    })
+  }
+
+  rng.shuffle(edit request.rules)
+  request
+}
+
+test "there's a sheet that keeps the limits exactly when they can be kept" (seed: u64)
+    with scenarios {
+  var rng = random.new(seed)
+  with_tool(() => for _ in 0..4 { _ = run_checked(limited_request(edit rng)) })
 }
 
 // The batch takes all of the stock, so the oxide is off by this many of its tolerances.

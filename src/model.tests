@@ -35,6 +35,7 @@ pub type Figure = Decimal(3)
 // All that the three files and `--exclude` say about one material.
 pub data Jar {
   name: Text,
+  kind: Text = "",
   percents: Map<Text, Figure>,
   loss: Figure = 0,
   parts: Figure = 0,
@@ -42,21 +43,30 @@ pub data Jar {
   is_excluded: Bool = false,
 }
 
+pub type Percentage = Decimal(2)
+
+// What `--min` and `--max` say about a material or a kind.
+pub data Rule { name: Text, least: Percentage?, most: Percentage? }
+
 // `tolerances` has only those that are given by `--tolerance`.
 pub data Request {
   jars: List<Jar>,
   step: Figure,
   step_count: Int,
   tolerances: Map<Text, F64> = Map(),
+  rules: List<Rule> = [],
   is_dutch: Bool = false,
 }
 
 pub fn Request.files(self) -> List<(Text, Text)> {
-  var analyses = "material,{oxides.map(oxide => oxide.0).join(",")},LOI\n"
+  has_kinds = @jars.any(jar => jar.kind != "")
+  var analyses = "material,{oxides.map(oxide => oxide.0).join(",")},LOI"
+  analyses.add(if has_kinds { ",kind\n" } else { "\n" })
   var recipe = "material,parts\n", stock = "material,grams\n"
   for jar in @jars {
     cells = oxides.map(oxide => jar.percents.get(oxide.0)?.text() else "")
-    analyses.add("{jar.name},{cells.join(",")},{jar.loss}\n")
+    analyses.add("{jar.name},{cells.join(",")},{jar.loss}")
+    analyses.add(if has_kinds { ",{jar.kind}\n" } else { "\n" })
     recipe.add("{jar.name},{jar.parts}\n")
     stock.add("{jar.name},{jar.grams}\n")
   }
@@ -73,6 +83,11 @@ pub fn Request.options(self) -> Text {
   }
 
   for symbol, tolerance in @tolerances { options.add(" -t {symbol}={tolerance.to_fixed(4)}") }
+  for rule in @rules {
+    if rule.least is some(least) { options.add(" --min {rule.name.upper_ascii()}={least}") }
+    if rule.most is some(most) { options.add(" --max {rule.name}={most}") }
+  }
+
   options
 }
 
@@ -105,6 +120,57 @@ fn Request.loss(self, weights: [Figure]) -> F64 {
     / F64(weights.sum())
 }
 
+fn Jar.is_called(self, name: Str) -> Bool { @name == name or @kind == name }
+
+fn Rule.is_kept(self, part: Int, whole: Int) -> Bool {
+  (@least?.units else 0) * whole <= part * 10_000 <= (@most?.units else 10_000) * whole
+}
+
+// A number of steps that some jars can make, and whether that has any flux.
+data Heap { steps: Int, has_flux: Bool }
+
+fn Request.mixed(self, heaps: [Heap], others: [Heap]) -> List<Heap> {
+  var sums = Set<Heap>()
+  for a in heaps {
+    for b in others {
+      if a.steps + b.steps > @step_count { continue }
+      _ = sums.add(Heap { steps: a.steps + b.steps, has_flux: a.has_flux or b.has_flux })
+    }
+  }
+
+  sums.keys()
+}
+
+// Tries every weight of every jar, one kind at a time.
+fn Request.can_keep(self, rules: [Rule]) -> Bool {
+  var batches: List<Heap> = [Heap { steps: 0, has_flux: false }]
+  for kind in Set.of(@jars.map(jar => jar.kind)) {
+    var heaps: List<Heap> = [Heap { steps: 0, has_flux: false }]
+    for jar in @jars.filter(jar => jar.kind == kind) {
+      most = if jar.is_usable() { min(jar.grams.units / @step.units, @step_count) } else { 0 }
+      choices =
+        List.filled_by(most + 1, steps => Heap { steps, has_flux: steps > 0 and jar.has_flux() })
+      heaps = @mixed(heaps, @keeping(rules, jar.name, choices))
+    }
+
+    batches = @mixed(batches, @keeping(rules, kind, heaps))
+  }
+
+  batches.has(Heap { steps: @step_count, has_flux: true })
+}
+
+fn Request.keeping(self, rules: [Rule], name: Str, heaps: [Heap]) -> List<Heap> {
+  heaps.filter(
+    heap => rules.all(rule => rule.name != name or rule.is_kept(heap.steps, @step_count))
+  )
+}
+
+fn Request.check_impossible_limits(self, message: Str) {
+  impossible = @rules.filter(rule => not @can_keep([rule]))
+  named = @rules.filter(rule => message.contains(rule.name))
+  expect named.size == min(impossible.size, 1) and named.all(rule => impossible.has(rule))
+}
+
 // The exit code, if there should be no sheet.
 fn Request.refusal(self) -> Int? {
   if not @jars.any(jar => jar.parts > 0 and jar.has_flux()) { return 2 }
@@ -113,15 +179,24 @@ fn Request.refusal(self) -> Int? {
   if is_enough and usable.any(jar => jar.has_flux()) { none } else { 3 }
 }
 
-pub fn Request.check(self, exit_code: Int, printed: Str) {
+pub fn Request.check(self, exit_code: Int, printed: Str, message: Str) {
   if @refusal() is some(code) {
-    expect exit_code == code and printed == ""
+    expect exit_code == code and printed == "" and not message.contains("limits")
     return
   }
 
-  [heading, weighing, formula, firing] =
-    printed.split_text("\n\n").list() else panic("a sheet has four parts")
+  if not @rules.is_empty() and not @can_keep(@rules) {
+    expect exit_code == 3 and printed == "" and message.contains("limits")
+    @check_impossible_limits(message)
+    return
+  }
+
+  var parts = printed.split_text("\n\n").list()
+  has_shares = not @rules.is_empty() or @jars.any(jar => jar.kind != "")
+  shares = if has_shares { parts.remove(2).lines()[2..].map(line => Text(line)) } else { [] }
+  [heading, weighing, formula, firing] = parts else panic("a sheet has four other parts")
   weights = @check_weighing(weighing.lines())
+  @check_shares(shares, weights)
   missed = @check_formula(formula.lines(), weights).join(", ")
   expect exit_code == if missed.is_empty() { 0 } else { 1 }
   expect heading.lines()[0]
@@ -159,6 +234,31 @@ fn Request.check_weighing(self, lines: [Str]) -> List<Figure> {
 
   expect weights.sum() == @batch()
   weights
+}
+
+fn Request.weight_called(self, name: Str, weights: [Figure]) -> Int {
+  List
+    .filled_by(@jars.size, at => if @jars[at].is_called(name) { weights[at].units } else { 0 })
+    .sum()
+}
+
+fn Request.check_shares(self, rows: [Text], weights: [Figure]) {
+  for rule in @rules {
+    expect rule.is_kept(@weight_called(rule.name, weights), @batch().units)
+  }
+
+  kinds = Set.of(@jars.map(jar => jar.kind)).keys().filter(kind => kind != "")
+  limited = @jars.map(jar => jar.name).filter(name => @rules.any(rule => rule.name == name))
+  parts = @jars.map(jar => jar.parts)
+  expect rows.size == kinds.size + limited.size
+  for at, name in kinds + limited {
+    [shown, before, after, least, most] = rows[at].words().list() else panic("a row has five cells")
+    rule = @rules.first_where(rule => rule.name == name) else Rule { name, least: none, most: none }
+    expect shown == name
+    expect shows(before, 100.0 * F64(@weight_called(name, parts)) / F64(parts.sum().units))
+    expect shows(after, 100.0 * F64(@weight_called(name, weights)) / F64(@batch().units))
+    expect least == (rule.least?.text() else "-") and most == (rule.most?.text() else "-")
+  }
 }
 
 // Returns the oxides that the table marks as missed.

@@ -144,7 +144,7 @@ test "finds a match on a coarse scale" (parts: [Few; 9], errors: [Few; 9]) {
 // The search has to find a match by itself too, without the old recipe to fall back on.
 fn Job.search_finds_a_match(self) -> Bool {
   blender = Blender(@target, @stock.map(jar => jar.material))
-  @target.misses(@weigh(Search { blender, batch: @in_steps([]) }.run())).is_empty()
+  @target.misses(@weigh(Search { blender, batch: @in_steps(@limits) }.run())).is_empty()
 }
 
 type Spare = Int where 0 <= it <= 300
@@ -365,4 +365,28 @@ test "short stock and stock with no flux are refused before the limits" {
     ..impossible,
     excluded: ["whiting", "wollastonite"],
   }.rebuild() fails :no_flux_in_stock
+}
+
+// The limits are the old recipe's own shares, to the nearest that can be given.
+test "an old recipe that keeps its limits gets a match that's no longer" (seed: u64) {
+  var rng = random.new(seed)
+  var weighable = weighable_job(edit rng)
+  if chemistry.flux_amount(weighable.target.original) == 0 { return }
+  whole = weighable.target.original.sum(portion => portion.weight.units)
+  for portion in weighable.target.original.filter(_ => rng.below(2) == 0) {
+    scaled = portion.weight.units * 10_000
+    weighable.limits.push(Limit {
+      subject: :material(portion.material.name),
+      least: limits.Hundredths.units(scaled / whole),
+      most: limits.Hundredths.units(scaled.ceil_div(whole)),
+    })
+  }
+
+  substitute = weighable.rebuild()
+  expect substitute.is_match()
+  expect substitute.weights().count(weight => weight > 0)
+    <= weighable.target.original.count(portion => portion.weight > 0)
+
+  // The search has to find a match by itself too.
+  expect weighable.search_finds_a_match()
 }
