@@ -1,4 +1,5 @@
 // Turns shares of a batch into whole steps of the scale.
+part proofs/rounding
 
 // The fewest and the most steps that each of several things may have.
 pub data Bounds { least: List<Int>, most: List<Int> } where least.size == most.size
@@ -53,7 +54,13 @@ fn group_sums(group_of: [Size], group_count: Size, counts: [Int]) -> List<Int> {
   }
 
   var sums = List.filled(group_count, 0)
-  for at, count in counts { sums[group_of[at]] += count }
+  for at, count in counts {
+    invariant sums.size == group_count
+      and every group in 0..group_count { sums[group] == sum_in(group_of, group, counts, at) }
+
+    sums[group_of[at]] += count
+  }
+
   sums
 }
 
@@ -63,6 +70,8 @@ fn Batch.by_group(self, counts: [Int]) -> List<Int> {
 
 // The bounds of the groups, narrowed to what their members can give.
 fn Batch.reach(self) -> Bounds {
+  claim @has_reach(result)
+
   least = @by_group(@materials.least)
   most = @by_group(@materials.most)
   Bounds {
@@ -73,18 +82,41 @@ fn Batch.reach(self) -> Bounds {
 
 // Whether it allows any steps at all.
 pub fn Batch.is_possible(self) -> Bool {
+  claim every steps: List<Size> {
+    if @allows(steps) { result }
+  }
+
   reach = @reach()
+  prove every steps: List<Size> {
+    if @allows(steps) {
+      reach.allows(reach.least) and reach.least.sum() <= @total <= reach.most.sum()
+    }
+  } by {
+    allowed_is_in_reach(self, reach, steps)
+  }
+
   @materials.is_possible()
     and reach.is_possible()
     and reach.least.sum() <= @total <= reach.most.sum()
 }
 
-// Whether it allows any steps that have some of this material.
-pub fn Batch.can_include(self, material: Size) -> Bool {
-  if @materials.most[material] == 0 { return false }
+// Returns any steps that it allows and that have some of this material.
+pub fn Batch.blend_with(self, material: Size) -> List<Size>? {
+  require material < @group_of.size
+  claim if result is some(steps) { @allows(steps) and steps[material] > 0 }
+  claim every steps: List<Size> {
+    if @allows(steps) and steps[material] > 0 { result is not none }
+  }
+
+  if @materials.most[material] == 0 { return none }
   var with_some = copy self
   with_some.materials.least[material] = max(@materials.least[material], 1)
-  with_some.is_possible()
+  prove every steps: List<Size> {
+    if @allows(steps) and steps[material] > 0 { with_some.allows(steps) }
+  }
+
+  if not with_some.is_possible() { return none }
+  with_some.round(List.filled(@group_of.size, 0.0))
 }
 
 // If the shares add up to 1 and are within the bounds, each material and each group gets its share
@@ -95,8 +127,16 @@ pub fn Batch.round(self, shares: [F64]) -> List<Size> {
 
   wanted = @nearest(shares)
   reach = @reach()
-  totals = reach.divide([@total], List.filled(reach.least.size, 0), @by_group(wanted))
-  @materials.divide(totals, @group_of, wanted).map(count => Size(count))
+  one_group: List<Size> = List.filled(reach.least.size, 0)
+  proof one_group_has_all(one_group, reach.least, one_group.size)
+  proof one_group_has_all(one_group, reach.most, one_group.size)
+  totals = reach.divide([@total], one_group, @by_group(wanted))
+  proof one_group_has_all(one_group, totals, one_group.size)
+  counts = @materials.divide(totals, @group_of, wanted)
+  proof groups_add_up(@group_of, counts, totals, counts.size)
+  steps = counts.map(count => Size(count))
+  prove steps == counts
+  steps
 }
 
 // Rounds the running total and not each share, so that the errors don't pile up. It goes group by
@@ -115,10 +155,30 @@ fn Batch.nearest(self, shares: [F64]) -> List<Int> {
 // Divides each group's total among its members. What one can't take of the count that's wanted for
 // it passes to the next.
 fn Bounds.divide(self, totals: [Int], group_of: [Size], wanted: [Int]) -> List<Int> {
+  spec size = group_of.size
+
+  proved require @least.size == size and every group in 0..totals.size {
+    sum_in(group_of, group, @least, size) <= totals[group] <= sum_in(group_of, group, @most, size)
+  }
+
+  claim @allows(result)
+  claim every group in 0..totals.size { sum_in(group_of, group, result, size) == totals[group] }
+
   var counts = List<Int>(), left = copy totals, owed = List.filled(totals.size, 0)
   var least_after = group_sums(group_of, totals.size, @least)
   var most_after = group_sums(group_of, totals.size, @most)
   for at, group in group_of {
+    invariant counts.size == at and every i in 0..at { @least[i] <= counts[i] <= @most[i] }
+    invariant left.size == totals.size
+      and least_after.size == totals.size
+      and most_after.size == totals.size
+    invariant every g in 0..totals.size {
+      left[g] == totals[g] - sum_in(group_of, g, counts, at)
+        and least_after[g] == sum_in(group_of, g, @least, size) - sum_in(group_of, g, @least, at)
+        and most_after[g] == sum_in(group_of, g, @most, size) - sum_in(group_of, g, @most, at)
+        and least_after[g] <= left[g] <= most_after[g]
+    }
+
     least_after[group] -= @least[at]
     most_after[group] -= @most[at]
     owed[group] += wanted[at]
@@ -128,6 +188,12 @@ fn Bounds.divide(self, totals: [Int], group_of: [Size], wanted: [Int]) -> List<I
       max(left[group] - most_after[group], @least[at]),
       min(left[group] - least_after[group], @most[at]),
     )
+
+    prove every g in 0..totals.size {
+      sum_in(group_of, g, counts + [count], at) == sum_in(group_of, g, counts, at)
+    } by {
+      sum_in_ignores_the_rest(group_of, g, counts, count)
+    }
 
     counts.push(count)
     left[group] -= count
@@ -150,7 +216,18 @@ pub fn Batch.move_steps(self, steps: [Size], from: Size, to: Size, count: Size) 
 
   var moved = copy steps
   moved[from] -= count
+  spec halfway = moved
   moved[to] += count
+  prove every group in 0..@groups.least.size {
+    sum_in(@group_of, group, moved, steps.size)
+      == sum_in(@group_of, group, steps, steps.size)
+        - (if group == source { count } else { 0 })
+        + (if group == target { count } else { 0 })
+  } by {
+    one_count_changes(@group_of, group, steps, from, moved[from], steps.size)
+    one_count_changes(@group_of, group, halfway, to, moved[to], steps.size)
+  }
+
   moved
 }
 

@@ -59,7 +59,8 @@ test "agrees with trying every blend of a small batch" (seed: u64, shares: [F64;
   expect blends.all(steps => batch.admits(steps) == batch.fits(steps))
   expect batch.is_possible() == blends.any(steps => batch.fits(steps))
   for at in 0..4 {
-    expect batch.can_include(at) == blends.any(steps => steps[at] > 0 and batch.fits(steps))
+    expect (batch.blend_with(at) is not none)
+      == blends.any(steps => steps[at] > 0 and batch.fits(steps))
   }
 
   if not batch.is_possible() { return }

@@ -84,7 +84,7 @@ fn Job.check_stock(self) {
 fn Job.can_keep(self, given: [Limit]) -> Bool {
   batch = @in_steps(given)
   for at, jar in @stock {
-    if jar.material.flux_yield() > 0 and batch.can_include(at) { return true }
+    if jar.material.flux_yield() > 0 and batch.blend_with(at) is not none { return true }
   }
 
   false
