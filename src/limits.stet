@@ -3,6 +3,8 @@ import unicode
 import ./chemistry { Material, Portion, weight_of }
 import ./rounding { Batch, Bounds }
 
+part proofs/limits
+
 // What has a share of a recipe. Its name is spelled as in the analyses.
 pub type Subject = kind(Text) | material(Text)
 
@@ -64,6 +66,36 @@ pub spec fn are_distinct(limits: [Limit]) -> Bool {
   }
 }
 
+pub spec fn are_different(stock: [Portion]) -> Bool {
+  every j in 0..stock.size {
+    every i in 0..j { stock[i].material.name != stock[j].material.name }
+  }
+}
+
+// The steps that it has in the first `end` jars.
+pub spec fn Subject.steps_in(self, stock: [Portion], steps: [Size], end: Int) -> Int {
+  if not (0 < end <= min(stock.size, steps.size)) { return 0 }
+  @steps_in(stock, steps, end - 1)
+    + if @covers(stock[end - 1].material) { steps[end - 1] } else { 0 }
+}
+
+// The steps add up to the total, take only what's usable of each jar, and keep every limit.
+pub spec fn is_within(
+  steps: [Size],
+  limits: [Limit],
+  stock: [Portion],
+  usable: [Size],
+  total: Int,
+) -> Bool {
+  steps.size == stock.size
+    and usable.size == stock.size
+    and steps.sum() == total
+    and (every i in 0..steps.size { steps[i] <= usable[i] })
+    and every limit in limits {
+      limit.allows(limit.subject.steps_in(stock, steps, steps.size), total)
+    }
+}
+
 fn Limit.fewest_steps(self, total: Size) -> Int {
   share = @least else return 0
   Int((i128(share.units) * total + whole_share - 1) / whole_share)
@@ -80,6 +112,11 @@ fn Limit.most_steps(self, total: Size) -> Int {
 // limit on a material in stock bounds that material instead, since it may be in a kind's group too.
 pub fn bounded_batch(limits: [Limit], stock: [Portion], usable: [Size], total: Size) -> Batch {
   require usable.size == stock.size
+  proved require are_distinct(limits), are_different(stock)
+  claim result.total == total and result.group_of.size == stock.size
+  claim every steps: List<Size> {
+    result.allows(steps) == is_within(steps, limits, stock, usable, total)
+  }
 
   var materials = Bounds {
     least: List.filled(stock.size, 0),
@@ -92,6 +129,8 @@ pub fn bounded_batch(limits: [Limit], stock: [Portion], usable: [Size], total: S
   }
 
   for group, limit in limits {
+    invariant are_bounded(materials, groups, limits, group, stock, usable, total)
+
     if limit.jar(stock) is some(at) {
       materials.least[at] = limit.fewest_steps(total)
       materials.most[at] = min(usable[at], limit.most_steps(total))
@@ -101,7 +140,20 @@ pub fn bounded_batch(limits: [Limit], stock: [Portion], usable: [Size], total: S
     }
   }
 
-  Batch { total, materials, group_of: stock.map(jar => group_for(jar.material, limits)), groups }
+  batch = Batch {
+    total,
+    materials,
+    group_of: stock.map(jar => group_for(jar.material, limits)),
+    groups,
+  }
+
+  prove every steps: List<Size> {
+    batch.allows(steps) == is_within(steps, limits, stock, usable, total)
+  } by {
+    bounds_are_the_limits(limits, stock, usable, batch, steps)
+  }
+
+  batch
 }
 
 // The position of the limit's material. It's none for a kind, or a material that's not in stock.

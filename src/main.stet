@@ -113,9 +113,29 @@ fn read_tolerances(given: [(Text, Tolerance)]) -> [Tolerance; oxide_count] {
   tolerances
 }
 
+spec fn are_shares_given(
+  shares: Map<Subject, Share>,
+  given: [NamedShare],
+  subjects: [Subject],
+) -> Bool {
+  (every named in given {
+    any subject in subjects {
+      subject.is_named(named.name) and shares.get(subject) == named.share
+    }
+  })
+    and every subject, share in shares {
+      any named in given { subject.is_named(named.name) and share == named.share }
+    }
+}
+
 fn read_shares(option: Str, given: [NamedShare], subjects: [Subject]) -> Map<Subject, Share> {
+  claim if fails Failure(failure) { failure.outcome == :bad_input }
+  claim if succeeds { are_shares_given(result, given, subjects) }
+
   var shares = Map<Subject, Share>()
-  for NamedShare { name, share } in given {
+  for at, NamedShare { name, share } in given {
+    invariant are_shares_given(shares, given[..at], subjects)
+
     subject = match subjects.filter(subject => subject.is_named(name)) {
       [only] => only
       [] => fail bad_input("{option}: {name} is neither a material nor a kind")
@@ -129,12 +149,51 @@ fn read_shares(option: Str, given: [NamedShare], subjects: [Subject]) -> Map<Sub
   shares
 }
 
+// Each `--min` and `--max` is in the limit on something of that name, and no limit has any other
+// figure.
+spec fn are_limits_given(given: [Limit], options: Options) -> Bool {
+  (every named in options.min {
+    any limit in given {
+      limit.subject.is_named(named.name) and limit.least == named.share
+    }
+  })
+    and (every named in options.max {
+      any limit in given {
+        limit.subject.is_named(named.name) and limit.most == named.share
+      }
+    })
+    and every limit in given {
+      (limit.least is none or any named in options.min {
+        limit.subject.is_named(named.name) and limit.least == named.share
+      })
+        and (limit.most is none or any named in options.max {
+          limit.subject.is_named(named.name) and limit.most == named.share
+        })
+    }
+}
+
 // The limits are in the subjects' order.
 fn read_limits(options: Options, subjects: [Subject]) -> List<Limit> {
+  claim if fails Failure(failure) { failure.outcome == :bad_input }
+  claim if succeeds {
+    are_limits_given(result, options) and limits.are_distinct(result)
+  }
+
   minimums = read_shares("--min", options.min, subjects)
   maximums = read_shares("--max", options.max, subjects)
   var given = List<Limit>()
-  for subject in subjects {
+  for at, subject in subjects {
+    invariant limits.are_distinct(given)
+    invariant every limit in given {
+      limit.least == minimums.get(limit.subject) and limit.most == maximums.get(limit.subject)
+    }
+
+    invariant every done in subjects[..at] {
+      if minimums.has(done) or maximums.has(done) {
+        any limit in given { limit.subject == done }
+      }
+    }
+
     limit = Limit { subject, least: minimums.get(subject), most: maximums.get(subject) }
     if limit.least is some(least) and limit.most is some(most) and least > most {
       fail bad_input("the --min of {subject.label()} is above its --max")
@@ -147,10 +206,15 @@ fn read_limits(options: Options, subjects: [Subject]) -> List<Limit> {
 }
 
 fn read_job(options: Options) -> Job {
+  claim if fails Failure(failure) { failure.outcome == :bad_input }
   claim if succeeds {
     result.batch == options.batch
       and result.step == options.step
       and are_as_given(result.target.tolerances, options.tolerance)
+  }
+
+  claim if succeeds {
+    are_limits_given(result.limits, options) and limits.are_distinct(result.limits)
   }
 
   // The old recipe and the stock are just as they were read, whatever is excluded.

@@ -4,7 +4,7 @@ import ./chemistry {
   Grams, Percent, Portion, flux_in, has_enough_flux, is_fluxed, oxide_in, weight_of,
 }
 import ./inputs { has_no_repeats }
-import ./limits { Limit, Subject }
+import ./limits { Limit, Subject, are_distinct }
 import ./matching { Target }
 import ./oxides { Oxide }
 import ./rounding { Batch }
@@ -57,18 +57,29 @@ fn Job.usable_steps(self, jar: Portion) -> Size {
 fn Job.total_steps(self) -> Size { @batch.units / @step.units }
 
 fn Job.in_steps(self, given: [Limit]) -> Batch {
+  proved require has_no_repeats(@stock), are_distinct(given)
+  claim every steps: List<Size> { result.allows(steps) == @is_blend(steps, given) }
+
   limits.bounded_batch(given, @stock, @stock.map(jar => @usable_steps(jar)), @total_steps())
 }
 
 // In steps this fine, no limit has to be rounded. Each jar still gives only the scale's whole
 // steps.
 fn Job.in_fine_steps(self) -> Batch {
+  proved require has_no_repeats(@stock), are_distinct(@limits)
+
   usable = @stock.map(jar => Size(@usable_steps(jar) * limits.whole_share))
   limits.bounded_batch(@limits, @stock, usable, @total_steps() * limits.whole_share)
 }
 
 // Fails unless some weighable blend of the usable stock has a flux and keeps the limits.
 fn Job.check_stock(self) {
+  proved require has_no_repeats(@stock), are_distinct(@limits)
+  claim if succeeds { @batch.units % @step.units == 0 and @is_keepable(@limits) }
+  claim if fails Obstacle(obstacle) {
+    obstacle is not :unsolved | :no_flux_in_recipe and @is_blocked_by(obstacle)
+  }
+
   if @batch % @step != 0 { fail Obstacle.uneven_batch }
   usable = @stock.sum(jar => @usable_steps(jar))
   if usable < @total_steps() { fail Obstacle.short_stock(usable) }
@@ -82,9 +93,21 @@ fn Job.check_stock(self) {
 }
 
 fn Job.can_keep(self, given: [Limit]) -> Bool {
+  proved require has_no_repeats(@stock), are_distinct(given)
+  claim result == @is_keepable(given)
+
   batch = @in_steps(given)
   for at, jar in @stock {
-    if jar.material.flux_yield() > 0 and batch.blend_with(at) is not none { return true }
+    invariant every steps: List<Size> {
+      if batch.allows(steps) {
+        every i in 0..at { steps[i] == 0 or flux_in([@stock[i]]) == 0 }
+      }
+    }
+
+    if chemistry.flux_amount([jar]) > 0 and batch.blend_with(at) is some(steps) {
+      prove @is_blend(steps, given) and @has_flux(steps)
+      return true
+    }
   }
 
   false
@@ -98,7 +121,26 @@ spec fn Job.steps_in(self, jar: Portion) -> Int {
   if is_allowed { jar.weight.units / @step.units } else { 0 }
 }
 
-// Only `:unsolved` needs no reason, since the search may always give up.
+// These steps of each jar make the batch from usable stock, and keep the given limits.
+spec fn Job.is_blend(self, steps: [Size], given: [Limit]) -> Bool {
+  total = @batch.units / @step.units
+  steps.size == @stock.size
+    and steps.sum() == total
+    and (every i in 0..steps.size { steps[i] <= @steps_in(@stock[i]) })
+    and every limit in given {
+      limit.allows(limit.subject.steps_in(@stock, steps, steps.size), total)
+    }
+}
+
+spec fn Job.has_flux(self, steps: [Size]) -> Bool {
+  steps.size == @stock.size and any i in 0..steps.size { steps[i] > 0 and flux_in([@stock[i]]) > 0 }
+}
+
+spec fn Job.is_keepable(self, given: [Limit]) -> Bool {
+  any steps: List<Size> { @is_blend(steps, given) and @has_flux(steps) }
+}
+
+// The search may always give up, but `:unsolved` never stands in for limits that can't be kept.
 spec fn Job.is_blocked_by(self, obstacle: Obstacle) -> Bool {
   match obstacle {
     :uneven_batch => @batch.units % @step.units != 0
@@ -106,8 +148,11 @@ spec fn Job.is_blocked_by(self, obstacle: Obstacle) -> Bool {
     :no_flux_in_stock => every jar in @stock { @steps_in(jar) == 0 or flux_in([jar]) == 0 }
     :short_stock(steps) =>
       steps == @stock.sum(jar => @steps_in(jar)) and steps * @step.units < @batch.units
-    :impossible_limits(_) => true
-    :unsolved => true
+    :impossible_limits(alone) => not @is_keepable(@limits) and match alone {
+      some(limit) => @limits.has(limit) and not @is_keepable([limit])
+      none => every limit in @limits { @is_keepable([limit]) }
+    }
+    :unsolved => @is_keepable(@limits)
   }
 }
 
@@ -135,6 +180,8 @@ spec fn Job.are_limits_kept(self, recipe: [Portion]) -> Bool {
 spec fn length_of(recipe: [Portion]) -> Int { recipe.count(portion => portion.weight > 0) }
 
 pub fn Job.rebuild(self) -> Substitute {
+  proved require has_no_repeats(@stock), are_distinct(@limits)
+
   // The weights add up to the batch exactly.
   claim if succeeds {
     result.portions.sum(portion => portion.weight.units) == @batch.units
@@ -150,6 +197,9 @@ pub fn Job.rebuild(self) -> Substitute {
         and (portion.weight == 0 or not @excluded.has(portion.material.name))
     }
   }
+
+  // Those weights keep every limit.
+  claim if succeeds { @are_limits_kept(result.portions) }
 
   // It's called a match exactly when those weights meet every tolerance.
   claim if succeeds {
@@ -199,6 +249,7 @@ pub fn Job.rebuild(self) -> Substitute {
   original_steps = @original_steps()
   if original_steps is some(original) {
     proof stock_is_enough(self, original)
+    proof original_is_a_blend(self, original)
   }
 
   @check_stock()
@@ -221,7 +272,11 @@ pub fn Job.rebuild(self) -> Substitute {
     original_matches(self, steps, portions)
   }
 
-  prove if original_steps is not none and is_fluxed(@target.original) {
+  prove @are_limits_kept(portions) by { weighing_keeps_limits(self, steps, portions) }
+
+  prove if original_steps is not none
+      and @are_limits_kept(@target.original)
+      and is_fluxed(@target.original) {
     @is_sound_match(portions) and length_of(portions) <= length_of(@target.original)
   }
 
@@ -277,6 +332,13 @@ fn Job.original_steps(self) -> List<Size>? {
 
 // Returns none if the solver is defeated.
 fn Job.find_blend(self, finder: Search, original_steps: List<Size>?) -> List<Size>? {
+  claim if result is some(steps) { finder.batch.allows(steps) }
+  claim if original_steps is some(original) and finder.batch.allows(original) {
+    result is some(steps)
+      and (steps == original or @is_sound_match(@weigh(steps)))
+      and steps.count(count => count > 0) <= original.count(count => count > 0)
+  }
+
   if original_steps is some(original) and finder.batch.admits(original) {
     return @shortest_match(finder, original)
   }

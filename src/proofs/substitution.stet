@@ -18,6 +18,10 @@ spec fn Job.has_weighed(self, steps: [Size], portions: [Portion]) -> Bool {
     and (every i in 0..steps.size { steps[i] <= @steps_in(@stock[i]) })
     and steps.sum() * parts == weight_of(portions) * total
     and steps.count(count => count > 0) <= length_of(portions)
+    and (every limit in @limits {
+      limit.subject.steps_in(@stock, steps, steps.size) * parts
+        == limit.subject.weight_in(portions) * total
+    })
     and every oxide in Oxide.all {
       @oxide_in_steps(steps, oxide, steps.size) * parts == oxide_in(portions, oxide) * total
     }
@@ -34,12 +38,22 @@ proof fn no_source_gives_nothing(job: Job, steps: [Size], oxide: Oxide, end: Int
   if end > 0 { no_source_gives_nothing(job, steps, oxide, end - 1) }
 }
 
+proof fn no_steps_give_no_share(subject: Subject, stock: [Portion], steps: [Size], end: Int) {
+  require every count in steps { count == 0 }
+  claim subject.steps_in(stock, steps, end) == 0
+
+  if end > 0 { no_steps_give_no_share(subject, stock, steps, end - 1) }
+}
+
 proof fn nothing_is_weighed(job: Job, steps: [Size]) {
   require weight_of(job.target.original) > 0, job.batch.units % job.step.units == 0
   require steps.size == job.stock.size, every count in steps { count == 0 }
   claim job.has_weighed(steps, job.target.original[..0])
 
   prove every oxide in Oxide.all { job.oxide_in_steps(steps, oxide, steps.size) == 0 }
+  prove every limit in job.limits { limit.subject.steps_in(job.stock, steps, steps.size) == 0 } by {
+    no_steps_give_no_share(limit.subject, job.stock, steps, steps.size)
+  }
 }
 
 proof fn nothing_is_added(job: Job, steps: [Size], done: Int) {
@@ -52,6 +66,34 @@ proof fn nothing_is_added(job: Job, steps: [Size], done: Int) {
 
   prove every oxide in Oxide.all {
     oxide_in(original[..done + 1], oxide) == oxide_in(original[..done], oxide)
+  }
+
+  prove every limit in job.limits {
+    limit.subject.weight_in(original[..done + 1]) == limit.subject.weight_in(original[..done])
+  }
+}
+
+proof fn one_jar_changes_a_share(
+  subject: Subject,
+  stock: [Portion],
+  before: [Size],
+  after: [Size],
+  at: Int,
+  end: Int,
+) {
+  require 0 <= at < before.size, 0 <= end <= before.size, before.size == stock.size
+  require after.size == before.size, every i in 0..before.size { i == at or after[i] == before[i] }
+
+  spec added = if at < end and subject.covers(stock[at].material) {
+    after[at] - before[at]
+  } else {
+    0
+  }
+
+  claim subject.steps_in(stock, after, end) == subject.steps_in(stock, before, end) + added
+
+  if end > 0 {
+    one_jar_changes_a_share(subject, stock, before, after, at, end - 1)
   }
 }
 
@@ -82,6 +124,22 @@ proof fn portion_is_added(job: Job, before: [Size], after: [Size], done: Int, at
 
   prove after.sum() == before.sum() + after[at] - before[at]
   count_with(before, at, after[at], count => count > 0)
+  prove every limit in job.limits {
+    limit.subject.steps_in(job.stock, after, after.size) * parts
+      == limit.subject.weight_in(original[..done + 1]) * total
+  } by {
+    one_jar_changes_a_share(limit.subject, job.stock, before, after, at, after.size)
+    prove limit.subject.steps_in(job.stock, before, after.size) * parts
+      == limit.subject.weight_in(original[..done]) * total
+    prove limit.subject.weight_in(original[..done + 1])
+      == limit.subject.weight_in(original[..done])
+        + if limit.subject.covers(original[done].material) {
+          original[done].weight.units
+        } else {
+          0
+        }
+  }
+
   prove every oxide in Oxide.all {
     job.oxide_in_steps(after, oxide, after.size) * parts
       == oxide_in(original[..done + 1], oxide) * total
@@ -116,10 +174,10 @@ proof fn stock_is_enough(job: Job, steps: [Size]) {
 
   claim steps.sum() == total
   claim job.stock.sum(jar => job.steps_in(jar)) * job.step.units >= job.batch.units
-  claim any jar in job.stock { job.steps_in(jar) > 0 and jar.material.flux_yield() > 0 }
+  claim any i in 0..steps.size { steps[i] > 0 and job.stock[i].material.flux_yield() > 0 }
 
   steps_are_in_stock(job, steps, steps.size)
-  if every jar in job.stock { job.steps_in(jar) == 0 or jar.material.flux_yield() == 0 } {
+  if every i in 0..steps.size { steps[i] == 0 or job.stock[i].material.flux_yield() == 0 } {
     prove every oxide in Oxide.all {
       if oxide.is_flux { oxide_in(original, oxide) == 0 }
     } by {
@@ -131,6 +189,42 @@ proof fn stock_is_enough(job: Job, steps: [Size]) {
 
       no_source_gives_nothing(job, steps, oxide, steps.size)
     }
+  }
+}
+
+// A limit is on a ratio, so it doesn't matter in what units the part and the whole are.
+proof fn scaling_keeps_a_limit(
+  limit: Limit,
+  part: Int,
+  whole: Int,
+  scaled_part: Int,
+  scaled_whole: Int,
+) {
+  require whole > 0, scaled_whole > 0, scaled_part * whole == part * scaled_whole
+  claim limit.allows(scaled_part, scaled_whole) == limit.allows(part, whole)
+}
+
+proof fn original_is_a_blend(job: Job, steps: [Size]) {
+  spec original = job.target.original
+
+  require job.has_weighed(steps, original), flux_in(original) > 0
+
+  claim job.is_blend(steps, []) and job.has_flux(steps)
+  claim if job.are_limits_kept(original) { job.is_blend(steps, job.limits) }
+
+  stock_is_enough(job, steps)
+  spec total = job.batch.units / job.step.units
+  prove every limit in job.limits {
+    limit.allows(limit.subject.steps_in(job.stock, steps, steps.size), total)
+      == limit.is_kept_by(original)
+  } by {
+    scaling_keeps_a_limit(
+      limit,
+      limit.subject.weight_in(original),
+      weight_of(original),
+      limit.subject.steps_in(job.stock, steps, steps.size),
+      total,
+    )
   }
 }
 
@@ -160,6 +254,42 @@ proof fn weighing_keeps_length(job: Job, steps: [Size], portions: [Portion], end
   claim length_of(portions[..end]) == steps[..end].count(count => count > 0)
 
   if end > 0 { weighing_keeps_length(job, steps, portions, end - 1) }
+}
+
+proof fn weighing_keeps_a_share(
+  job: Job,
+  steps: [Size],
+  portions: [Portion],
+  subject: Subject,
+  end: Int,
+) {
+  require job.is_weighing(steps, portions), 0 <= end <= steps.size
+  claim subject.weight_in(portions[..end])
+    == subject.steps_in(job.stock, steps, end) * job.step.units
+
+  if end > 0 {
+    weighing_keeps_a_share(job, steps, portions, subject, end - 1)
+  }
+}
+
+proof fn weighing_keeps_limits(job: Job, steps: [Size], portions: [Portion]) {
+  spec total = job.batch.units / job.step.units
+
+  require job.is_weighing(steps, portions), job.is_blend(steps, job.limits)
+  require weight_of(portions) == total * job.step.units, total > 0
+
+  claim job.are_limits_kept(portions)
+
+  prove every limit in job.limits { limit.is_kept_by(portions) } by {
+    weighing_keeps_a_share(job, steps, portions, limit.subject, steps.size)
+    scaling_keeps_a_limit(
+      limit,
+      limit.subject.steps_in(job.stock, steps, steps.size),
+      total,
+      limit.subject.weight_in(portions),
+      weight_of(portions),
+    )
+  }
 }
 
 // Scaling a recipe leaves its unity formula as it is.
