@@ -129,6 +129,7 @@ pub fn bounded_batch(limits: [Limit], stock: [Portion], usable: [Size], total: S
   }
 
   for group, limit in limits {
+    // This is all that `bounds_are_the_limits` needs to know of the loop.
     invariant are_bounded(materials, groups, limits, group, stock, usable, total)
 
     if limit.jar(stock) is some(at) {

@@ -183,7 +183,6 @@ fn read_limits(options: Options, subjects: [Subject]) -> List<Limit> {
   maximums = read_shares("--max", options.max, subjects)
   var given = List<Limit>()
   for at, subject in subjects {
-    invariant limits.are_distinct(given)
     invariant every limit in given {
       limit.least == minimums.get(limit.subject) and limit.most == maximums.get(limit.subject)
     }

@@ -54,13 +54,7 @@ fn group_sums(group_of: [Size], group_count: Size, counts: [Int]) -> List<Int> {
   }
 
   var sums = List.filled(group_count, 0)
-  for at, count in counts {
-    invariant sums.size == group_count
-      and every group in 0..group_count { sums[group] == sum_in(group_of, group, counts, at) }
-
-    sums[group_of[at]] += count
-  }
-
+  for at, count in counts { sums[group_of[at]] += count }
   sums
 }
 
@@ -100,7 +94,7 @@ pub fn Batch.is_possible(self) -> Bool {
     and reach.least.sum() <= @total <= reach.most.sum()
 }
 
-// Returns any steps that it allows and that have some of this material.
+// Returns one blend that it allows and that has some of this material, or none if there isn't one.
 pub fn Batch.blend_with(self, material: Size) -> List<Size>? {
   require material < @group_of.size
   claim if result is some(steps) { @allows(steps) and steps[material] > 0 }
@@ -111,10 +105,6 @@ pub fn Batch.blend_with(self, material: Size) -> List<Size>? {
   if @materials.most[material] == 0 { return none }
   var with_some = copy self
   with_some.materials.least[material] = max(@materials.least[material], 1)
-  prove every steps: List<Size> {
-    if @allows(steps) and steps[material] > 0 { with_some.allows(steps) }
-  }
-
   if not with_some.is_possible() { return none }
   with_some.round(List.filled(@group_of.size, 0.0))
 }
@@ -128,8 +118,6 @@ pub fn Batch.round(self, shares: [F64]) -> List<Size> {
   wanted = @nearest(shares)
   reach = @reach()
   one_group: List<Size> = List.filled(reach.least.size, 0)
-  proof one_group_has_all(one_group, reach.least, one_group.size)
-  proof one_group_has_all(one_group, reach.most, one_group.size)
   totals = reach.divide([@total], one_group, @by_group(wanted))
   proof one_group_has_all(one_group, totals, one_group.size)
   counts = @materials.divide(totals, @group_of, wanted)
@@ -169,9 +157,6 @@ fn Bounds.divide(self, totals: [Int], group_of: [Size], wanted: [Int]) -> List<I
   var most_after = group_sums(group_of, totals.size, @most)
   for at, group in group_of {
     invariant counts.size == at and every i in 0..at { @least[i] <= counts[i] <= @most[i] }
-    invariant left.size == totals.size
-      and least_after.size == totals.size
-      and most_after.size == totals.size
     invariant every g in 0..totals.size {
       left[g] == totals[g] - sum_in(group_of, g, counts, at)
         and least_after[g] == sum_in(group_of, g, @least, size) - sum_in(group_of, g, @least, at)
@@ -191,8 +176,6 @@ fn Bounds.divide(self, totals: [Int], group_of: [Size], wanted: [Int]) -> List<I
 
     prove every g in 0..totals.size {
       sum_in(group_of, g, counts + [count], at) == sum_in(group_of, g, counts, at)
-    } by {
-      sum_in_ignores_the_rest(group_of, g, counts, count)
     }
 
     counts.push(count)

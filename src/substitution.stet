@@ -104,10 +104,7 @@ fn Job.can_keep(self, given: [Limit]) -> Bool {
       }
     }
 
-    if chemistry.flux_amount([jar]) > 0 and batch.blend_with(at) is some(steps) {
-      prove @is_blend(steps, given) and @has_flux(steps)
-      return true
-    }
+    if chemistry.flux_amount([jar]) > 0 and batch.blend_with(at) is some(steps) { return true }
   }
 
   false

@@ -33,20 +33,6 @@ spec fn are_bounded(
     }
 }
 
-proof fn group_is_part_of_all(group_of: [Size], group: Int, steps: [Size], end: Int) {
-  require steps.size == group_of.size, 0 <= end <= steps.size
-  claim 0 <= rounding.sum_in(group_of, group, steps, end) <= steps[..end].sum()
-
-  if end > 0 { group_is_part_of_all(group_of, group, steps, end - 1) }
-}
-
-proof fn subject_is_part_of_all(subject: Subject, stock: [Portion], steps: [Size], end: Int) {
-  require steps.size == stock.size, 0 <= end <= steps.size
-  claim 0 <= subject.steps_in(stock, steps, end) <= steps[..end].sum()
-
-  if end > 0 { subject_is_part_of_all(subject, stock, steps, end - 1) }
-}
-
 proof fn subject_is_a_jar(subject: Subject, stock: [Portion], steps: [Size], at: Int, end: Int) {
   require steps.size == stock.size, 0 <= end <= steps.size, 0 <= at < steps.size
   require every i in 0..stock.size { subject.covers(stock[i].material) == (i == at) }
@@ -72,11 +58,6 @@ proof fn subject_is_a_group(
   }
 }
 
-proof fn limit_in_steps(limit: Limit, part: Int, total: Size) {
-  require 0 <= part <= total
-  claim limit.allows(part, total) == (limit.fewest_steps(total) <= part <= limit.most_steps(total))
-}
-
 // A limit is kept just when its material, or else its group, has a number of steps that it allows.
 proof fn limit_is_a_bound(limits: [Limit], g: Int, stock: [Portion], batch: Batch, steps: [Size]) {
   require are_distinct(limits), are_different(stock), 0 <= g < limits.size
@@ -98,9 +79,6 @@ proof fn limit_is_a_bound(limits: [Limit], g: Int, stock: [Portion], batch: Batc
   } else {
     subject_is_a_group(limit.subject, stock, steps, batch.group_of, g, steps.size)
   }
-
-  subject_is_part_of_all(limit.subject, stock, steps, steps.size)
-  limit_in_steps(limit, part, batch.total)
 }
 
 proof fn bounds_are_the_limits(
@@ -118,12 +96,6 @@ proof fn bounds_are_the_limits(
   claim batch.allows(steps) == is_within(steps, limits, stock, usable, batch.total)
 
   if steps.size == stock.size and steps.sum() == batch.total {
-    prove every g in 0..limits.size + 1 {
-      0 <= rounding.sum_in(batch.group_of, g, steps, steps.size) <= batch.total
-    } by {
-      group_is_part_of_all(batch.group_of, g, steps, steps.size)
-    }
-
     if batch.allows(steps) {
       prove every g in 0..limits.size {
         limits[g].allows(limits[g].subject.steps_in(stock, steps, steps.size), batch.total)

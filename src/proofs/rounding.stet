@@ -1,20 +1,5 @@
 part of rounding
 
-proof fn sum_in_grows(group_of: [Size], group: Int, lower: [Int], higher: [Int], end: Int) {
-  require 0 <= end <= lower.size, end <= higher.size, every i in 0..end { lower[i] <= higher[i] }
-  claim sum_in(group_of, group, lower, end) <= sum_in(group_of, group, higher, end)
-
-  if end > 0 { sum_in_grows(group_of, group, lower, higher, end - 1) }
-}
-
-proof fn sum_in_ignores_the_rest(group_of: [Size], group: Int, counts: [Int], next: Int) {
-  claim sum_in(group_of, group, counts + [next], counts.size)
-    == sum_in(group_of, group, counts, counts.size)
-
-  sum_in_grows(group_of, group, counts, counts + [next], counts.size)
-  sum_in_grows(group_of, group, counts + [next], counts, counts.size)
-}
-
 proof fn one_count_changes(
   group_of: [Size],
   group: Int,
@@ -64,10 +49,7 @@ proof fn allowed_is_in_reach(batch: Batch, reach: Bounds, steps: [Size]) {
   spec sums =
     range_list(0, reach.least.size).map(group => sum_in(batch.group_of, group, steps, steps.size))
   groups_add_up(batch.group_of, steps, sums, steps.size)
-  prove every group in 0..sums.size { reach.least[group] <= sums[group] <= reach.most[group] } by {
-    sum_in_grows(batch.group_of, group, batch.materials.least, steps, steps.size)
-    sum_in_grows(batch.group_of, group, steps, batch.materials.most, steps.size)
-  }
+  prove every group in 0..sums.size { reach.least[group] <= sums[group] <= reach.most[group] }
 }
 
 spec fn Batch.has_reach(self, reach: Bounds) -> Bool {

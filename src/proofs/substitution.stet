@@ -38,22 +38,13 @@ proof fn no_source_gives_nothing(job: Job, steps: [Size], oxide: Oxide, end: Int
   if end > 0 { no_source_gives_nothing(job, steps, oxide, end - 1) }
 }
 
-proof fn no_steps_give_no_share(subject: Subject, stock: [Portion], steps: [Size], end: Int) {
-  require every count in steps { count == 0 }
-  claim subject.steps_in(stock, steps, end) == 0
-
-  if end > 0 { no_steps_give_no_share(subject, stock, steps, end - 1) }
-}
-
 proof fn nothing_is_weighed(job: Job, steps: [Size]) {
   require weight_of(job.target.original) > 0, job.batch.units % job.step.units == 0
   require steps.size == job.stock.size, every count in steps { count == 0 }
   claim job.has_weighed(steps, job.target.original[..0])
 
   prove every oxide in Oxide.all { job.oxide_in_steps(steps, oxide, steps.size) == 0 }
-  prove every limit in job.limits { limit.subject.steps_in(job.stock, steps, steps.size) == 0 } by {
-    no_steps_give_no_share(limit.subject, job.stock, steps, steps.size)
-  }
+  prove every limit in job.limits { limit.subject.steps_in(job.stock, steps, steps.size) == 0 }
 }
 
 proof fn nothing_is_added(job: Job, steps: [Size], done: Int) {
@@ -131,13 +122,6 @@ proof fn portion_is_added(job: Job, before: [Size], after: [Size], done: Int, at
     one_jar_changes_a_share(limit.subject, job.stock, before, after, at, after.size)
     prove limit.subject.steps_in(job.stock, before, after.size) * parts
       == limit.subject.weight_in(original[..done]) * total
-    prove limit.subject.weight_in(original[..done + 1])
-      == limit.subject.weight_in(original[..done])
-        + if limit.subject.covers(original[done].material) {
-          original[done].weight.units
-        } else {
-          0
-        }
   }
 
   prove every oxide in Oxide.all {
@@ -282,13 +266,6 @@ proof fn weighing_keeps_limits(job: Job, steps: [Size], portions: [Portion]) {
 
   prove every limit in job.limits { limit.is_kept_by(portions) } by {
     weighing_keeps_a_share(job, steps, portions, limit.subject, steps.size)
-    scaling_keeps_a_limit(
-      limit,
-      limit.subject.steps_in(job.stock, steps, steps.size),
-      total,
-      limit.subject.weight_in(portions),
-      weight_of(portions),
-    )
   }
 }
 
@@ -324,7 +301,6 @@ proof fn original_matches(job: Job, steps: [Size], portions: [Portion]) {
       == oxide_in(original, oxide) * weight_of(portions)
   } by {
     weighing_keeps_oxides(job, steps, portions, oxide, steps.size)
-    prove job.batch.units == job.batch.units / job.step.units * job.step.units
   }
 
   scaled_recipe_matches(job.target, portions)
