@@ -35,9 +35,10 @@ None.
 - The batch is the raw weight, and has to be a whole number of steps. Less than a step left in a jar
   isn't used.
 - An old recipe with no flux is refused. One with almost none may end with "no blend could be worked
-  out", as may other figures that differ by many orders of magnitude. It always ends so, in place of
-  a match, if the old recipe or the blend has less than a micromole of flux in each gram. But an old
-  recipe that has that much, can be weighed and keeps the limits is never refused.
+  out", as may limits that leave room for almost none, and other figures that differ by many orders
+  of magnitude. It always ends so, in place of a match, if the old recipe or the blend has less than
+  a micromole of flux in each gram. But an old recipe that has that much, can be weighed and keeps
+  the limits is never refused.
 - If the blend that I'd get without limits keeps them, it's the blend that I get with them.
 - Among matches, fewer ingredients come before closeness. No ingredient stays on a sheet if the same
   weight of another one there would leave every oxide within its tolerance or no further off.

@@ -38,17 +38,22 @@ expect_weights() {
 example=$(dirname "$0")/../example
 glaze() { "$PROGRAM" "$example/recipe.csv" "$example/analyses.csv" "$@"; }
 
-# The README's example, and then a batch for which there's too little tin.
+# The README's examples, and then a batch for which there's too little tin.
 expect_exit 0 glaze "$example/stock.csv" --batch 1000 --step 0.5 --exclude 'Delft frit'
 expect_weights 1000 6
 if grep -q 'Delft frit' out; then echo 'the excluded frit is on the sheet'; exit 1; fi
+
+expect_exit 0 glaze "$example/stock.csv" --batch 1000 --step 0.5 --exclude 'Delft frit' \
+  --min clay=8 --max clay=10
+expect_weights 1000 7
+expect_text out 'clay       8.00  10.00  8.00  10.00'
 
 expect_exit 1 glaze "$example/stock.csv" --batch 3000 --exclude 'Delft frit'
 expect_weights 3000 6
 expect_text out 'outside the tolerance for SnO2.'
 
 # Gum doesn't hide that shortage by padding the batch.
-{ cat "$example/analyses.csv"; echo 'Gum arabic,,,,,1,1.5,0.5,,,,,,,97'; } > gum-analyses.csv
+{ cat "$example/analyses.csv"; echo 'Gum arabic,,,,,,1,1.5,0.5,,,,,,,97'; } > gum-analyses.csv
 { cat "$example/stock.csv"; echo 'Gum arabic,1000'; } > gum-stock.csv
 expect_exit 1 "$PROGRAM" "$example/recipe.csv" gum-analyses.csv gum-stock.csv \
   --batch 3000 --exclude 'Delft frit'
@@ -59,6 +64,9 @@ if grep -q 'Gum arabic' out; then echo 'gum is on the sheet'; exit 1; fi
 sed '2,$s/,.*/,1000000000/' "$example/stock.csv" > warehouse.csv
 expect_exit 0 glaze warehouse.csv --batch 1000000000 --step 0.001 --exclude 'Delft frit'
 expect_text out ' 1000000000.000 '
+expect_exit 1 glaze warehouse.csv --batch 1000000000 --step 0.001 --min clay=33.33 --max clay=33.33
+expect_text out 'clay       8.00  33.33  33.33  33.33'
+expect_text out 'A blend matches without the limits.'
 
 # A shelf of 300 materials, none of which is enough for more than a fifth of the batch.
 awk 'BEGIN {
@@ -86,3 +94,11 @@ expect_weights 1000 8
 printf 'material,parts\nm1,1\nm2,1\nm3,1\nm4,1\nm5,1\n' > recipe.csv
 expect_exit 0 "$PROGRAM" recipe.csv analyses.csv stock.csv --batch 1000 --tolerance SiO2=0.0001
 expect_weights 1000 5
+
+# Every one of those materials has a limit, and is of one of three kinds that have limits too.
+awk '{ print $0 "," (NR == 1 ? "kind" : "k" NR % 3) }' analyses.csv > kinds.csv
+limits=$(awk -F, 'NR > 1 { print "--max " $1 "=15" }' stock.csv)
+expect_exit 0 "$PROGRAM" recipe.csv kinds.csv stock.csv --batch 1000 $limits --min k0=60 --max k1=0
+expect_weights 1000 8
+expect_exit 3 "$PROGRAM" recipe.csv kinds.csv stock.csv --batch 1000 $limits --min k0=60 --min k1=41
+expect_text err limits
