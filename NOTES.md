@@ -1,24 +1,31 @@
 # Notes
 
 ## Open questions
-None.
+- What should I get when a gum is excluded, short in the stock or over a `--max`? The gum ticket lists
+  every gum, but rules 3, 4 and 10 outrank it, so such a gum has no row. A short one could instead get
+  what's left in the jar, and limits could be taken to cover only the batch and not what's on top.
+- Should rule 9 cover an old recipe with gum? It doesn't, since gum isn't usable stock and the gum
+  ticket keeps the blend as it was.
 
 ## Rules that must always hold
 1. Every weight on the sheet is a whole number of steps of my scale.
-2. The weights add up to exactly the batch that I asked for.
+2. The weights on the weighing sheet add up to exactly the batch that I asked for.
 3. A material that I excluded is never on the sheet.
 4. The sheet never asks for more of a material than I have, nor for a negative amount.
 5. A blend is called a match only if the weights on the sheet, as rounded, meet every oxide tolerance.
 6. A misspelled name or a malformed number is refused, and never skipped or guessed at.
 7. Whenever the sheet shows more lead or barium than the old glaze had, it warns me of every material
    on it that brings some in.
-8. A material that loses more than 90% in firing is never on the sheet.
+8. A material that loses more than 90% in firing is never on the sheet, except for a gum in the table
+   of additions.
 9. If I can weigh my old recipe from my stock, and it keeps my limits, I'm given a match that's no
    longer than it. The only exception is the refusal of an old recipe with almost no flux.
 10. The weights on every sheet, as rounded, keep every limit that I gave.
 11. I'm told that my limits can't be kept exactly when that's so. Bad input, short stock and stock
     with no flux are refused first.
 12. A limit never costs me whole steps, the exact batch, my stock or an exclusion.
+13. Every addition is a whole number of steps of my scale.
+14. An addition never changes the blend or the verdict.
 
 ## Other rules
 - Names of materials, kinds and oxides match whatever their capitals. A material may be listed only
@@ -49,6 +56,12 @@ None.
 - With no match, the sheet suggests a finer scale or a larger batch if a blend within the limits
   matches before rounding. That takes the limits as I gave them, and not rounded to whole steps. It
   counts only the whole steps in each jar, and the stock may not cover a larger batch.
+- An analysis whose oxides are all 0 lists no oxide, so its material is a gum.
+- A gum gets its full weight or no row. One that isn't listed in the stock counts as having none.
+- For a `--max`, a gum counts together with the blend and the additions above it, as a percentage of
+  the batch without additions. It never helps to meet a `--min`, and isn't in the New shares.
+- A gum that's left off for the stock or a `--max` gets a warning on standard error, after the sheet,
+  since rule 8 lets the sheet name it only in the table. An excluded one gets none.
 - The sheet shows more lead or barium when the New figure, as printed, is above the Old one, whatever
   the Difference column says. If the old glaze has none at all, the least trace gets a caution, which
   says that instead. Cautions follow the verdict, lead before barium and then in the stock's order.
