@@ -93,6 +93,9 @@ pub proof fn oxides_weigh_what_is_left(analysis: Analysis, yields: [Attomoles; o
 
 pub fn Material.yield_of(self, oxide: Oxide) -> Attomoles { @yields[Int(oxide)] }
 
+// A gum leaves no oxide after firing.
+pub fn Material.is_gum(self) -> Bool { @yields.all(amount => amount == 0) }
+
 pub fn Material.flux_yield(self) -> Int {
   Oxide.all.sum(oxide => if oxide.is_flux { @yield_of(oxide) } else { 0 })
 }

@@ -1,6 +1,6 @@
 // The least and the most of a glaze that a material, or a kind of material, may be.
 import unicode
-import ./chemistry { Material, Portion, weight_of }
+import ./chemistry { Grams, Material, Portion, weight_of }
 import ./rounding { Batch, Bounds }
 
 part proofs/limits
@@ -26,6 +26,10 @@ pub fn Subject.covers(self, material: Material) -> Bool {
   }
 }
 
+pub fn Subject.milligrams_in(self, recipe: [Portion]) -> i128 {
+  recipe.sum(portion => if @covers(portion.material) { i128(portion.weight.units) } else { 0 })
+}
+
 // In percent of the recipe's raw weight.
 pub fn Subject.share_of(self, recipe: [Portion]) -> F64 {
   covered = recipe.filter(portion => @covers(portion.material))
@@ -49,6 +53,11 @@ pub data Limit { subject: Subject, least: Share? = none, most: Share? = none }
 pub spec fn Limit.allows(self, part: Int, whole: Int) -> Bool {
   (if @least is some(least) { 10_000 * part >= least.units * whole })
     and if @most is some(most) { 10_000 * part <= most.units * whole }
+}
+
+pub fn Limit.has_room_for(self, milligrams: i128, batch: Grams) -> Bool {
+  share = @most else return true
+  milligrams <= i128(share.units) * batch.units / whole_share
 }
 
 pub spec fn Limit.is_kept_by(self, recipe: [Portion]) -> Bool {

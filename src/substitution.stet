@@ -49,7 +49,7 @@ const max_usable_loss: Percent = 90
 // A material that burns away, or nearly, is left out too. It would hardly change the formula, so
 // the search could use it to pad the batch.
 fn Job.usable_steps(self, jar: Portion) -> Size {
-  burns_away = jar.material.loss > max_usable_loss or jar.material.yields.all(amount => amount == 0)
+  burns_away = jar.material.loss > max_usable_loss or jar.material.is_gum()
   if burns_away or @excluded.has(jar.material.name) { return 0 }
   jar.weight.units / @step.units
 }
