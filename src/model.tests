@@ -192,10 +192,14 @@ pub fn Request.check(self, exit_code: Int, printed: Str, message: Str) {
   }
 
   var parts = printed.split_text("\n\n").list()
+  has_additions = parts[2].starts_with("Additions")
+  additions = if has_additions { parts.remove(2).lines()[2..].map(line => Text(line)) } else { [] }
   has_shares = not @rules.is_empty() or @jars.any(jar => jar.kind != "")
   shares = if has_shares { parts.remove(2).lines()[2..].map(line => Text(line)) } else { [] }
   [heading, weighing, formula, firing] = parts else panic("a sheet has four other parts")
   weights = @check_weighing(weighing.lines())
+  expect has_additions == not additions.is_empty()
+  @check_additions(additions, weights)
   @check_shares(shares, weights)
   missed = @check_formula(formula.lines(), weights).join(", ")
   expect exit_code == if missed.is_empty() { 0 } else { 1 }
@@ -240,6 +244,39 @@ fn Request.weight_called(self, name: Str, weights: [Figure]) -> Int {
   List
     .filled_by(@jars.size, at => if @jars[at].is_called(name) { weights[at].units } else { 0 })
     .sum()
+}
+
+fn Jar.is_gum(self) -> Bool {
+  @loss == 100 or @percents.values().all(percent => percent == 0)
+}
+
+// The jar's share of the batch, to the nearest step.
+fn Request.dose(self, jar: Jar) -> Figure {
+  whole = @jars.filter(other => not other.is_gum()).sum(other => other.parts.units)
+  scaled = @step_count * jar.parts.units
+  @step * (scaled / whole + if 2 * (scaled % whole) >= whole { 1 } else { 0 })
+}
+
+fn Request.check_additions(self, rows: [Text], blend: [Figure]) {
+  var weights = copy blend, next = 0
+  for at, jar in @jars {
+    if not jar.is_gum() or jar.is_excluded or @dose(jar) == 0 { continue }
+    weights[at] = @dose(jar)
+    are_limits_kept = @rules.all(rule => {
+      rule.most is none or rule.is_kept(@weight_called(rule.name, weights), @batch().units)
+    })
+
+    if weights[at] > jar.grams or not are_limits_kept {
+      weights[at] = 0
+      continue
+    }
+
+    [name, grams] = rows[next].words().list() else panic("a row has two cells")
+    next += 1
+    expect name == jar.name and Figure.read(grams) == weights[at]
+  }
+
+  expect rows.size == next
 }
 
 fn Request.check_shares(self, rows: [Text], weights: [Figure]) {

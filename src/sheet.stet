@@ -1,6 +1,7 @@
 // Words the result for the potter.
 import printf
 import unicode
+import ./additions
 import ./chemistry { Grams, Portion, Thousandths, amount_of, firing_loss, oxide_in, unity }
 import ./expansion
 import ./oxides { Oxide }
@@ -11,7 +12,9 @@ pub fn render(job: Job, substitute: Substitute) -> Text {
 
   [
     verdict(substitute) + cautions(job, substitute.portions),
-    weighing(job, substitute.portions) + shares(job, substitute.portions),
+    weighing(job, substitute.portions)
+      + on_top(job, substitute.portions)
+      + shares(job, substitute.portions),
     differences(job, substitute),
     firing(job, substitute.portions) + expansion_change(job, substitute.portions),
   ].join("\n")
@@ -119,6 +122,19 @@ fn weighing(job: Job, portions: [Portion]) -> Text {
 
   title = "Weighing sheet for {grams(job.batch)}, in steps of {grams(job.step)}"
   "{title}\n{unicode.format_table(rows, [:left, :right, :right, :right])}"
+}
+
+// Begins with the blank line that sets it apart, since a sheet with no additions has no such table.
+fn on_top(job: Job, portions: [Portion]) -> Text {
+  var rows: List<List<Text>> = [["Material", "Grams"]]
+  for addition in additions.weigh(job, portions) {
+    if addition.weight > 0 {
+      rows.push([addition.material.name, on_scale(addition.weight, job.step)])
+    }
+  }
+
+  if rows.size == 1 { return "" }
+  "\nAdditions, on top of the batch\n{unicode.format_table(rows, [:left, :right])}"
 }
 
 // Begins with the blank line that sets it apart, since a sheet with no kinds or limits has no such
