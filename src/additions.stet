@@ -23,6 +23,25 @@ pub fn weigh(job: Job, blend: [Portion]) -> List<Portion> {
   added
 }
 
+// A gum that's left off. If there's enough of it in stock, a limit is the reason.
+pub data Omission { name: Text, wanted_milligrams: i128, in_stock: Grams }
+
+pub fn omissions(job: Job, blend: [Portion]) -> List<Omission> {
+  added = weigh(job, blend)
+  var omitted = List<Omission>()
+  for at, portion in job.target.original {
+    wanted = wanted_milligrams(job, portion)
+    if wanted == 0 or added[at].weight > 0 { continue }
+    omitted.push(Omission {
+      name: portion.material.name,
+      wanted_milligrams: wanted,
+      in_stock: stock_of(job, portion.material),
+    })
+  }
+
+  omitted
+}
+
 // What a material of the old recipe comes to as an addition, which may be more than any jar holds.
 // It's 0 unless that's a gum that isn't excluded.
 fn wanted_milligrams(job: Job, portion: Portion) -> i128 {

@@ -263,6 +263,10 @@ fn run(options: Options) -> Outcome {
     fail Failure { outcome: :output_lost, message: "the sheet is incomplete: {e.unquoted()}" }
   }
 
+  for warning in sheet.warnings(job, substitute) {
+    Log.line("glaze: {system.unquoted_line(warning)}")
+  }
+
   if substitute.is_match() { :matched } else { :unmatched }
 }
 

@@ -1328,6 +1328,49 @@ test "an addition doesn't help to fill the batch" with scenarios {
   })
 }
 
+// The batch needs 10 g of the gum.
+fn glaze_with_gum(gum_stock: Str, options: Str = "") -> CommandResult {
+  write_inputs(
+    analyses_with_gums,
+    "Frit 3124,80\nKaolin,11\nTin oxide,9\nCMC gum,1",
+    "Frit 3124,800\nKaolin,110\nTin oxide,90\n{gum_stock}",
+  )
+  glaze("--batch 1000 --step 0.5 {options}")
+}
+
+test "an excluded gum isn't mentioned" with scenarios {
+  with_tool(() => {
+    stdout = without_additions(glaze_with_gum("CMC gum,10").stdout)
+    expect glaze_with_gum("CMC gum,10", "-x 'cmc GUM'") == CommandResult { stdout }
+  })
+}
+
+test "warns of a gum that the stock is short of" with scenarios {
+  (gum_stock, in_stock) = each(("CMC gum,9.999", "9.999"), ("", "0"))
+  stderr =
+    "glaze: CMC gum is left off the sheet, since 10.0 g is more than the {in_stock} g in stock\n"
+  with_tool(() => {
+    stdout = without_additions(glaze_with_gum("CMC gum,10").stdout)
+    expect glaze_with_gum(gum_stock) == CommandResult { stdout, stderr }
+  })
+}
+
+test "warns of a gum that would break a limit" with scenarios {
+  with_tool(() => {
+    expect glaze_with_gum("CMC gum,10", "--max 'CMC gum=1'").stdout.contains("CMC gum    10.0\n")
+    result = glaze_with_gum("CMC gum,10", "--max 'CMC gum=0.99'")
+    expect result.exit_code == 0 and not result.stdout.contains("Additions")
+    expect result.stderr
+      == "glaze: CMC gum is left off the sheet, since 10.0 g would break a --max on it or its kind\n"
+  })
+}
+
+test "an addition doesn't help to meet a minimum" with scenarios {
+  message =
+    "no weighable blend of the usable stock, with some flux in it, keeps the limits on CMC gum"
+  with_tool(() => expect glaze_with_gum("CMC gum,10", "--min 'CMC gum=1'") == refused(3, message))
+}
+
 // Two gums join the shelf, at any position. One may list oxides, but then loses all of its weight.
 fn gummed_request(edit rng: random.Rng) -> Request {
   var request = limited_request(edit rng)

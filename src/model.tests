@@ -199,7 +199,7 @@ pub fn Request.check(self, exit_code: Int, printed: Str, message: Str) {
   [heading, weighing, formula, firing] = parts else panic("a sheet has four other parts")
   weights = @check_weighing(weighing.lines())
   expect has_additions == not additions.is_empty()
-  @check_additions(additions, weights)
+  @check_additions(additions, message.lines(), weights)
   @check_shares(shares, weights)
   missed = @check_formula(formula.lines(), weights).join(", ")
   expect exit_code == if missed.is_empty() { 0 } else { 1 }
@@ -257,8 +257,8 @@ fn Request.dose(self, jar: Jar) -> Figure {
   @step * (scaled / whole + if 2 * (scaled % whole) >= whole { 1 } else { 0 })
 }
 
-fn Request.check_additions(self, rows: [Text], blend: [Figure]) {
-  var weights = copy blend, next = 0
+fn Request.check_additions(self, rows: [Text], warnings: [Str], blend: [Figure]) {
+  var weights = copy blend, next = 0, next_warning = 0
   for at, jar in @jars {
     if not jar.is_gum() or jar.is_excluded or @dose(jar) == 0 { continue }
     weights[at] = @dose(jar)
@@ -267,6 +267,11 @@ fn Request.check_additions(self, rows: [Text], blend: [Figure]) {
     })
 
     if weights[at] > jar.grams or not are_limits_kept {
+      warning = warnings[next_warning]
+      next_warning += 1
+      expect warning.starts_with("glaze: {jar.name} is left off the sheet")
+      expect Figure.read(warning.words().list()[8]) == weights[at]
+      expect warning.contains(if weights[at] > jar.grams { "in stock" } else { "--max" })
       weights[at] = 0
       continue
     }
@@ -276,7 +281,7 @@ fn Request.check_additions(self, rows: [Text], blend: [Figure]) {
     expect name == jar.name and Figure.read(grams) == weights[at]
   }
 
-  expect rows.size == next
+  expect rows.size == next and warnings.size == next_warning
 }
 
 fn Request.check_shares(self, rows: [Text], weights: [Figure]) {

@@ -98,10 +98,9 @@ fn cautions(job: Job, portions: [Portion]) -> Text {
 }
 
 // Shows as many decimals as the scale does, which loses nothing from a whole number of its steps.
-fn on_scale(weight: Thousandths, step: Grams) -> Text {
-  decimals = step.text().without_trailing_zeros().cut('.').1?.size else 0
-  F64(weight).to_fixed(decimals)
-}
+fn on_scale(weight: Thousandths, step: Grams) -> Text { F64(weight).to_fixed(decimals_of(step)) }
+
+fn decimals_of(step: Grams) -> Int { step.text().without_trailing_zeros().cut('.').1?.size else 0 }
 
 fn grams(weight: Thousandths) -> Text { "{weight.text().without_trailing_zeros()} g" }
 
@@ -212,6 +211,20 @@ fn expansion_change(job: Job, portions: [Portion]) -> Text {
   line = "Estimated thermal expansion (10^-7/K): {figures}.\n"
   if (after - before).abs() <= before.abs() * notable_expansion / 100.0 { return line }
   "{line}The new glaze is more likely to {if after > before { "craze" } else { "shiver" }}.\n"
+}
+
+// These aren't part of the sheet, which may name a gum only in the table of additions.
+pub fn warnings(job: Job, substitute: Substitute) -> List<Text> {
+  additions.omissions(job, substitute.portions).map(gum => {
+    wanted = (F64(gum.wanted_milligrams) / 1000.0).to_fixed(decimals_of(job.step))
+    reason = if gum.wanted_milligrams > gum.in_stock.units {
+      "is more than the {grams(gum.in_stock)} in stock"
+    } else {
+      "would break a --max on it or its kind"
+    }
+
+    "{gum.name} is left off the sheet, since {wanted} g {reason}"
+  })
 }
 
 pub fn explain(job: Job, obstacle: Obstacle) -> Text {
