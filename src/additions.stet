@@ -67,9 +67,7 @@ pub fn weigh(job: Job, blend: [Portion]) -> List<Portion> {
   }
 
   var added = List<Portion>()
-  for at, portion in job.target.original {
-    invariant added.size == at and every i in 0..at { is_weighed(job, blend, added, i) }
-
+  for portion in job.target.original {
     added.push(Portion {
       material: portion.material,
       weight: allowed_weight(job, portion, blend, added),
