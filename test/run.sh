@@ -68,6 +68,16 @@ expect_exit 1 glaze warehouse.csv --batch 1000000000 --step 0.001 --min clay=33.
 expect_text out 'clay       8.00  33.33  33.33  33.33'
 expect_text out 'A blend matches without the limits.'
 
+# That batch with 1,000 gums, of which a limit has room for half.
+gums() { awk -v cells="$1" 'BEGIN { for (gum = 1; gum <= 1000; gum++) print "g" gum "," cells }'; }
+{ cat "$example/analyses.csv"; gums 'binder,,,,,,,,,,,,,,100'; } > gum-analyses.csv
+{ cat "$example/recipe.csv"; gums 0.1; } > gum-recipe.csv
+{ cat warehouse.csv; gums 1000000; } > gum-stock.csv
+expect_exit 0 "$PROGRAM" gum-recipe.csv gum-analyses.csv gum-stock.csv \
+  --batch 1000000000 --step 0.001 --max binder=50
+expect_text out 'g500      1000000.000'
+expect_text err 'g501 is left off the sheet, since 1000000.000 g would break a --max'
+
 # A shelf of 300 materials, none of which is enough for more than a fifth of the batch.
 awk 'BEGIN {
   print "material,Na2O,K2O,CaO,MgO,B2O3,Al2O3,SnO2,SiO2,LOI" > "analyses.csv"
