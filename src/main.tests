@@ -1420,3 +1420,96 @@ test "the rest of the sheet is the same whether or not a gum is added" (seed: u6
 fn without_additions(printed: Str) -> Text {
   printed.split_text("\n\n").filter(section => not section.starts_with("Additions")).join("\n\n")
 }
+
+test "warns of raw lead in place of a lead frit" with scenarios {
+  materials = """
+    material,SiO2,Na2O,K2O,CaO,MgO,Al2O3,PbO,Fe2O3,LOI
+    Lead bisilicate,33,,,,,2,65,,
+    Kaolin,47.3,0.1,1.6,0.1,0.3,37.2,,0.7,12.7
+    Quartz,99.7,,,,,0.1,,,0.2
+    Red lead,,,,,,,97.6,,2.4
+    """
+
+  recipe = "Lead bisilicate,85\nKaolin,15"
+  stock = "Red lead,551\nQuartz,269\nKaolin,180"
+  stdout = """
+    MATCH: as weighed, this blend meets every oxide tolerance.
+    CAUTION: Red lead brings in lead (PbO), and the old recipe didn't use it.
+
+    Weighing sheet for 1000 g, in steps of 1 g
+    Material  Grams  Running total  Percent
+    Red lead    551            551    55.10
+    Quartz      269            820    26.90
+    Kaolin      180           1000    18.00
+
+    Unity formula, in moles for each mole of flux
+    Oxide     Old     New  Difference  Tolerance
+    Na2O   0.0010  0.0012     +0.0002     0.0300
+    K2O    0.0101  0.0124     +0.0023     0.0300
+    MgO    0.0044  0.0054     +0.0010     0.0200
+    CaO    0.0011  0.0013     +0.0002     0.0300
+    PbO    0.9834  0.9796     -0.0038     0.0050
+    Al2O3  0.2837  0.2681     -0.0156     0.0200
+    SiO2   2.3238  2.3910     +0.0672     0.1000
+    Fe2O3  0.0026  0.0032     +0.0006     0.0050
+
+    Loss in firing: 1.9% old, 3.7% new. The batch fires to 963.4 g.
+    Estimated thermal expansion (10^-7/K): 59.1 old, 59.3 new, change +0.2.
+
+    """
+
+  with_tool(() => {
+    write_inputs(materials, recipe, stock)
+    expect glaze("--batch 1000 --step 1") == CommandResult { stdout }
+  })
+}
+
+test "warns of barium that has 0 parts in the old recipe, and not of under 1%" with scenarios {
+  materials = """
+    material,SiO2,Na2O,K2O,CaO,B2O3,MgO,Al2O3,BaO,Fe2O3,LOI
+    Soda frit,46.5,10.3,,20.1,23.1,,,,,
+    Potash feldspar,66.3,2.7,11.8,0.3,,,18.4,,0.1,0.4
+    Kaolin,47.3,0.1,1.6,0.1,,0.3,37.2,,0.7,12.7
+    Quartz,99.7,,,,,,0.1,,,0.2
+    Barium frit,50,6,,9,12,,8,15,,
+    Barium carbonate,,,,,,,,77.7,,22.3
+    Spar,68,3,11,,,,17,0.6,,0.4
+    """
+
+  recipe = "Barium frit,72\nPotash feldspar,10\nKaolin,8\nQuartz,10\nBarium carbonate,0"
+  stock = "Barium frit,677\nSoda frit,34\nBarium carbonate,8\nSpar,108\nKaolin,86\nQuartz,87"
+  stdout = """
+    NO MATCH: the closest blend found is outside the tolerance for BaO, SiO2.
+    CAUTION: Barium carbonate brings in barium (BaO), and the old recipe didn't use it.
+
+    Weighing sheet for 1000 g, in steps of 1 g
+    Material          Grams  Running total  Percent
+    Barium frit         677            677    67.70
+    Spar                108            785    10.80
+    Quartz               87            872     8.70
+    Kaolin               86            958     8.60
+    Soda frit            34            992     3.40
+    Barium carbonate      8           1000     0.80
+
+    Unity formula, in moles for each mole of flux
+    Oxide     Old     New  Difference  Tolerance
+    Na2O   0.2694  0.2705     +0.0011     0.0300
+    K2O    0.0504  0.0497     -0.0007     0.0300
+    MgO    0.0022  0.0023     +0.0001     0.0200
+    CaO    0.4221  0.4276     +0.0054     0.0300
+    BaO    0.2558  0.2499     -0.0059     0.0050  too low
+    Al2O3  0.3771  0.3625     -0.0145     0.0200
+    B2O3   0.4507  0.4522     +0.0015     0.0300
+    SiO2   3.4082  3.2653     -0.1429     0.1000  too low
+    Fe2O3  0.0015  0.0013     -0.0002     0.0050
+
+    Loss in firing: 1.1% old, 1.3% new. The batch fires to 986.7 g.
+    Estimated thermal expansion (10^-7/K): 66.5 old, 67.4 new, change +1.0.
+
+    """
+
+  with_tool(() => {
+    write_inputs(materials, recipe, stock)
+    expect glaze("--batch 1000 --step 1") == CommandResult { exit_code: 1, stdout }
+  })
+}
