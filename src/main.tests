@@ -1513,3 +1513,35 @@ test "warns of barium that has 0 parts in the old recipe, and not of under 1%" w
     expect glaze("--batch 1000 --step 1") == CommandResult { exit_code: 1, stdout }
   })
 }
+
+// Of each poison it lists none, about 1% or up to 30%. It's analyzed as fired, with any loss.
+fn poisonous_frit(edit rng: random.Rng, name: Str) -> Jar {
+  var percents = Map<Text, Figure>()
+  for symbol in ["PbO", "BaO"] {
+    percents[symbol] = Figure.units([0, 999, 1000, rng.below(30_000)][rng.below(4)])
+  }
+
+  percents["CaO"] = Figure.units(1 + rng.below([100, 30_000][rng.below(2)]))
+  percents["SiO2"] = Figure.units(95_000 + rng.below(5001)) - percents.values().sum()
+  Jar { name, percents, loss: Figure.units(rng.below(2) * rng.below(50_000)) }
+}
+
+// The stock is often short of what the old recipe used.
+fn poisonous_request(edit rng: random.Rng) -> Request {
+  var jars = List<Jar>()
+  for at in 0..5 {
+    jars.push(Jar {
+      ..poisonous_frit(edit rng, "frit{at}"),
+      parts: Figure(rng.below(2) * rng.below(100)),
+      grams: Figure(rng.below(70)),
+    })
+  }
+
+  Request { jars, step: 1, step_count: 100 }
+}
+
+test "a source of a poison gets the first caution that applies, and otherwise none" (seed: u64)
+    with scenarios {
+  var rng = random.new(seed)
+  with_tool(() => for _ in 0..4 { _ = run_checked(poisonous_request(edit rng)) })
+}

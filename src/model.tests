@@ -343,15 +343,18 @@ fn Request.cautions(self, weights: [Figure], formula: [Str]) -> List<Text> {
   for (poison, symbol) in [("lead", "PbO"), ("barium", "BaO")] {
     oxide = oxides.find_where(row => row.0 == symbol) else panic("it's listed")
     had_some = @jars.any(jar => jar.parts > 0 and jar.moles()[oxide] > 0.0)
-    if had_some and not shows_a_rise(formula, symbol) { continue }
-    ending = if had_some {
-      "and the new glaze has more than the old"
-    } else {
-      "which the old glaze doesn't have"
-    }
-
     for at, jar in @jars {
       if weights[at] == 0 or jar.moles()[oxide] == 0.0 { continue }
+      ending = if not had_some {
+        "which the old glaze doesn't have"
+      } else if shows_a_rise(formula, symbol) {
+        "and the new glaze has more than the old"
+      } else if jar.parts == 0 and (jar.percents.get(symbol) else 0) >= 1 {
+        "and the old recipe didn't use it"
+      } else {
+        continue
+      }
+
       lines.push("CAUTION: {jar.name} brings in {poison} ({symbol}), {ending}.")
     }
   }
