@@ -24,8 +24,8 @@ pub data Analysis { percents: [Percent; oxide_count], loss: Percent }
 pub type Material {
   pub name: Text,
   pub kind: Text?,
+  pub readonly analysis: Analysis,
   pub readonly yields: [Attomoles; oxide_count],
-  pub readonly loss: Percent,
 }
 
 Material is Equal
@@ -52,7 +52,7 @@ pub spec fn Analysis.leaves(self, oxide: Oxide, amount: Int) -> Bool {
 }
 
 pub fn Material.new(name: Str, analysis: Analysis, take kind: Text? = none) -> Material {
-  claim result.name == name and result.loss == analysis.loss
+  claim result.name == name and result.analysis == analysis
   claim every oxide in Oxide.all { analysis.leaves(oxide, result.yields[Int(oxide)]) }
 
   // No trace of an oxide, such as lead, is ever rounded away.
@@ -75,7 +75,7 @@ pub fn Material.new(name: Str, analysis: Analysis, take kind: Text? = none) -> M
     ) else panic("a gram of an oxide is less than a mole")
   }
 
-  Material { name, kind, yields, loss: analysis.loss }
+  Material { name, kind, analysis, yields }
 }
 
 // The conversion neither loses weight nor makes any up. Turned back into grams, a material's oxides
@@ -116,6 +116,11 @@ pub spec fn flux_in(recipe: [Portion]) -> Int {
     + oxide_in(recipe, :barium)
     + oxide_in(recipe, :zinc)
     + oxide_in(recipe, :lead)
+}
+
+// A material that's listed with a weight of 0 isn't used.
+pub fn is_used(material: Material, recipe: [Portion]) -> Bool {
+  recipe.any(portion => portion.weight > 0 and portion.material.name == material.name)
 }
 
 pub fn amount_of(recipe: [Portion], oxide: Oxide) -> i128 {
@@ -184,6 +189,6 @@ pub fn unity(recipe: [Portion], oxide: Oxide) -> F64 {
 
 // The percentage of a recipe's weight that burns off.
 pub fn firing_loss(recipe: [Portion]) -> F64 {
-  lost = recipe.sum(portion => F64(portion.weight) * F64(portion.material.loss))
+  lost = recipe.sum(portion => F64(portion.weight) * F64(portion.material.analysis.loss))
   lost / recipe.sum(portion => F64(portion.weight))
 }

@@ -27,7 +27,7 @@ test "an analysis of the fired material gives the same as one of the raw materia
   raw = analysis([(:aluminum, 36), (:silicon, 54)], 10)
   fired = analysis([(:aluminum, 40), (:silicon, 60)], 10)
   expect raw.is_complete() and fired.is_complete()
-  expect Material("clay", raw) == Material("clay", fired)
+  expect Material("clay", raw).yields == Material("clay", fired).yields
 }
 
 test "the oxides weigh what's left after firing" (figures: Analysis) {

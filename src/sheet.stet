@@ -2,7 +2,9 @@
 import printf
 import unicode
 import ./additions
-import ./chemistry { Grams, Portion, Thousandths, amount_of, firing_loss, oxide_in, unity }
+import ./chemistry {
+  Grams, Percent, Portion, Thousandths, amount_of, firing_loss, is_used, oxide_in, unity,
+}
 import ./expansion
 import ./oxides { Oxide }
 import ./substitution { Job, Obstacle, Substitute }
@@ -37,40 +39,71 @@ fn verdict(substitute: Substitute) -> Text {
   lines
 }
 
-// A poison is worth knowing about even in an amount that's within its tolerance. Returns each one
-// that the old glaze lacks or the sheet shows more of, with the position of a material that brings
-// it in.
-fn added_poisons(original: [Portion], portions: [Portion]) -> List<(Oxide, Int)> {
+// Why a source of a poison gets a caution. It gets only the first of these that applies.
+table Reason      | ending: Str {
+  lacked_before   | "which the old glaze doesn't have"
+  more_in_formula | "and the new glaze has more than the old"
+  new_source      | "and the old recipe didn't use it"
+}
+
+// `at` is the position of the material that brings the oxide in.
+data Caution { oxide: Oxide, at: Int, reason: Reason }
+
+spec fn needs_caution(oxide: Oxide, original: [Portion], portions: [Portion], at: Int) -> Bool {
+  material = portions[at].material
+  is_added = oxide_in(original, oxide) == 0 or shows_more(oxide, original, portions)
+  is_new = every portion in original {
+    portion.weight == 0 or portion.material.name != material.name
+  }
+
+  (is_added and oxide_in([portions[at]], oxide) > 0)
+    or (is_new and portions[at].weight > 0 and material.analysis.percents[Int(oxide)] >= 1)
+}
+
+// A poison is worth knowing about even in an amount that's within its tolerance.
+fn added_poisons(original: [Portion], portions: [Portion]) -> List<Caution> {
   claim every oxide in Oxide.all {
-    is_added_poison = (oxide is :lead | :barium)
-      and (oxide_in(original, oxide) == 0 or shows_more(oxide, original, portions))
-    every at, portion in portions {
-      result.has((oxide, at)) == (is_added_poison and oxide_in([portion], oxide) > 0)
+    every at in 0..portions.size {
+      (any caution in result { caution.oxide == oxide and caution.at == at })
+        == ((oxide is :lead | :barium) and needs_caution(oxide, original, portions, at))
     }
   }
 
   added_sources(:lead, original, portions) + added_sources(:barium, original, portions)
 }
 
-fn added_sources(oxide: Oxide, original: [Portion], portions: [Portion]) -> List<(Oxide, Int)> {
-  claim every pair in result { pair.0 == oxide }
-  claim every at, portion in portions {
-    is_added = oxide_in(original, oxide) == 0 or shows_more(oxide, original, portions)
-    result.has((oxide, at)) == (is_added and oxide_in([portion], oxide) > 0)
+// A material that's new to the glaze gets a caution if it lists this much of a poison, since it may
+// be far more dangerous to handle than the one that it replaces.
+const notable_poison: Percent = 1
+
+fn added_sources(oxide: Oxide, original: [Portion], portions: [Portion]) -> List<Caution> {
+  claim every caution in result { caution.oxide == oxide }
+  claim every at in 0..portions.size {
+    (any caution in result { caution.at == at }) == needs_caution(oxide, original, portions, at)
   }
 
-  var sources = List<(Oxide, Int)>()
-  if amount_of(original, oxide) != 0 and not shows_more(oxide, original, portions) {
-    return sources
-  }
+  increase = increase_in(oxide, original, portions)
+  var sources = List<Caution>()
+  for at, Portion { material, weight } in portions {
+    invariant every caution in sources { caution.oxide == oxide and caution.at < at }
 
-  for at, portion in portions {
-    invariant every pair in sources { pair.0 == oxide and pair.1 < at }
-
-    if portion.weight > 0 and portion.material.yield_of(oxide) > 0 { sources.push((oxide, at)) }
+    if weight == 0 { continue }
+    if increase is some(reason) and material.yield_of(oxide) > 0 {
+      sources.push(Caution { oxide, at, reason })
+    } else if material.analysis.percents[Int(oxide)] >= notable_poison
+        and not is_used(material, original) {
+      sources.push(Caution { oxide, at, reason: :new_source })
+    }
   }
 
   sources
+}
+
+// The reason to warn of every source of the oxide, if there is one.
+fn increase_in(oxide: Oxide, original: [Portion], portions: [Portion]) -> Reason? {
+  if amount_of(original, oxide) == 0 { return :lacked_before }
+  if shows_more(oxide, original, portions) { return :more_in_formula }
+  none
 }
 
 const formula_decimals = 4
@@ -84,15 +117,10 @@ fn shows_more(oxide: Oxide, original: [Portion], portions: [Portion]) -> Bool {
 
 fn cautions(job: Job, portions: [Portion]) -> Text {
   added_poisons(job.target.original, portions)
-    .map(((oxide, at)) => {
+    .map(caution => {
+      Caution { oxide, at, reason } = caution
       name = printf.replace_control_chars(portions[at].material.name)
-      comparison = if amount_of(job.target.original, oxide) == 0 {
-        "which the old glaze doesn't have"
-      } else {
-        "and the new glaze has more than the old"
-      }
-
-      "CAUTION: {name} brings in {oxide.name} ({oxide.symbol}), {comparison}.\n"
+      "CAUTION: {name} brings in {oxide.name} ({oxide.symbol}), {reason.ending}.\n"
     })
     .join("")
 }

@@ -49,7 +49,7 @@ const max_usable_loss: Percent = 90
 // A material that burns away, or nearly, is left out too. It would hardly change the formula, so
 // the search could use it to pad the batch.
 fn Job.usable_steps(self, jar: Portion) -> Size {
-  burns_away = jar.material.loss > max_usable_loss or jar.material.is_gum()
+  burns_away = jar.material.analysis.loss > max_usable_loss or jar.material.is_gum()
   if burns_away or @excluded.has(jar.material.name) { return 0 }
   jar.weight.units / @step.units
 }
@@ -113,7 +113,7 @@ fn Job.can_keep(self, given: [Limit]) -> Bool {
 // The whole steps that the new blend may take from a jar.
 spec fn Job.steps_in(self, jar: Portion) -> Int {
   is_allowed = not @excluded.has(jar.material.name)
-    and jar.material.loss <= 90
+    and jar.material.analysis.loss <= 90
     and any amount in jar.material.yields { amount > 0 }
   if is_allowed { jar.weight.units / @step.units } else { 0 }
 }
@@ -223,7 +223,7 @@ pub fn Job.rebuild(self) -> Substitute {
 
   // Nothing that loses more than 90% in firing is on the sheet.
   claim if succeeds {
-    every portion in result.portions { portion.weight == 0 or portion.material.loss <= 90 }
+    every portion in result.portions { portion.weight == 0 or portion.material.analysis.loss <= 90 }
   }
 
   // The reason that's given for making no blend is true.
