@@ -1545,3 +1545,39 @@ test "a source of a poison gets the first caution that applies, and otherwise no
   var rng = random.new(seed)
   with_tool(() => for _ in 0..4 { _ = run_checked(poisonous_request(edit rng)) })
 }
+
+test "warns of more lead by weight when the formula has the same" with scenarios {
+  materials = """
+    material,SiO2,Al2O3,PbO,LOI
+    Lead bisilicate,33,2,65,
+    Quartz,99.7,0.1,,0.2
+    """
+
+  recipe = "Lead bisilicate,55\nQuartz,45"
+  stock = "Lead bisilicate,950\nQuartz,50"
+  stdout = """
+    NO MATCH: the closest blend found is outside the tolerance for SiO2.
+    CAUTION: Lead bisilicate brings in lead (PbO), and the new glaze has more by weight than the old.
+
+    Weighing sheet for 1000 g, in steps of 1 g
+    Material         Grams  Running total  Percent
+    Lead bisilicate    950            950    95.00
+    Quartz              50           1000     5.00
+
+    Unity formula, in moles for each mole of flux
+    Oxide     Old     New  Difference  Tolerance
+    PbO    1.0000  1.0000      0.0000     0.0050
+    Al2O3  0.0701  0.0675     -0.0026     0.0200
+    SiO2   6.5479  2.1859     -4.3620     0.1000  too low
+
+    Loss in firing: 0.1% old, 0.0% new. The batch fires to 999.9 g.
+    Estimated thermal expansion (10^-7/K): 33.2 old, 64.7 new, change +31.6.
+    The new glaze is more likely to craze.
+
+    """
+
+  with_tool(() => {
+    write_inputs(materials, recipe, stock)
+    expect glaze("--batch 1000 --step 1") == CommandResult { exit_code: 1, stdout }
+  })
+}
