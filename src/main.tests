@@ -1581,3 +1581,25 @@ test "warns of more lead by weight when the formula has the same" with scenarios
     expect glaze("--batch 1000 --step 1") == CommandResult { exit_code: 1, stdout }
   })
 }
+
+fn silicate(name: Str, symbol: Str, percent: Figure, loss: Figure) -> Jar {
+  Jar { ..raw_material(name, [(symbol, percent), ("SiO2", 100 - percent)]), loss }
+}
+
+// The poison is the only flux, so the formula can't show more of it. The gum's LOI is under 100,
+// but it leaves nothing in the fired glaze.
+test "a rise by weight gets a caution only if it's over a point" (seed: u64) with scenarios {
+  var rng = random.new(seed)
+  symbol = ["PbO", "BaO"][rng.below(2)]
+  before = Figure.units(1000 + rng.below(80_000))
+  dropped = Jar { ..silicate("dropped", symbol, before, Figure(rng.below(50))), parts: 1 }
+  gum = Jar { name: "gum", percents: Map(), loss: 95, parts: 1 }
+  with_tool(
+    () => for rise in [Figure(0.999), 1, 1.001] {
+      frit = Jar { ..silicate("frit", symbol, before + rise, Figure(rng.below(50))), grams: 100 }
+      request = Request { jars: [dropped, gum, frit], step: 1, step_count: 100 }
+      _ = run_checked(request)
+      expect glaze(request.options()).stdout.contains("more by weight") == (rise > 1)
+    }
+  )
+}

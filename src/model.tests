@@ -115,6 +115,13 @@ fn Request.formula(self, weights: [Figure]) -> List<F64> {
   moles.map(amount => amount / moles[..flux_count].sum())
 }
 
+// The oxide's share of the fired glaze.
+fn Request.percent_by_weight(self, weights: [Figure], oxide: Int) -> F64 {
+  formula = @formula(weights)
+  grams = List.filled_by(oxides.size, at => formula[at] * oxides[at].1)
+  100.0 * grams[oxide] / grams.sum()
+}
+
 fn Request.loss(self, weights: [Figure]) -> F64 {
   List.filled_by(@jars.size, at => F64(weights[at]) * F64(@jars[at].loss)).sum()
     / F64(weights.sum())
@@ -343,12 +350,19 @@ fn Request.cautions(self, weights: [Figure], formula: [Str]) -> List<Text> {
   for (poison, symbol) in [("lead", "PbO"), ("barium", "BaO")] {
     oxide = oxides.find_where(row => row.0 == symbol) else panic("it's listed")
     had_some = @jars.any(jar => jar.parts > 0 and jar.moles()[oxide] > 0.0)
+    rise =
+      @percent_by_weight(weights, oxide) - @percent_by_weight(@jars.map(jar => jar.parts), oxide)
+
+    // In floats, a rise of exactly one point may come out a hair above it.
+    is_heavier = rise > 1.0 + 1e-12
     for at, jar in @jars {
       if weights[at] == 0 or jar.moles()[oxide] == 0.0 { continue }
       ending = if not had_some {
         "which the old glaze doesn't have"
       } else if shows_a_rise(formula, symbol) {
         "and the new glaze has more than the old"
+      } else if is_heavier {
+        "and the new glaze has more by weight than the old"
       } else if jar.parts == 0 and (jar.percents.get(symbol) else 0) >= 1 {
         "and the old recipe didn't use it"
       } else {
