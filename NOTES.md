@@ -27,7 +27,7 @@
 13. Every addition is a whole number of steps of my scale.
 14. An addition never changes the blend or the verdict.
 15. I'm cautioned of every material in the blend with at least 1% lead or barium oxide that my old
-    recipe didn't use.
+    recipe didn't use, and of every source when either rises over a point by weight.
 
 ## Other rules
 - Names of materials, kinds and oxides match whatever their capitals. A material may be listed only
@@ -69,6 +69,8 @@
   says that instead. Cautions follow the verdict, lead before barium and then in the stock's order.
 - The 1% for a new source is the figure that its analysis lists, before any scaling, and is for each
   oxide apart. A material with 0 parts in the old recipe is new.
+- A share by weight is of all the oxides that are left after firing, so gum doesn't count. It's judged
+  exactly, and a rise of exactly one point gets no caution.
 - The sheet warns of a change in expansion of more than 3%. No warning changes the verdict.
 - Na2O and K2O are judged apart, each by its own tolerance.
 - Cr2O3 is left out of the expansion estimate, since there's no factor for it.

@@ -3,7 +3,8 @@ import printf
 import unicode
 import ./additions
 import ./chemistry {
-  Grams, Percent, Portion, Thousandths, amount_of, firing_loss, is_used, oxide_in, unity,
+  Grams, Percent, Portion, Thousandths, amount_of, firing_loss, is_used, oxide_in, rises_by_weight,
+  unity,
 }
 import ./expansion
 import ./oxides { Oxide }
@@ -43,6 +44,7 @@ fn verdict(substitute: Substitute) -> Text {
 table Reason      | ending: Str {
   lacked_before   | "which the old glaze doesn't have"
   more_in_formula | "and the new glaze has more than the old"
+  more_by_weight  | "and the new glaze has more by weight than the old"
   new_source      | "and the old recipe didn't use it"
 }
 
@@ -51,7 +53,9 @@ data Caution { oxide: Oxide, at: Int, reason: Reason }
 
 spec fn needs_caution(oxide: Oxide, original: [Portion], portions: [Portion], at: Int) -> Bool {
   material = portions[at].material
-  is_added = oxide_in(original, oxide) == 0 or shows_more(oxide, original, portions)
+  is_added = oxide_in(original, oxide) == 0
+    or shows_more(oxide, original, portions)
+    or rises_by_weight(oxide, original, portions)
   is_new = every portion in original {
     portion.weight == 0 or portion.material.name != material.name
   }
@@ -103,6 +107,7 @@ fn added_sources(oxide: Oxide, original: [Portion], portions: [Portion]) -> List
 fn increase_in(oxide: Oxide, original: [Portion], portions: [Portion]) -> Reason? {
   if amount_of(original, oxide) == 0 { return :lacked_before }
   if shows_more(oxide, original, portions) { return :more_in_formula }
+  if rises_by_weight(oxide, original, portions) { return :more_by_weight }
   none
 }
 
