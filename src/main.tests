@@ -1603,3 +1603,53 @@ test "a rise by weight gets a caution only if it's over a point" (seed: u64) wit
     }
   )
 }
+
+test "warns of an LOI of 40 for 0.4, and still prints the sheet" with scenarios {
+  materials = """
+    material,SiO2,Na2O,K2O,CaO,B2O3,MgO,Al2O3,SnO2,Fe2O3,LOI
+    Delft frit,56.5,7.2,2.3,11.8,13.5,1.2,7.5,,,
+    Soda frit,46.5,10.3,,20.1,23.1,,,,,
+    Potash feldspar,66.3,2.7,11.8,0.3,,,18.4,,0.1,40
+    Kaolin,47.3,0.1,1.6,0.1,,0.3,37.2,,0.7,12.7
+    Quartz,99.7,,,,,,0.1,,,0.2
+    Talc,62.5,,,0.3,,31.2,0.5,,0.5,5
+    Tin oxide,,,,,,,,100,,
+    """
+
+  recipe = "Delft frit,78\nKaolin,8\nQuartz,5\nTin oxide,9"
+  stock = "Soda frit,414\nPotash feldspar,250\nKaolin,130\nQuartz,104\nTin oxide,80\nTalc,22"
+  stdout = """
+    MATCH: as weighed, this blend meets every oxide tolerance.
+
+    Weighing sheet for 1000 g, in steps of 1 g
+    Material         Grams  Running total  Percent
+    Soda frit          414            414    41.40
+    Potash feldspar    250            664    25.00
+    Kaolin             130            794    13.00
+    Quartz             104            898    10.40
+    Tin oxide           80            978     8.00
+    Talc                22           1000     2.20
+
+    Unity formula, in moles for each mole of flux
+    Oxide     Old     New  Difference  Tolerance
+    Na2O   0.3032  0.2860     -0.0172     0.0300
+    K2O    0.0682  0.0798     +0.0116     0.0300
+    MgO    0.0796  0.0681     -0.0115     0.0200
+    CaO    0.5490  0.5661     +0.0171     0.0300
+    Al2O3  0.2894  0.2832     -0.0062     0.0200
+    B2O3   0.5054  0.5199     +0.0145     0.0300
+    SiO2   2.9389  2.9690     +0.0301     0.1000
+    SnO2   0.1996  0.2009     +0.0014     0.0050
+    Fe2O3  0.0012  0.0028     +0.0016     0.0050
+
+    Loss in firing: 1.0% old, 11.8% new. The batch fires to 882.2 g.
+    Estimated thermal expansion (10^-7/K): 64.0 old, 63.7 new, change -0.3.
+
+    """
+
+  stderr = "glaze: check the analysis of Potash feldspar, which comes to 139.6% with its LOI\n"
+  with_tool(() => {
+    write_inputs(materials, recipe, stock)
+    expect glaze("--batch 1000 --step 1") == CommandResult { stdout, stderr }
+  })
+}
