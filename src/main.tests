@@ -1653,3 +1653,30 @@ test "warns of an LOI of 40 for 0.4, and still prints the sheet" with scenarios 
     expect glaze("--batch 1000 --step 1") == CommandResult { stdout, stderr }
   })
 }
+
+// The batch takes all of the lime and the chalk. The tin's LOI makes it a gum that's out of stock.
+test "warns of each analysis over 105% that's used, in the analyses' order and before any gum"
+    with scenarios {
+  materials = """
+    material,CaO,SnO2,LOI
+    Chalk,100,,5.001
+    Unused,100,,40
+    Tin,,100,100
+    Lime,100,,5
+    Marble,100,,10
+    """
+
+  stderr = """
+    glaze: check the analysis of Chalk, which comes to 105.001% with its LOI
+    glaze: check the analysis of Tin, which comes to 200% with its LOI
+    glaze: check the analysis of Marble, which comes to 110% with its LOI
+    glaze: Tin is left off the sheet, since 10 g is more than the 0 g in stock
+
+    """
+
+  with_tool(() => {
+    write_inputs(materials, "marble,10\nunused,0\ntin,1", "lime,50\nunused,0\nchalk,50")
+    result = glaze("-b 100")
+    expect result.exit_code == 0 and result.stderr == stderr
+  })
+}

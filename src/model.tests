@@ -206,7 +206,9 @@ pub fn Request.check(self, exit_code: Int, printed: Str, message: Str) {
   [heading, weighing, formula, firing] = parts else panic("a sheet has four other parts")
   weights = @check_weighing(weighing.lines())
   expect has_additions == not additions.is_empty()
-  @check_additions(additions, message.lines(), weights)
+  doubts = @doubts(weights)
+  expect message.starts_with(doubts)
+  @check_additions(additions, message[doubts.size..].lines(), weights)
   @check_shares(shares, weights)
   missed = @check_formula(formula.lines(), weights).join(", ")
   expect exit_code == if missed.is_empty() { 0 } else { 1 }
@@ -251,6 +253,19 @@ fn Request.weight_called(self, name: Str, weights: [Figure]) -> Int {
   List
     .filled_by(@jars.size, at => if @jars[at].is_called(name) { weights[at].units } else { 0 })
     .sum()
+}
+
+// The warnings about analyses, which come before any about gum.
+fn Request.doubts(self, weights: [Figure]) -> Text {
+  var lines = ""
+  for at, jar in @jars {
+    total = jar.percents.values().sum() + jar.loss
+    if total <= 105 or (jar.parts == 0 and weights[at] == 0) { continue }
+    figure = F64(total.units) / 1000.0
+    lines.add("glaze: check the analysis of {jar.name}, which comes to {figure}% with its LOI\n")
+  }
+
+  lines
 }
 
 fn Jar.is_gum(self) -> Bool {
