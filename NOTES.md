@@ -36,6 +36,8 @@
 - A limit may name a material or a kind that isn't in the usable stock. Its share is then 0.
 - An analysis is refused unless its oxides come to 95 to 105%, either with its LOI (as raw) or without
   it (as fired). The oxides are then scaled to the weight that's left after firing.
+- The warning about an analysis over 105% comes only with a sheet, and once for each material. A
+  material of the old recipe gets it even if it's excluded, or a gum.
 - Weights, parts and percentages have at most 3 decimals, and tolerances 4. A weight is at most
   1,000,000,000 g. A tolerance is above 0, and a difference that equals it is inside it. But that's
   judged after the moles are rounded, so a tie on paper may fall on either side.

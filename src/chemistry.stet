@@ -35,12 +35,16 @@ pub data Portion { material: Material, weight: Grams }
 
 pub fn Analysis.oxide_total(self) -> Thousandths { @percents.sum(percent => Thousandths(percent)) }
 
+pub fn Analysis.total_with_loss(self) -> Thousandths { @oxide_total() + @loss }
+
 // Suppliers analyze either the raw material, whose oxides and loss come to about 100%, or the fired
 // one, whose oxides alone do. Any other total means that a figure is missing or mistyped.
 pub fn Analysis.is_complete(self) -> Bool {
-  total = @oxide_total()
-  95 <= total + @loss <= 105 or 95 <= total <= 105
+  95 <= @total_with_loss() <= 105 or 95 <= @oxide_total() <= 105
 }
+
+// It's too much for a raw material. It may be of the fired one, but a slip would look the same.
+pub fn Analysis.is_doubtful(self) -> Bool { @total_with_loss() > 105 }
 
 // The oxides share the weight that's left after firing, which suits both kinds of analysis. So a
 // gram leaves (percent / total) * (1 - loss / 100) / molar mass moles of an oxide, and `amount` is

@@ -148,7 +148,7 @@ pub fn read_analyses(text: Str) -> Catalog {
     }
 
     if not analysis.is_complete() {
-      total = (analysis.oxide_total() + analysis.loss).text().without_trailing_zeros()
+      total = analysis.total_with_loss().text().without_trailing_zeros()
       fail row.mistake("the oxides and LOI of {row.name} add up to {total}%, and not to about 100%")
     }
 

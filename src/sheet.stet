@@ -248,7 +248,24 @@ fn expansion_change(job: Job, portions: [Portion]) -> Text {
 
 // These aren't part of the sheet, which may name a gum only in the table of additions.
 pub fn warnings(job: Job, substitute: Substitute) -> List<Text> {
-  additions.omissions(job, substitute.portions).map(gum => {
+  analysis_warnings(job, substitute.portions) + gum_warnings(job, substitute.portions)
+}
+
+// The subjects give the order of the analyses.
+fn analysis_warnings(job: Job, portions: [Portion]) -> List<Text> {
+  doubtful = (job.target.original + portions).filter(
+    portion => portion.weight > 0 and portion.material.analysis.is_doubtful()
+  )
+  job.subjects.filter_map(subject => {
+    :material(name) = subject else return none
+    portion = try doubtful.first_where(portion => portion.material.name == name)
+    total = portion.material.analysis.total_with_loss().text().without_trailing_zeros()
+    "check the analysis of {name}, which comes to {total}% with its LOI"
+  })
+}
+
+fn gum_warnings(job: Job, portions: [Portion]) -> List<Text> {
+  additions.omissions(job, portions).map(gum => {
     wanted = (F64(gum.wanted_milligrams) / 1000.0).to_fixed(decimals_of(job.step))
     reason = if gum.wanted_milligrams > gum.in_stock.units {
       "is more than the {grams(gum.in_stock)} in stock"
