@@ -1680,3 +1680,135 @@ test "warns of each analysis over 105% that's used, in the analyses' order and b
     expect result.exit_code == 0 and result.stderr == stderr
   })
 }
+
+test "a part of gum doesn't get the old recipe rebuilt" with scenarios {
+  materials = """
+    material,SiO2,Na2O,K2O,CaO,B2O3,MgO,Al2O3,SnO2,Fe2O3,LOI
+    Delft frit,56.5,7.2,2.3,11.8,13.5,1.2,7.5,,,
+    Borax frit,52,12,1.2,6,21,,7.8,,,
+    Calcium borate frit,18,,,27,50,,5,,,
+    Potash feldspar,66.3,2.7,11.8,0.3,,,18.4,,0.1,0.4
+    Soda feldspar,68.5,9.8,0.6,1.5,,,19,,0.1,0.5
+    Kaolin,47.3,0.1,1.6,0.1,,0.3,37.2,,0.7,12.7
+    Quartz,99.7,,,,,,0.1,,,0.2
+    Wollastonite,51,,,46,,0.6,0.5,,0.3,1.6
+    Talc,62.5,,,0.3,,31.2,0.5,,0.5,5
+    Tin oxide,,,,,,,,100,,
+    CMC gum,,,,,,,,,,100
+    """
+
+  recipe = "Delft frit,69\nKaolin,19\nTin oxide,12\nCMC gum,1"
+
+  stock = """
+    Delft frit,69
+    Borax frit,500
+    Calcium borate frit,500
+    Potash feldspar,500
+    Soda feldspar,500
+    Kaolin,19
+    Quartz,500
+    Wollastonite,500
+    Talc,500
+    Tin oxide,200
+    CMC gum,50
+    """
+
+  stdout = """
+    MATCH: as weighed, this blend meets every oxide tolerance.
+
+    Weighing sheet for 100 g, in steps of 1 g
+    Material    Grams  Running total  Percent
+    Delft frit     69             69    69.00
+    Kaolin         19             88    19.00
+    Tin oxide      12            100    12.00
+
+    Additions, on top of the batch
+    Material  Grams
+    CMC gum       1
+
+    Unity formula, in moles for each mole of flux
+    Oxide     Old     New  Difference  Tolerance
+    Na2O   0.3002  0.3002      0.0000     0.0300
+    K2O    0.0749  0.0749      0.0000     0.0300
+    MgO    0.0819  0.0819      0.0000     0.0200
+    CaO    0.5430  0.5430      0.0000     0.0300
+    Al2O3  0.4480  0.4480      0.0000     0.0200
+    B2O3   0.4992  0.4992      0.0000     0.0300
+    SiO2   2.9789  2.9789      0.0000     0.1000
+    SnO2   0.2971  0.2971      0.0000     0.0050
+    Fe2O3  0.0031  0.0031      0.0000     0.0050
+
+    Loss in firing: 3.4% old, 2.4% new. The batch fires to 97.6 g.
+    Estimated thermal expansion (10^-7/K): 59.6 old, 59.6 new, change 0.0.
+
+    """
+
+  with_tool(() => {
+    write_inputs(materials, recipe, stock)
+    expect glaze("--batch 100 --step 1") == CommandResult { stdout }
+  })
+}
+
+test "parts that total 102 don't get the old recipe rebuilt" with scenarios {
+  materials = """
+    material,SiO2,Na2O,K2O,CaO,B2O3,MgO,Al2O3,SnO2,Fe2O3,LOI
+    Delft frit,56.5,7.2,2.3,11.8,13.5,1.2,7.5,,,
+    Soda frit,46.5,10.3,,20.1,23.1,,,,,
+    Borax frit,52,12,1.2,6,21,,7.8,,,
+    Calcium borate frit,18,,,27,50,,5,,,
+    Potash feldspar,66.3,2.7,11.8,0.3,,,18.4,,0.1,0.4
+    Soda feldspar,68.5,9.8,0.6,1.5,,,19,,0.1,0.5
+    Kaolin,47.3,0.1,1.6,0.1,,0.3,37.2,,0.7,12.7
+    Quartz,99.7,,,,,,0.1,,,0.2
+    Wollastonite,51,,,46,,0.6,0.5,,0.3,1.6
+    Talc,62.5,,,0.3,,31.2,0.5,,0.5,5
+    Tin oxide,,,,,,,,100,,
+    """
+
+  recipe = "Delft frit,75\nKaolin,20\nTin oxide,7"
+
+  stock = """
+    Delft frit,73
+    Soda frit,500
+    Borax frit,500
+    Calcium borate frit,500
+    Potash feldspar,500
+    Soda feldspar,500
+    Kaolin,20
+    Quartz,500
+    Wollastonite,500
+    Talc,500
+    Tin oxide,200
+    """
+
+  stdout = """
+    MATCH: as weighed, this blend meets every oxide tolerance.
+
+    Weighing sheet for 100 g, in steps of 1 g
+    Material    Grams  Running total  Percent
+    Delft frit     73             73    73.00
+    Kaolin         20             93    20.00
+    Tin oxide       7            100     7.00
+
+    Unity formula, in moles for each mole of flux
+    Oxide     Old     New  Difference  Tolerance
+    Na2O   0.3004  0.3002     -0.0001     0.0300
+    K2O    0.0746  0.0748     +0.0003     0.0300
+    MgO    0.0818  0.0819     +0.0001     0.0200
+    CaO    0.5433  0.5430     -0.0003     0.0300
+    Al2O3  0.4401  0.4467     +0.0066     0.0200
+    B2O3   0.4995  0.4992     -0.0003     0.0300
+    SiO2   2.9631  2.9763     +0.0133     0.1000
+    SnO2   0.1595  0.1638     +0.0043     0.0050
+    Fe2O3  0.0030  0.0031     +0.0001     0.0050
+
+    Loss in firing: 2.5% old, 2.5% new. The batch fires to 97.5 g.
+    Estimated thermal expansion (10^-7/K): 62.6 old, 62.3 new, change -0.2.
+
+    """
+
+  with_tool(() => {
+    write_inputs(materials, recipe, stock)
+    expect glaze("--batch 100 --step 1") == CommandResult { stdout }
+  })
+}
