@@ -1812,3 +1812,55 @@ test "parts that total 102 don't get the old recipe rebuilt" with scenarios {
     expect glaze("--batch 100 --step 1") == CommandResult { stdout }
   })
 }
+
+// The others can make up the Delft frit in many ways, which is what leads the search astray.
+const tin_glaze_shelf = """
+  material,SiO2,Na2O,K2O,CaO,B2O3,MgO,Al2O3,SnO2,Fe2O3
+  delft,56.5,7.2,2.3,11.8,13.5,1.2,7.5,0,0
+  kaolin,47.3,0.1,1.6,0.1,0,0.3,37.2,0,0.7
+  tin,0,0,0,0,0,0,0,100,0
+  quartz,99.7,0,0,0,0,0,0.1,0,0
+  cmc,0,0,0,0,0,0,0,0,0
+  arabic,0,0,1,1.5,0,0.5,0,0,0
+  borax_frit,52,12,1.2,6,21,0,7.8,0,0
+  lime_frit,18,0,0,27,50,0,5,0,0
+  orthoclase,66.3,2.7,11.8,0.3,0,0,18.4,0,0.1
+  albite,68.5,9.8,0.6,1.5,0,0,19,0,0.1
+  wollastonite,51,0,0,46,0,0.6,0.5,0,0.3
+  talc,62.5,0,0,0.3,0,31.2,0.5,0,0.5
+  """
+
+// A tin glaze with any total of parts, and often gum. Each jar has plenty, or just enough for the
+// rounded recipe, and the clay may be limited to about what that has.
+fn tin_glaze_request(edit rng: random.Rng) -> Request {
+  rows = tin_glaze_shelf.lines().map(line => line.split(',').list())
+  var jars = rows[1..].map(cells => {
+    percents = List.filled_by(cells.size - 1, at => {
+      (Text(rows[0][at + 1]), Figure.read(cells[at + 1]) else panic("it's a number"))
+    })
+
+    Jar { ..raw_material(cells[0], percents), grams: 1000 }
+  })
+
+  for at, (least, most) in [(65, 85), (4, 20), (5, 13), (0, 3), (0, 2), (0, 1)] {
+    jars[at].parts = Figure(least + rng.below(most - least + 1))
+  }
+
+  rng.shuffle(edit jars)
+  var request = Request { jars, step: 1, step_count: 100 * (1 + rng.below(3)) }
+  for at, weight in request.rounded_recipe() {
+    if weight > 0 and rng.below(2) == 0 { request.jars[at].grams = weight }
+    if request.jars[at].name == "kaolin" and rng.below(3) == 0 {
+      share = 10_000 * (weight.units / 1000) / request.step_count
+      least = Percentage.units(share)
+      request.rules.push(Rule { name: "kaolin", least, most: least + 0.01 })
+    }
+  }
+
+  request
+}
+
+test "a rounded recipe that matches gets a match that's no longer" (seed: u64) with scenarios {
+  var rng = random.new(seed)
+  with_tool(() => _ = run_checked(tin_glaze_request(edit rng)))
+}

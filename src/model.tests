@@ -212,6 +212,10 @@ pub fn Request.check(self, exit_code: Int, printed: Str, message: Str) {
   @check_shares(shares, weights)
   missed = @check_formula(formula.lines(), weights).join(", ")
   expect exit_code == if missed.is_empty() { 0 } else { 1 }
+  for plain in @plain_recipes().filter(plain => @is_usable_match(plain)) {
+    expect missed.is_empty() and length(weights) <= length(plain)
+  }
+
   expect heading.lines()[0]
     == if missed.is_empty() {
       "MATCH: as weighed, this blend meets every oxide tolerance."
@@ -222,6 +226,41 @@ pub fn Request.check(self, exit_code: Int, printed: Str, message: Str) {
   expect heading.lines().filter(line => line.starts_with("CAUTION")).join("\n")
     == @cautions(weights, formula.lines()).join("\n")
   @check_firing(firing.lines()[0], weights)
+}
+
+fn length(weights: [Figure]) -> Int { weights.count(weight => weight > 0) }
+
+// Each weight is rounded down, and the largest remainders get the spare steps.
+pub fn Request.rounded_recipe(self) -> List<Figure> {
+  parts = @jars.map(jar => if jar.loss > 90 { 0 } else { jar.parts.units })
+  whole = parts.sum()
+  if whole == 0 { return List.filled(parts.size, Figure(0)) }
+  var steps = parts.map(share => share * @step_count / whole)
+  spare = @step_count - steps.sum()
+  order =
+    List.filled_by(parts.size, at => at).sorted_by(at => (-(parts[at] * @step_count % whole), at))
+  for at in order[..spare] { steps[at] += 1 }
+  steps.map(count => @step * count)
+}
+
+fn Request.plain_recipes(self) -> List<List<Figure>> { [@rounded_recipe()] }
+
+fn Jar.can_give(self, weight: Figure) -> Bool { weight == 0 or (@is_usable() and weight <= @grams) }
+
+// Whether it fits the usable stock, keeps the limits and is clearly within every tolerance.
+fn Request.is_usable_match(self, weights: [Figure]) -> Bool {
+  for at, jar in @jars {
+    if not jar.can_give(weights[at]) { return false }
+  }
+
+  before = @formula(@jars.map(jar => jar.parts))
+  after = @formula(weights)
+  for at, (symbol, _, default_tolerance) in oxides {
+    tolerance = @tolerances.get(symbol) else default_tolerance
+    if not ((after[at] - before[at]).abs() < 0.9999 * tolerance) { return false }
+  }
+
+  @rules.all(rule => rule.is_kept(@weight_called(rule.name, weights), @batch().units))
 }
 
 // Whether the printed figure is this one, rounded to as many decimals as are printed.
