@@ -1,11 +1,7 @@
 # Notes
 
 ## Open questions
-- What should I get when a gum is excluded, short in the stock or over a `--max`? The gum ticket lists
-  every gum, but rules 3, 4 and 10 outrank it, so such a gum has no row. A short one could instead get
-  what's left in the jar, and limits could be taken to cover only the batch and not what's on top.
-- Should rule 9 cover an old recipe with gum? It doesn't, since gum isn't usable stock and the gum
-  ticket keeps the blend as it was.
+None.
 
 ## Rules that must always hold
 1. Every weight on the sheet is a whole number of steps of my scale.
@@ -18,8 +14,8 @@
    on it that brings some in.
 8. A material that loses more than 90% in firing is never on the sheet, except for a gum in the table
    of additions.
-9. If I can weigh my old recipe from my stock, and it keeps my limits, I'm given a match that's no
-   longer than it. The only exception is the refusal of an old recipe with almost no flux.
+9. If my rounded recipe can be weighed, keeps my limits and matches, I get a match that's no longer.
+   The only exception is a glaze with almost no flux.
 10. The weights on every sheet, as rounded, keep every limit that I gave.
 11. I'm told that my limits can't be kept exactly when that's so. Bad input, short stock and stock
     with no flux are refused first.
@@ -53,8 +49,8 @@
 - If the blend that I'd get without limits keeps them, it's the blend that I get with them.
 - Among matches, fewer ingredients come before closeness. No ingredient stays on a sheet if the same
   weight of another one there would leave every oxide within its tolerance or no further off.
-- An old recipe that can be weighed may still come back as a different match of the same length, if
-  the search of the whole shelf finds that one.
+- A rounded recipe that matches may still come back as a different match of the same length, if the
+  search finds that one.
 - With no match, the blend keeps the total of the errors small, each measured in its tolerance.
   Pruning then takes no other oxide out of tolerance, and a missed one at most half a tolerance further.
 - With no match, the sheet suggests a finer scale or a larger batch if a blend within the limits

@@ -465,6 +465,15 @@ fn in_studio(recipe: Str, stock: Str, options: Str) -> Int {
   glaze(options).exit_code
 }
 
+// The same, with the old recipe's materials under other names, so that the search has no recipe to
+// fall back on.
+fn by_search_alone(recipe: Str, stock: Str, options: Str) -> Int {
+  twins = studio_analyses.lines()[1..].map(row => "Old {row}").join("\n")
+  renamed = recipe.lines().map(row => "Old {row}").join("\n")
+  write_inputs("{studio_analyses}\n{twins}", renamed, stock)
+  glaze(options).exit_code
+}
+
 // Partway through this one, all of the solver's costs tie.
 test "finds a match when many blends are equally good" with scenarios {
   recipe = """
@@ -497,7 +506,10 @@ test "finds a match when many blends are equally good" with scenarios {
     Colemanite,600
     """
 
-  with_tool(() => expect in_studio(recipe, stock, "-b 5000 -s 10") == 0)
+  with_tool(() => {
+    expect in_studio(recipe, stock, "-b 5000 -s 10") == 0
+    expect by_search_alone(recipe, stock, "-b 5000 -s 10") == 0
+  })
 }
 
 // There's only one blend, which isn't a match.

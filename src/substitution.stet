@@ -1,4 +1,5 @@
 // Rebuilds a glaze from the shelf. The rules that the potter relies on are claimed here.
+import decimal
 import ./blending { Blender }
 import ./chemistry {
   Grams, Percent, Portion, flux_in, has_enough_flux, is_fluxed, oxide_in, weight_of,
@@ -10,7 +11,7 @@ import ./oxides { Oxide }
 import ./rounding { Batch }
 import ./search { Search }
 
-part proofs/substitution
+part plain, proofs/substitution
 
 pub type Weight = Grams where it > 0, "must be above 0"
 
@@ -243,39 +244,22 @@ pub fn Job.rebuild(self) -> Substitute {
   }
 
   if chemistry.flux_amount(@target.original) == 0 { fail Obstacle.no_flux_in_recipe }
-  original_steps = @original_steps()
-  if original_steps is some(original) {
-    proof stock_is_enough(self, original)
-    proof original_is_a_blend(self, original)
-  }
-
   @check_stock()
   blender = Blender(@target, @stock.map(jar => jar.material))
   finder = Search { blender, batch: @in_steps(@limits) }
+  plain = @plain_matches()
 
   // The search is bounded, so within the limits it might miss a blend that it finds without them.
-  unlimited = @find_blend(Search { blender, batch: @in_steps([]) }, original_steps)
+  unlimited = @find_blend(Search { blender, batch: @in_steps([]) }, plain)
   steps = if unlimited is some(found) and finder.batch.admits(found) {
     found
   } else {
-    @find_blend(finder, original_steps) else fail Obstacle.unsolved
+    @find_blend(finder, plain) else fail Obstacle.unsolved
   }
 
   portions = @weigh(steps)
   proof weighing_keeps_length(self, steps, portions, steps.size)
-  prove if original_steps == steps and is_fluxed(@target.original) {
-    @is_sound_match(portions)
-  } by {
-    original_matches(self, steps, portions)
-  }
-
   prove @are_limits_kept(portions) by { weighing_keeps_limits(self, steps, portions) }
-
-  prove if original_steps is not none
-      and @are_limits_kept(@target.original)
-      and is_fluxed(@target.original) {
-    @is_sound_match(portions) and length_of(portions) <= length_of(@target.original)
-  }
 
   if chemistry.flux_amount(portions) == 0 { fail Obstacle.unsolved }
   misses = @target.misses(portions)
@@ -295,65 +279,36 @@ pub fn Job.rebuild(self) -> Substitute {
   }
 }
 
-// The old recipe as steps of each jar, or none if it can't be weighed.
-fn Job.original_steps(self) -> List<Size>? {
-  claim if @can_weigh_original() { result is not none }
-  claim if result is some(steps) { @has_weighed(steps, @target.original) }
-
-  parts = @target.original.sum(portion => i128(portion.weight.units))
-  if parts == 0 or @batch % @step != 0 { return none }
-  total = @total_steps()
-  var steps: List<Size> = List.filled(@stock.size, 0)
-  proof nothing_is_weighed(self, steps)
-  for done, portion in @target.original {
-    invariant @has_weighed(steps, @target.original[..done])
-    invariant every i in 0..steps.size {
-      steps[i] == 0 or any j in 0..done { @target.original[j].material == @stock[i].material }
-    }
-
-    if portion.weight == 0 {
-      proof nothing_is_added(self, steps, done)
-      continue
-    }
-
-    scaled = i128(portion.weight.units) * total
-    at = try @stock.find_where(jar => jar.material == portion.material)
-    if scaled % parts != 0 or scaled / parts > @usable_steps(@stock[at]) - steps[at] { return none }
-    spec before = steps
-    steps[at] += Size(scaled / parts)
-    proof portion_is_added(self, before, steps, done, at)
-  }
-
-  steps
-}
-
 // Returns none if the solver is defeated.
-fn Job.find_blend(self, finder: Search, original_steps: List<Size>?) -> List<Size>? {
+fn Job.find_blend(self, finder: Search, plain: [List<Size>]) -> List<Size>? {
   claim if result is some(steps) { finder.batch.allows(steps) }
-  claim if original_steps is some(original) and finder.batch.allows(original) {
-    result is some(steps)
-      and (steps == original or @is_sound_match(@weigh(steps)))
-      and steps.count(count => count > 0) <= original.count(count => count > 0)
+  claim every rival in plain {
+    if finder.batch.allows(rival) {
+      result is some(steps)
+        and (plain.has(steps) or @is_sound_match(@weigh(steps)))
+        and steps.count(count => count > 0) <= rival.count(count => count > 0)
+    }
   }
 
-  if original_steps is some(original) and finder.batch.admits(original) {
-    return @shortest_match(finder, original)
+  allowed = plain.filter(steps => finder.batch.admits(steps))
+  if allowed.min_by(steps => steps.count(count => count > 0)) is some(shortest) {
+    return @shortest_match(finder, shortest)
   }
 
   finder.run() catch search.Unsolved(_) { return none }
 }
 
-// The search is bounded and works in floats, so the old recipe stands unless a blend that it
+// The search is bounded and works in floats, so the plain recipe stands unless a blend that it
 // proposes is as good. Of two that are equally short, the one from the whole shelf is taken.
-fn Job.shortest_match(self, finder: Search, original: [Size]) -> List<Size> {
-  proved require finder.batch.allows(original)
+fn Job.shortest_match(self, finder: Search, plain: [Size]) -> List<Size> {
+  proved require finder.batch.allows(plain)
   claim finder.batch.allows(result)
-  claim result == original or @is_sound_match(@weigh(result))
-  claim result.count(count => count > 0) <= original.count(count => count > 0)
+  claim result == plain or @is_sound_match(@weigh(result))
+  claim result.count(count => count > 0) <= plain.count(count => count > 0)
 
-  found = finder.run() catch search.Unsolved(_) { copy original }
-  var best = copy original
-  shortened = finder.shortened(original)
+  found = finder.run() catch search.Unsolved(_) { copy plain }
+  var best = copy plain
+  shortened = finder.shortened(plain)
   if @is_as_good(shortened, best) { best = shortened }
   if @is_as_good(found, best) { best = found }
   best

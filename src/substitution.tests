@@ -138,7 +138,9 @@ test "finds a match on a coarse scale" (parts: [Few; 9], errors: [Few; 9]) {
   original = List.filled_by(9, at => (Sample.all[at], Grams(parts[at] * (200 + errors[at]))))
   if total == 0 { return }
   coarse = job(original, Sample.all.map(sample => (sample, Grams(100))), Weight(total))
-  if coarse.target.misses(recipe(whole)).is_empty() { expect coarse.rebuild().is_match() }
+  if coarse.target.misses(recipe(whole)).is_empty() {
+    expect coarse.rebuild().is_match() and coarse.search_finds_a_match()
+  }
 }
 
 // The search has to find a match by itself too, without the old recipe to fall back on.
@@ -192,10 +194,10 @@ test "finds a match when an old recipe with colorants can be weighed" {
   expect colored.rebuild().is_match() and colored.search_finds_a_match()
 }
 
-test "the old recipe can be weighed only in whole steps of its own usable stock" {
+test "the rounded recipe has to fit its own usable stock" {
   original: List<(Sample, Grams)> = [(:quartz, 3), (:tin_oxide, 0), (:whiting, 5)]
   exact = job(original, [(:whiting, 625), (:wollastonite, 5000), (:quartz, 375)], step: 5)
-  expect exact.original_steps() == [125, 0, 75]
+  expect exact.plain_matches() == [[125, 0, 75]]
 
   var spoiled = copy exact
   match each(0..4) {
@@ -205,7 +207,33 @@ test "the old recipe can be weighed only in whole steps of its own usable stock"
     else => spoiled.stock.truncate(2)
   }
 
-  expect spoiled.original_steps() is none
+  expect spoiled.plain_matches().is_empty()
+}
+
+fn rounded(original: [(Sample, Grams)], batch: Weight) -> List<Int>? {
+  job(original, lime_shelf, batch).rounded_recipe()
+}
+
+test "spare steps go to the largest remainders, and on a tie to the earlier in the old recipe" {
+  expect rounded([(:whiting, 75), (:quartz, 20), (:kaolin, 7)], 100) == [73, 20, 7]
+  expect rounded([(:kaolin, 0), (:quartz, 1), (:dolomite, 1), (:whiting, 1)], 5) == [0, 2, 2, 1]
+  expect rounded([(:quartz, 1), (:whiting, 3)], 2) == [1, 1]
+  expect rounded([(:whiting, 3), (:quartz, 1)], 2) == [2, 0]
+}
+
+test "the rounded recipe leaves out only what loses more than 90%" {
+  loss: Percent = each(90, 90.001)
+  var wet = job([(:whiting, 1)], lime_shelf)
+  ash = chemistry.Material("ash", samples.analysis([(:calcium, 10)], loss))
+  wet.target.original.push(Portion { material: ash, weight: 1 })
+  expect wet.rounded_recipe() == if loss == 90 { [500, 500] } else { [1000, 0] }
+}
+
+test "an old recipe that all but burns away is left to the search" {
+  ash = chemistry.Material("ash", samples.analysis([(:calcium, 3)], 97))
+  var ashen = job([], lime_shelf)
+  ashen.target.original.push(Portion { material: ash, weight: 1 })
+  expect ashen.rebuild().weights() == [1000, 0, 0]
 }
 
 test "the largest old recipe can be weighed in the finest steps" {
