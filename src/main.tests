@@ -1876,3 +1876,138 @@ test "a rounded recipe that matches gets a match that's no longer" (seed: u64) w
   var rng = random.new(seed)
   with_tool(() => _ = run_checked(tin_glaze_request(edit rng)))
 }
+
+test "a frit with the same analysis takes the place of an excluded one" with scenarios {
+  materials = """
+    material,SiO2,Na2O,K2O,CaO,B2O3,MgO,Al2O3,SnO2,Fe2O3,LOI
+    Delft frit,56.5,7.2,2.3,11.8,13.5,1.2,7.5,,,
+    Borax frit,52,12,1.2,6,21,,7.8,,,
+    Calcium borate frit,18,,,27,50,,5,,,
+    Potash feldspar,66.3,2.7,11.8,0.3,,,18.4,,0.1,0.4
+    Soda feldspar,68.5,9.8,0.6,1.5,,,19,,0.1,0.5
+    Nepheline syenite,60.2,10.5,4.7,0.4,,,23.6,,0.1,0.5
+    Kaolin,47.3,0.1,1.6,0.1,,0.3,37.2,,0.7,12.7
+    Quartz,99.7,,,,,,0.1,,,0.2
+    Wollastonite,51,,,46,,0.6,0.5,,0.3,1.6
+    Talc,62.5,,,0.3,,31.2,0.5,,0.5,5
+    Tin oxide,,,,,,,,100,,
+    Twin frit,56.5,7.2,2.3,11.8,13.5,1.2,7.5,,,
+    """
+
+  recipe = "Delft frit,77\nKaolin,12\nTin oxide,11"
+
+  stock = """
+    Borax frit,500
+    Calcium borate frit,500
+    Potash feldspar,500
+    Soda feldspar,500
+    Nepheline syenite,500
+    Kaolin,12
+    Quartz,500
+    Wollastonite,500
+    Talc,500
+    Tin oxide,200
+    Twin frit,77
+    """
+
+  stdout = """
+    MATCH: as weighed, this blend meets every oxide tolerance.
+
+    Weighing sheet for 100 g, in steps of 1 g
+    Material   Grams  Running total  Percent
+    Twin frit     77             77    77.00
+    Kaolin        12             89    12.00
+    Tin oxide     11            100    11.00
+
+    Unity formula, in moles for each mole of flux
+    Oxide     Old     New  Difference  Tolerance
+    Na2O   0.3023  0.3023      0.0000     0.0300
+    K2O    0.0703  0.0703      0.0000     0.0300
+    MgO    0.0803  0.0803      0.0000     0.0200
+    CaO    0.5471  0.5471      0.0000     0.0300
+    Al2O3  0.3386  0.3386      0.0000     0.0200
+    B2O3   0.5035  0.5035      0.0000     0.0300
+    SiO2   2.7603  2.7603      0.0000     0.1000
+    SnO2   0.2461  0.2461      0.0000     0.0050
+    Fe2O3  0.0018  0.0018      0.0000     0.0050
+
+    Loss in firing: 1.5% old, 1.5% new. The batch fires to 98.5 g.
+    Estimated thermal expansion (10^-7/K): 63.1 old, 63.1 new, change 0.0.
+
+    """
+
+  with_tool(() => {
+    write_inputs(materials, recipe, stock)
+    expect glaze("--batch 100 --step 1 --exclude 'Delft frit'") == CommandResult { stdout }
+  })
+}
+
+test "a short frit is swapped in a recipe with gum and uneven parts" with scenarios {
+  materials = """
+    material,SiO2,Na2O,K2O,CaO,B2O3,MgO,Al2O3,SnO2,Fe2O3,LOI
+    Delft frit,56.5,7.2,2.3,11.8,13.5,1.2,7.5,,,
+    Soda frit,46.5,10.3,,20.1,23.1,,,,,
+    Calcium borate frit,18,,,27,50,,5,,,
+    Potash feldspar,66.3,2.7,11.8,0.3,,,18.4,,0.1,0.4
+    Soda feldspar,68.5,9.8,0.6,1.5,,,19,,0.1,0.5
+    Kaolin,47.3,0.1,1.6,0.1,,0.3,37.2,,0.7,12.7
+    Quartz,99.7,,,,,,0.1,,,0.2
+    Wollastonite,51,,,46,,0.6,0.5,,0.3,1.6
+    Talc,62.5,,,0.3,,31.2,0.5,,0.5,5
+    Tin oxide,,,,,,,,100,,
+    Twin frit,56.5,7.2,2.3,11.8,13.5,1.2,7.5,,,
+    CMC gum,,,,,,,,,,100
+    """
+
+  recipe = "Delft frit,81\nKaolin,15\nTin oxide,7\nCMC gum,1"
+
+  stock = """
+    Delft frit,5
+    Soda frit,500
+    Calcium borate frit,500
+    Potash feldspar,500
+    Soda feldspar,500
+    Kaolin,14
+    Quartz,500
+    Wollastonite,500
+    Talc,500
+    Tin oxide,200
+    Twin frit,79
+    CMC gum,50
+    """
+
+  stdout = """
+    MATCH: as weighed, this blend meets every oxide tolerance.
+
+    Weighing sheet for 100 g, in steps of 1 g
+    Material   Grams  Running total  Percent
+    Twin frit     79             79    79.00
+    Kaolin        14             93    14.00
+    Tin oxide      7            100     7.00
+
+    Additions, on top of the batch
+    Material  Grams
+    CMC gum       1
+
+    Unity formula, in moles for each mole of flux
+    Oxide     Old     New  Difference  Tolerance
+    Na2O   0.3018  0.3019     +0.0001     0.0300
+    K2O    0.0714  0.0711     -0.0003     0.0300
+    MgO    0.0807  0.0806     -0.0001     0.0200
+    CaO    0.5461  0.5464     +0.0003     0.0300
+    Al2O3  0.3657  0.3583     -0.0073     0.0200
+    B2O3   0.5024  0.5027     +0.0003     0.0300
+    SiO2   2.8143  2.7996     -0.0146     0.1000
+    SnO2   0.1486  0.1524     +0.0038     0.0050
+    Fe2O3  0.0021  0.0020     -0.0001     0.0050
+
+    Loss in firing: 2.8% old, 1.8% new. The batch fires to 98.2 g.
+    Estimated thermal expansion (10^-7/K): 64.7 old, 64.8 new, change +0.1.
+
+    """
+
+  with_tool(() => {
+    write_inputs(materials, recipe, stock)
+    expect glaze("--batch 100 --step 1") == CommandResult { stdout }
+  })
+}
