@@ -2011,3 +2011,35 @@ test "a short frit is swapped in a recipe with gum and uneven parts" with scenar
     expect glaze("--batch 100 --step 1") == CommandResult { stdout }
   })
 }
+
+// One material of the old recipe is excluded or short. Two others are its twins or nearly so, and
+// may be in the recipe already, or have too little in stock.
+fn swappable_request(edit rng: random.Rng) -> Request {
+  var request = tin_glaze_request(edit rng)
+  name = if rng.below(4) > 0 { "delft" } else { ["kaolin", "tin", "quartz"][rng.below(3)] }
+  at = request.jars.find_where(jar => jar.name == name) else panic("it's on the shelf")
+  for number in 0..2 {
+    var twin = Jar {
+      ..request.jars[at],
+      name: "twin{number}",
+      grams: Figure(rng.below(2 * request.step_count)),
+    }
+
+    twin.parts = Figure(if rng.below(4) == 0 { rng.below(10) } else { 0 })
+    twin.percents["MgO"] += Figure.units(rng.below(2) * rng.below(500))
+    request.jars.push(twin)
+  }
+
+  if rng.below(2) == 0 { request.jars[at].is_excluded = true } else { request.jars[at].grams = 1 }
+  if rng.below(4) == 0 {
+    request.rules.push(Rule { name: "twin0", least: none, most: 5 })
+  }
+
+  rng.shuffle(edit request.jars)
+  request
+}
+
+test "a swap that matches gets a match that's no longer" (seed: u64) with scenarios {
+  var rng = random.new(seed)
+  with_tool(() => for _ in 0..4 { _ = run_checked(swappable_request(edit rng)) })
+}

@@ -243,7 +243,18 @@ pub fn Request.rounded_recipe(self) -> List<Figure> {
   steps.map(count => @step * count)
 }
 
-fn Request.plain_recipes(self) -> List<List<Figure>> { [@rounded_recipe()] }
+// The rounded recipe, or its swaps if the stock is short of exactly one of its weights.
+fn Request.plain_recipes(self) -> List<List<Figure>> {
+  rounded = @rounded_recipe()
+  positions = List.filled_by(@jars.size, at => at)
+  [short] = positions.filter(at => not @jars[at].can_give(rounded[at])) else return [rounded]
+  positions.filter(at => at != short).map(other => {
+    var swapped = copy rounded
+    swapped[other] += rounded[short]
+    swapped[short] = 0
+    swapped
+  })
+}
 
 fn Jar.can_give(self, weight: Figure) -> Bool { weight == 0 or (@is_usable() and weight <= @grams) }
 
