@@ -14,8 +14,8 @@ None.
    on it that brings some in.
 8. A material that loses more than 90% in firing is never on the sheet, except for a gum in the table
    of additions.
-9. If my rounded recipe can be weighed, keeps my limits and matches, I get a match that's no longer.
-   The only exception is a glaze with almost no flux.
+9. If my rounded recipe or a swap can be weighed, keeps my limits and matches, I get a match that's no
+   longer. The only exception is a glaze with almost no flux.
 10. The weights on every sheet, as rounded, keep every limit that I gave.
 11. I'm told that my limits can't be kept exactly when that's so. Bad input, short stock and stock
     with no flux are refused first.
@@ -49,8 +49,10 @@ None.
 - If the blend that I'd get without limits keeps them, it's the blend that I get with them.
 - Among matches, fewer ingredients come before closeness. No ingredient stays on a sheet if the same
   weight of another one there would leave every oxide within its tolerance or no further off.
-- A rounded recipe that matches may still come back as a different match of the same length, if the
-  search finds that one.
+- A rounded recipe or a swap that matches may still come back as a different match of the same length,
+  if the search finds that one.
+- Only the stock or an exclusion calls for a swap, and a `--max` doesn't. A material whose weight
+  rounds to 0 is never short.
 - With no match, the blend keeps the total of the errors small, each measured in its tolerance.
   Pruning then takes no other oxide out of tolerance, and a missed one at most half a tolerance further.
 - With no match, the sheet suggests a finer scale or a larger batch if a blend within the limits

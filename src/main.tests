@@ -556,11 +556,7 @@ test "finds a match when a gram of cobalt is many tolerances" with scenarios {
 
   with_tool(() => {
     expect in_studio(recipe, stock, "-b 200") == 0
-
-    // With the same whiting under another name, there's no old recipe to fall back on.
-    materials = "{studio_analyses}\nChalk,,,0.3,55.8,,,,,,,,,,43.9"
-    write_inputs(materials, recipe.replace("Whiting", "Chalk"), stock)
-    expect glaze("-b 200").exit_code == 0
+    expect by_search_alone(recipe, stock, "-b 200") == 0
   })
 }
 

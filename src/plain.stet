@@ -1,4 +1,5 @@
-// The old recipe as the potter would weigh it by hand. The search is bounded, and can miss it.
+// The plain recipes are those that the potter would try by hand: the old one rounded to the scale,
+// or that with one material swapped. The search is bounded, and can miss them.
 part of substitution
 
 // The steps for each row of the old recipe, without what burns away, scaled to the batch. The spare
@@ -11,23 +12,44 @@ fn Job.rounded_recipe(self) -> List<Int>? {
   decimal.split_by_weights(@total_steps(), parts)
 }
 
-// The rounded recipe as steps of each jar, or none if the usable stock is short of it.
-fn Job.rounded_steps(self) -> List<Size>? {
-  var steps: List<Size> = List.filled(@stock.size, 0)
+// The rounded recipe as steps of each jar. If the usable stock is short of one of its materials,
+// that gets none, and `missing` has all of its steps.
+data Draft { steps: List<Size>, missing: Size }
+
+// Returns none if the usable stock is short of several materials.
+fn Job.draft(self) -> Draft? {
+  var steps: List<Size> = List.filled(@stock.size, 0), missing: Size = 0
   for row, count in try @rounded_recipe() {
     if count == 0 { continue }
-    at = try @stock.find_where(jar => jar.material == @target.original[row].material)
-    if count > @usable_steps(@stock[at]) - steps[at] { return none }
-    steps[at] += count
+    jar = @stock.find_where(jar => jar.material == @target.original[row].material)
+    if jar is some(at) and count <= @usable_steps(@stock[at]) - steps[at] {
+      steps[at] += count
+    } else if missing == 0 {
+      missing = count
+    } else {
+      return none
+    }
   }
 
-  steps
+  Draft { steps, missing }
 }
 
-// The rounded recipe, if it fits the usable stock and matches. It may break a limit.
+// The plain recipes that fit the usable stock and match. They may break a limit.
 fn Job.plain_matches(self) -> List<List<Size>> {
-  steps = @rounded_steps() else return []
-  if @is_plain_match(steps) { [steps] } else { [] }
+  Draft { steps, missing } = @draft() else return []
+  if missing == 0 {
+    return if @is_plain_match(steps) { [steps] } else { [] }
+  }
+
+  var swaps = List<List<Size>>()
+  for at, jar in @stock {
+    if missing > @usable_steps(jar) - steps[at] { continue }
+    var swapped = copy steps
+    swapped[at] += missing
+    if @is_plain_match(swapped) { swaps.push(swapped) }
+  }
+
+  swaps
 }
 
 // If the old recipe has too little flux, so may this. The job is then refused, where the search

@@ -236,6 +236,40 @@ test "an old recipe that all but burns away is left to the search" {
   expect ashen.rebuild().weights() == [1000, 0, 0]
 }
 
+// Chalk and marble are whiting under other names.
+fn with_twins(original: [(Sample, Grams)], stock: [(Sample, Grams)], twins: Grams) -> Job {
+  var twinned = job(original, stock)
+  for name in ["chalk", "marble"] {
+    var material = Sample.whiting.material()
+    material.name = name
+    twinned.stock.push(Portion { material, weight: twins })
+  }
+
+  twinned
+}
+
+test "a swap gives all of the one short weight to a material that has enough" {
+  original: List<(Sample, Grams)> = [(:whiting, 5), (:quartz, 3)]
+  expect with_twins(original, [(:whiting, 624), (:quartz, 375)], 625).plain_matches()
+    == [[0, 375, 625, 0], [0, 375, 0, 625]]
+  expect with_twins(original, [(:quartz, 375)], 625).plain_matches()
+    == [[375, 625, 0], [375, 0, 625]]
+  expect with_twins(original, [(:quartz, 375)], 624).plain_matches().is_empty()
+  expect with_twins(original, [(:quartz, 374)], 5000).plain_matches().is_empty()
+}
+
+test "a swap adds to a material that's in the recipe already" {
+  var twinned = with_twins([(:whiting, 500), (:quartz, 375)], [(:quartz, 375)], each(624, 625))
+  twinned.target.original.push(Portion { ..twinned.stock[1], weight: 125 })
+  expect twinned.plain_matches().has([375, 625, 0]) == (twinned.stock[1].weight == 625)
+  expect twinned.plain_matches().has([375, 125, 500])
+}
+
+test "a material that rounds to nothing needn't be in stock" {
+  original: List<(Sample, Grams)> = [(:whiting, 625), (:tin_oxide, 0.1), (:quartz, 375)]
+  expect with_twins(original, [(:quartz, 375)], 625).plain_matches().size == 2
+}
+
 test "the largest old recipe can be weighed in the finest steps" {
   most: List<(Sample, Grams)> = [(:whiting, 1_000_000_000), (:quartz, 1_000_000_000)]
   largest = job(most, most, 1_000_000_000, 0.001)
