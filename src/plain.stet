@@ -34,11 +34,14 @@ fn Job.draft(self) -> Draft? {
   Draft { steps, missing }
 }
 
-// The plain recipes that fit the usable stock and match. They may break a limit.
-fn Job.plain_matches(self) -> List<List<Size>> {
+// The plain recipes that fit the usable stock and match, though they may break a limit. Checking
+// and pruning a long one is slow, so those with more ingredients than `longest` are left out,
+// unless it's the old recipe with nothing rounded or swapped.
+fn Job.plain_matches(self, longest: Int) -> List<List<Size>> {
   Draft { steps, missing } = @draft() else return []
   if missing == 0 {
-    return if @is_plain_match(steps) { [steps] } else { [] }
+    is_wanted = length(steps) <= longest or @needs_no_rounding()
+    return if is_wanted and @is_plain_match(steps) { [steps] } else { [] }
   }
 
   var swaps = List<List<Size>>()
@@ -46,10 +49,15 @@ fn Job.plain_matches(self) -> List<List<Size>> {
     if missing > @usable_steps(jar) - steps[at] { continue }
     var swapped = copy steps
     swapped[at] += missing
-    if @is_plain_match(swapped) { swaps.push(swapped) }
+    if length(swapped) <= longest and @is_plain_match(swapped) { swaps.push(swapped) }
   }
 
   swaps
+}
+
+fn Job.needs_no_rounding(self) -> Bool {
+  parts = @target.original.sum(portion => i128(portion.weight.units))
+  @target.original.all(portion => i128(portion.weight.units) * @total_steps() % parts == 0)
 }
 
 // If the old recipe has too little flux, so may this. The job is then refused, where the search

@@ -247,14 +247,13 @@ pub fn Job.rebuild(self) -> Substitute {
   @check_stock()
   blender = Blender(@target, @stock.map(jar => jar.material))
   finder = Search { blender, batch: @in_steps(@limits) }
-  plain = @plain_matches()
 
   // The search is bounded, so within the limits it might miss a blend that it finds without them.
-  unlimited = @find_blend(Search { blender, batch: @in_steps([]) }, plain)
+  unlimited = @find_blend(Search { blender, batch: @in_steps([]) })
   steps = if unlimited is some(found) and finder.batch.admits(found) {
     found
   } else {
-    @find_blend(finder, plain) else fail Obstacle.unsolved
+    @find_blend(finder) else fail Obstacle.unsolved
   }
 
   portions = @weigh(steps)
@@ -279,46 +278,29 @@ pub fn Job.rebuild(self) -> Substitute {
   }
 }
 
-// Returns none if the solver is defeated.
-fn Job.find_blend(self, finder: Search, plain: [List<Size>]) -> List<Size>? {
+// The search is bounded and works in floats, so a plain recipe that matches stands unless a blend
+// that it proposes is as good. Of two that are equally short, the one from the whole shelf is
+// taken. Returns none if there's no such recipe and the solver is defeated.
+fn Job.find_blend(self, finder: Search) -> List<Size>? {
   claim if result is some(steps) { finder.batch.allows(steps) }
-  claim every rival in plain {
-    if finder.batch.allows(rival) {
-      result is some(steps)
-        and (plain.has(steps) or @is_sound_match(@weigh(steps)))
-        and steps.count(count => count > 0) <= rival.count(count => count > 0)
-    }
-  }
 
-  allowed = plain.filter(steps => finder.batch.admits(steps))
-  if allowed.min_by(steps => steps.count(count => count > 0)) is some(shortest) {
-    return @shortest_match(finder, shortest)
-  }
-
-  finder.run() catch search.Unsolved(_) { return none }
-}
-
-// The search is bounded and works in floats, so the plain recipe stands unless a blend that it
-// proposes is as good. Of two that are equally short, the one from the whole shelf is taken.
-fn Job.shortest_match(self, finder: Search, plain: [Size]) -> List<Size> {
-  proved require finder.batch.allows(plain)
-  claim finder.batch.allows(result)
-  claim result == plain or @is_sound_match(@weigh(result))
-  claim result.count(count => count > 0) <= plain.count(count => count > 0)
-
-  found = finder.run() catch search.Unsolved(_) { copy plain }
-  var best = copy plain
-  shortened = finder.shortened(plain)
+  found: List<Size>? = finder.run() catch search.Unsolved(_) { none }
+  longest = if found is some(steps) and @is_match(steps) { length(steps) - 1 } else { @stock.size }
+  allowed = @plain_matches(longest).filter(steps => finder.batch.admits(steps))
+  var best = copy allowed.min_by(steps => length(steps)) else return found
+  shortened = finder.shortened(best)
   if @is_as_good(shortened, best) { best = shortened }
-  if @is_as_good(found, best) { best = found }
+  if found is some(steps) and @is_as_good(steps, best) { best = steps }
   best
 }
+
+fn length(steps: [Size]) -> Int { steps.count(count => count > 0) }
 
 // Whether the proposal is a match with enough flux, and is no longer than its rival.
 fn Job.is_as_good(self, proposal: [Size], rival: [Size]) -> Bool {
   claim if result { @is_sound_match(@weigh(proposal)) }
 
-  proposal.count(count => count > 0) <= rival.count(count => count > 0) and @is_match(proposal)
+  length(proposal) <= length(rival) and @is_match(proposal)
 }
 
 fn Job.is_match(self, steps: [Size]) -> Bool {

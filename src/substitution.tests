@@ -194,10 +194,12 @@ test "finds a match when an old recipe with colorants can be weighed" {
   expect colored.rebuild().is_match() and colored.search_finds_a_match()
 }
 
+fn Job.every_plain_match(self) -> List<List<Size>> { @plain_matches(@stock.size) }
+
 test "the rounded recipe has to fit its own usable stock" {
   original: List<(Sample, Grams)> = [(:quartz, 3), (:tin_oxide, 0), (:whiting, 5)]
   exact = job(original, [(:whiting, 625), (:wollastonite, 5000), (:quartz, 375)], step: 5)
-  expect exact.plain_matches() == [[125, 0, 75]]
+  expect exact.every_plain_match() == [[125, 0, 75]]
 
   var spoiled = copy exact
   match each(0..4) {
@@ -207,7 +209,7 @@ test "the rounded recipe has to fit its own usable stock" {
     else => spoiled.stock.truncate(2)
   }
 
-  expect spoiled.plain_matches().is_empty()
+  expect spoiled.every_plain_match().is_empty()
 }
 
 fn rounded(original: [(Sample, Grams)], batch: Weight) -> List<Int>? {
@@ -250,24 +252,33 @@ fn with_twins(original: [(Sample, Grams)], stock: [(Sample, Grams)], twins: Gram
 
 test "a swap gives all of the one short weight to a material that has enough" {
   original: List<(Sample, Grams)> = [(:whiting, 5), (:quartz, 3)]
-  expect with_twins(original, [(:whiting, 624), (:quartz, 375)], 625).plain_matches()
+  expect with_twins(original, [(:whiting, 624), (:quartz, 375)], 625).every_plain_match()
     == [[0, 375, 625, 0], [0, 375, 0, 625]]
-  expect with_twins(original, [(:quartz, 375)], 625).plain_matches()
+  expect with_twins(original, [(:quartz, 375)], 625).every_plain_match()
     == [[375, 625, 0], [375, 0, 625]]
-  expect with_twins(original, [(:quartz, 375)], 624).plain_matches().is_empty()
-  expect with_twins(original, [(:quartz, 374)], 5000).plain_matches().is_empty()
+  expect with_twins(original, [(:quartz, 375)], 624).every_plain_match().is_empty()
+  expect with_twins(original, [(:quartz, 374)], 5000).every_plain_match().is_empty()
 }
 
 test "a swap adds to a material that's in the recipe already" {
   var twinned = with_twins([(:whiting, 500), (:quartz, 375)], [(:quartz, 375)], each(624, 625))
   twinned.target.original.push(Portion { ..twinned.stock[1], weight: 125 })
-  expect twinned.plain_matches().has([375, 625, 0]) == (twinned.stock[1].weight == 625)
-  expect twinned.plain_matches().has([375, 125, 500])
+  expect twinned.every_plain_match().has([375, 625, 0]) == (twinned.stock[1].weight == 625)
+  expect twinned.every_plain_match().has([375, 125, 500])
 }
 
 test "a material that rounds to nothing needn't be in stock" {
   original: List<(Sample, Grams)> = [(:whiting, 625), (:tin_oxide, 0.1), (:quartz, 375)]
-  expect with_twins(original, [(:quartz, 375)], 625).plain_matches().size == 2
+  expect with_twins(original, [(:quartz, 375)], 625).every_plain_match().size == 2
+}
+
+test "a plain recipe that's too long is left out, unless it's the old one exactly" {
+  exact: List<(Sample, Grams)> = [(:whiting, 625), (:quartz, 375)]
+  uneven = job([(:whiting, 625), (:quartz, 375.1)], lime_shelf)
+  swapped = with_twins(exact, [(:quartz, 375)], 625)
+  expect job(exact, lime_shelf).plain_matches(1).size == 1
+  expect uneven.plain_matches(2).size == 1 and uneven.plain_matches(1).is_empty()
+  expect swapped.plain_matches(2).size == 2 and swapped.plain_matches(1).is_empty()
 }
 
 test "the largest old recipe can be weighed in the finest steps" {

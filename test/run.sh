@@ -112,3 +112,17 @@ expect_exit 0 "$PROGRAM" recipe.csv kinds.csv stock.csv --batch 1000 $limits --m
 expect_weights 1000 8
 expect_exit 3 "$PROGRAM" recipe.csv kinds.csv stock.csv --batch 1000 $limits --min k0=60 --min k1=41
 expect_text err limits
+
+# An old recipe of all 301 materials, with uneven parts and one that isn't in stock. Pruning a swap
+# of that would take far longer than the search does.
+awk -F, '{ print $1 "," (NR == 1 ? "parts" : 10 + NR % 7) }' analyses.csv > recipe.csv
+expect_exit 0 "$PROGRAM" recipe.csv analyses.csv stock.csv --batch 1000 --step 0.1
+expect_weights 1000 8
+
+# A twin takes the place of the one material that isn't in stock, wherever it is on the shelf.
+sed -n 's/^m0,/twin,/p' analyses.csv > twin.csv
+cat twin.csv >> analyses.csv
+echo 'twin,400' >> stock.csv
+printf 'material,parts\nm0,4\nm1,2\nm2,2\nm3,2.001\n' > recipe.csv
+expect_exit 0 "$PROGRAM" recipe.csv analyses.csv stock.csv --batch 1000 --tolerance SiO2=0.001
+expect_weights 1000 4
