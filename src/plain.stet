@@ -2,9 +2,64 @@
 // or that with one material swapped. The search is bounded, and can miss them.
 part of substitution
 
+spec fn kept_parts(portion: Portion) -> Int {
+  if portion.material.analysis.loss > 90 { 0 } else { portion.weight.units }
+}
+
+// The row's weight is more than its material's usable stock.
+spec fn Job.is_short(self, rounded: [Int], row: Int) -> Bool {
+  0 <= row < min(rounded.size, @target.original.size) and rounded[row] > 0 and every jar in @stock {
+    if jar.material == @target.original[row].material { rounded[row] > @steps_in(jar) }
+  }
+}
+
+// What the rounded recipe takes from a jar, which is nothing if the jar is short of it.
+spec fn Job.taken_from(self, rounded: [Int], jar: Portion) -> Int {
+  row = @target.original.find_where(portion => portion.material == jar.material) else return 0
+  if row >= rounded.size or @is_short(rounded, row) { 0 } else { rounded[row] }
+}
+
+// The steps are the rounded recipe, with no material short.
+spec fn Job.is_unswapped(self, rounded: [Int], steps: [Size]) -> Bool {
+  (every row in 0..rounded.size { not @is_short(rounded, row) })
+    and steps.size == @stock.size
+    and every at in 0..steps.size { steps[at] == @taken_from(rounded, @stock[at]) }
+}
+
+// Just this row is short, and the steps give all of its weight to the other jar.
+spec fn Job.is_swap(self, rounded: [Int], steps: [Size], short: Int, other: Int) -> Bool {
+  0 <= short < rounded.size
+    and (every row in 0..rounded.size { @is_short(rounded, row) == (row == short) })
+    and steps.size == @stock.size
+    and every at in 0..steps.size {
+      steps[at] == @taken_from(rounded, @stock[at]) + if at == other { rounded[short] } else { 0 }
+    }
+}
+
+// No file that's read has repeats.
+spec fn Job.is_plain(self, rounded: [Int], steps: [Size]) -> Bool {
+  has_no_repeats(@target.original)
+    and has_no_repeats(@stock)
+    and @batch.units % @step.units == 0
+    and (@is_unswapped(rounded, steps) or any short in 0..rounded.size {
+      any other in 0..@stock.size { @is_swap(rounded, steps, short, other) }
+    })
+}
+
 // The steps for each row of the old recipe, without what burns away, scaled to the batch. The spare
 // steps go to the largest remainders. It's none if the whole recipe burns away.
 fn Job.rounded_recipe(self) -> List<Int>? {
+  spec original = @target.original
+  spec total = @batch.units / @step.units
+  spec whole = original.sum(portion => kept_parts(portion))
+
+  claim (result is not none) == (whole > 0)
+  claim if result is some(rounded) {
+    rounded.size == original.size and rounded.sum() == total and every row in 0..rounded.size {
+      rounded[row] >= 0 and (rounded[row] * whole - kept_parts(original[row]) * total).abs() < whole
+    }
+  }
+
   parts = @target.original.map(portion => {
     if portion.material.analysis.loss > max_usable_loss { 0 } else { portion.weight.units }
   })
@@ -16,14 +71,59 @@ fn Job.rounded_recipe(self) -> List<Int>? {
 // that gets none, and `missing` has all of its steps.
 data Draft { steps: List<Size>, missing: Size }
 
+// The steps are the draft's, with whatever is missing given to the other jar.
+spec fn Draft.gives_to(self, steps: [Size], other: Int) -> Bool {
+  steps.size == @steps.size and every at in 0..steps.size {
+    steps[at] == @steps[at] + if at == other { @missing } else { 0 }
+  }
+}
+
+spec fn Draft.gives(self, steps: [Size]) -> Bool {
+  any other in 0..steps.size { @gives_to(steps, other) }
+}
+
 // Returns none if the usable stock is short of several materials.
-fn Job.draft(self) -> Draft? {
+fn Job.draft(self, rounded: [Int]) -> Draft? {
+  proved require rounded.size == @target.original.size, every count in rounded { count >= 0 }
+  proved require if @can_weigh_original() { @is_exact(rounded) }
+  claim if result is some(draft) { draft.steps.size == @stock.size }
+  claim every plain: List<Size> {
+    if @is_plain(rounded, plain) and plain.size > 0 { result is some(draft) and draft.gives(plain) }
+  }
+
+  claim if @can_weigh_original() {
+    result is some(draft) and draft.missing == 0 and @has_weighed(draft.steps, @target.original)
+  }
+
   var steps: List<Size> = List.filled(@stock.size, 0), missing: Size = 0
-  for row, count in try @rounded_recipe() {
+  prove if @can_weigh_original() { @has_weighed(steps, @target.original[..0]) } by {
+    nothing_is_weighed(self, steps)
+  }
+
+  for row, count in rounded {
+    invariant steps.size == @stock.size
+    invariant if has_no_repeats(@target.original) and has_no_repeats(@stock) {
+      @has_drafted(rounded, steps, missing, row)
+    }
+
+    invariant if @can_weigh_original() {
+      missing == 0 and @has_weighed(steps, @target.original[..row])
+    }
+
+    prove if @can_weigh_original() and count == 0 {
+      @has_weighed(steps, @target.original[..row + 1])
+    } by {
+      nothing_is_added(self, steps, row)
+    }
+
     if count == 0 { continue }
     jar = @stock.find_where(jar => jar.material == @target.original[row].material)
     if jar is some(at) and count <= @usable_steps(@stock[at]) - steps[at] {
+      spec before = steps
       steps[at] += count
+      prove if @can_weigh_original() { @has_weighed(steps, @target.original[..row + 1]) } by {
+        portion_is_added(self, before, steps, row, at)
+      }
     } else if missing == 0 {
       missing = count
     } else {
@@ -31,14 +131,34 @@ fn Job.draft(self) -> Draft? {
     }
   }
 
-  Draft { steps, missing }
+  draft = Draft { steps, missing }
+  prove every plain: List<Size> {
+    if @is_plain(rounded, plain) and plain.size > 0 { draft.gives(plain) }
+  } by {
+    draft_gives_each_plain_recipe(self, rounded, draft, plain)
+  }
+
+  draft
 }
 
 // The plain recipes that fit the usable stock and match, though they may break a limit. Checking
 // and pruning a long one is slow, so those with more ingredients than `longest` are left out,
 // unless it's the old recipe with nothing rounded or swapped.
-fn Job.plain_matches(self, longest: Int) -> List<List<Size>> {
-  Draft { steps, missing } = @draft() else return []
+fn Job.plain_matches(self, draft: Draft, longest: Int) -> List<List<Size>> {
+  claim every plain in result {
+    if is_fluxed(@target.original) { @matches(plain) }
+  }
+
+  claim every plain: List<Size> {
+    if draft.gives(plain)
+        and @is_blend(plain, [])
+        and plain.count(count => count > 0) <= longest
+        and @matches(plain) {
+      result.has(plain)
+    }
+  }
+
+  Draft { steps, missing } = draft
   if missing == 0 {
     is_wanted = length(steps) <= longest or @needs_no_rounding()
     return if is_wanted and @is_plain_match(steps) { [steps] } else { [] }
@@ -46,6 +166,21 @@ fn Job.plain_matches(self, longest: Int) -> List<List<Size>> {
 
   var swaps = List<List<Size>>()
   for at, jar in @stock {
+    invariant every plain in swaps {
+      if is_fluxed(@target.original) { @matches(plain) }
+    }
+
+    invariant every plain: List<Size> {
+      every other in 0..at {
+        if draft.gives_to(plain, other)
+            and @is_blend(plain, [])
+            and plain.count(count => count > 0) <= longest
+            and @matches(plain) {
+          swaps.has(plain)
+        }
+      }
+    }
+
     if missing > @usable_steps(jar) - steps[at] { continue }
     var swapped = copy steps
     swapped[at] += missing
@@ -63,6 +198,9 @@ fn Job.needs_no_rounding(self) -> Bool {
 // If the old recipe has too little flux, so may this. The job is then refused, where the search
 // might have reported that there's no match.
 fn Job.is_plain_match(self, steps: [Size]) -> Bool {
+  claim if @matches(steps) { result }
+  claim if result and is_fluxed(@target.original) { @matches(steps) }
+
   portions = @weigh(steps)
   Oxide.all.all(oxide => @target.accepts(portions, oxide))
     and (has_enough_flux(portions) or not has_enough_flux(@target.original))

@@ -11,7 +11,7 @@ import ./oxides { Oxide }
 import ./rounding { Batch }
 import ./search { Search }
 
-part plain, proofs/substitution
+part plain, proofs/plain, proofs/substitution
 
 pub type Weight = Grams where it > 0, "must be above 0"
 
@@ -175,6 +175,17 @@ spec fn Job.are_limits_kept(self, recipe: [Portion]) -> Bool {
   every limit in @limits { limit.is_kept_by(recipe) }
 }
 
+// These steps of each jar. No blend has more of one than a weight can be.
+spec fn Job.weighed(self, steps: [Size]) -> [Portion] {
+  opaque
+  range_list(0, min(steps.size, @stock.size)).map(at => Portion {
+    material: @stock[at].material,
+    weight: Grams.units(min(steps[at] * @step.units, chemistry.max_grams.units)),
+  })
+}
+
+spec fn Job.matches(self, steps: [Size]) -> Bool { @is_sound_match(@weighed(steps)) }
+
 spec fn length_of(recipe: [Portion]) -> Int { recipe.count(portion => portion.weight > 0) }
 
 pub fn Job.rebuild(self) -> Substitute {
@@ -243,22 +254,90 @@ pub fn Job.rebuild(self) -> Substitute {
     succeeds and result.is_match() and length_of(result.portions) <= length_of(@target.original)
   }
 
+  // So it is if the rounded recipe or a swap fits the stock, keeps the limits and matches.
+  claim if @rounded_recipe() is some(rounded) and is_fluxed(@target.original) {
+    every plain: List<Size> {
+      if @is_plain(rounded, plain) and @is_blend(plain, @limits) and @matches(plain) {
+        succeeds
+          and result.is_match()
+          and length_of(result.portions) <= plain.count(count => count > 0)
+      }
+    }
+  }
+
+  prove every plain: List<Size> {
+    if @matches(plain) { flux_in(@target.original) > 0 }
+  } by {
+    prove @target.is_met(@weighed(plain), :lead)
+  }
+
   if chemistry.flux_amount(@target.original) == 0 { fail Obstacle.no_flux_in_recipe }
+  rounded_recipe = @rounded_recipe()
+  prove if @can_weigh_original() { rounded_recipe is some(rounded) and @is_exact(rounded) } by {
+    nothing_is_rounded(self, rounded_recipe)
+  }
+
+  draft = if rounded_recipe is some(rounded) { @draft(rounded) } else { none }
+  prove every plain: List<Size> {
+    if @is_blend(plain, @limits) and @batch.units % @step.units == 0 { plain.size > 0 }
+  }
+
+  if draft is some(exact) {
+    prove if @can_weigh_original()
+        and @are_limits_kept(@target.original)
+        and is_fluxed(@target.original) {
+      exact.gives(exact.steps)
+        and @is_blend(exact.steps, @limits)
+        and @matches(exact.steps)
+        and exact.steps.count(count => count > 0) <= length_of(@target.original)
+    } by {
+      original_is_a_blend(self, exact.steps)
+      weighed_is_a_weighing(self, exact.steps)
+      original_matches(self, exact.steps, @weighed(exact.steps))
+      prove exact.gives_to(exact.steps, 0)
+    }
+  }
+
+  prove every plain: List<Size> {
+    if @batch.units % @step.units == 0 and @is_blend(plain, @limits) and @matches(plain) {
+      @has_flux(plain) and @stock.sum(jar => @steps_in(jar)) * @step.units >= @batch.units
+    }
+  } by {
+    match_is_in_stock(self, plain)
+  }
+
   @check_stock()
   blender = Blender(@target, @stock.map(jar => jar.material))
   finder = Search { blender, batch: @in_steps(@limits) }
 
   // The search is bounded, so within the limits it might miss a blend that it finds without them.
-  unlimited = @find_blend(Search { blender, batch: @in_steps([]) })
+  unlimited = @find_blend(Search { blender, batch: @in_steps([]) }, draft)
   steps = if unlimited is some(found) and finder.batch.admits(found) {
     found
   } else {
-    @find_blend(finder) else fail Obstacle.unsolved
+    @find_blend(finder, draft) else fail Obstacle.unsolved
   }
 
   portions = @weigh(steps)
   proof weighing_keeps_length(self, steps, portions, steps.size)
   prove @are_limits_kept(portions) by { weighing_keeps_limits(self, steps, portions) }
+  prove every plain: List<Size> {
+    if draft is some(drafted)
+        and drafted.gives(plain)
+        and is_fluxed(@target.original)
+        and @is_blend(plain, @limits)
+        and @matches(plain) {
+      @is_sound_match(portions) and length_of(portions) <= plain.count(count => count > 0)
+    }
+  }
+
+  prove if rounded_recipe is some(rounded) and is_fluxed(@target.original) {
+    every plain: List<Size> {
+      if @is_plain(rounded, plain) and @is_blend(plain, @limits) and @matches(plain) {
+        @is_sound_match(portions) and length_of(portions) <= plain.count(count => count > 0)
+      }
+    }
+  }
 
   if chemistry.flux_amount(portions) == 0 { fail Obstacle.unsolved }
   misses = @target.misses(portions)
@@ -281,12 +360,25 @@ pub fn Job.rebuild(self) -> Substitute {
 // The search is bounded and works in floats, so a plain recipe that matches stands unless a blend
 // that it proposes is as good. Of two that are equally short, the one from the whole shelf is
 // taken. Returns none if there's no such recipe and the solver is defeated.
-fn Job.find_blend(self, finder: Search) -> List<Size>? {
+fn Job.find_blend(self, finder: Search, draft: Draft?) -> List<Size>? {
   claim if result is some(steps) { finder.batch.allows(steps) }
+  claim if draft is some(drafted) and is_fluxed(@target.original) {
+    every plain: List<Size> {
+      if drafted.gives(plain)
+          and @is_blend(plain, [])
+          and finder.batch.allows(plain)
+          and @matches(plain) {
+        result is some(steps)
+          and @matches(steps)
+          and steps.count(count => count > 0) <= plain.count(count => count > 0)
+      }
+    }
+  }
 
   found: List<Size>? = finder.run() catch search.Unsolved(_) { none }
   longest = if found is some(steps) and @is_match(steps) { length(steps) - 1 } else { @stock.size }
-  allowed = @plain_matches(longest).filter(steps => finder.batch.admits(steps))
+  allowed =
+    @plain_matches(draft else return found, longest).filter(steps => finder.batch.admits(steps))
   var best = copy allowed.min_by(steps => length(steps)) else return found
   shortened = finder.shortened(best)
   if @is_as_good(shortened, best) { best = shortened }
@@ -298,12 +390,14 @@ fn length(steps: [Size]) -> Int { steps.count(count => count > 0) }
 
 // Whether the proposal is a match with enough flux, and is no longer than its rival.
 fn Job.is_as_good(self, proposal: [Size], rival: [Size]) -> Bool {
-  claim if result { @is_sound_match(@weigh(proposal)) }
+  claim if result { @matches(proposal) }
 
   length(proposal) <= length(rival) and @is_match(proposal)
 }
 
 fn Job.is_match(self, steps: [Size]) -> Bool {
+  claim result == @matches(steps)
+
   portions = @weigh(steps)
   has_enough_flux(portions) and @target.misses(portions).is_empty()
 }
@@ -315,6 +409,7 @@ fn Job.weigh(self, steps: [Size]) -> List<Portion> {
   }
 
   claim result.sum(portion => portion.weight.units) == steps.sum() * @step.units
+  claim result == @weighed(steps)
 
   var portions = List<Portion>()
   for at, count in steps {

@@ -194,7 +194,12 @@ test "finds a match when an old recipe with colorants can be weighed" {
   expect colored.rebuild().is_match() and colored.search_finds_a_match()
 }
 
-fn Job.every_plain_match(self) -> List<List<Size>> { @plain_matches(@stock.size) }
+fn Job.plain_matches_up_to(self, longest: Int) -> List<List<Size>> {
+  rounded = @rounded_recipe() else return []
+  @plain_matches(@draft(rounded) else return [], longest)
+}
+
+fn Job.every_plain_match(self) -> List<List<Size>> { @plain_matches_up_to(@stock.size) }
 
 test "the rounded recipe has to fit its own usable stock" {
   original: List<(Sample, Grams)> = [(:quartz, 3), (:tin_oxide, 0), (:whiting, 5)]
@@ -276,9 +281,9 @@ test "a plain recipe that's too long is left out, unless it's the old one exactl
   exact: List<(Sample, Grams)> = [(:whiting, 625), (:quartz, 375)]
   uneven = job([(:whiting, 625), (:quartz, 375.1)], lime_shelf)
   swapped = with_twins(exact, [(:quartz, 375)], 625)
-  expect job(exact, lime_shelf).plain_matches(1).size == 1
-  expect uneven.plain_matches(2).size == 1 and uneven.plain_matches(1).is_empty()
-  expect swapped.plain_matches(2).size == 2 and swapped.plain_matches(1).is_empty()
+  expect job(exact, lime_shelf).plain_matches_up_to(1).size == 1
+  expect uneven.plain_matches_up_to(2).size == 1 and uneven.plain_matches_up_to(1).is_empty()
+  expect swapped.plain_matches_up_to(2).size == 2 and swapped.plain_matches_up_to(1).is_empty()
 }
 
 test "the largest old recipe can be weighed in the finest steps" {
