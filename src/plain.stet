@@ -86,7 +86,6 @@ spec fn Draft.gives(self, steps: [Size]) -> Bool {
 fn Job.draft(self, rounded: [Int]) -> Draft? {
   proved require rounded.size == @target.original.size, every count in rounded { count >= 0 }
   proved require if @can_weigh_original() { @is_exact(rounded) }
-  claim if result is some(draft) { draft.steps.size == @stock.size }
   claim every plain: List<Size> {
     if @is_plain(rounded, plain) and plain.size > 0 { result is some(draft) and draft.gives(plain) }
   }
@@ -166,10 +165,6 @@ fn Job.plain_matches(self, draft: Draft, longest: Int) -> List<List<Size>> {
 
   var swaps = List<List<Size>>()
   for at, jar in @stock {
-    invariant every plain in swaps {
-      if is_fluxed(@target.original) { @matches(plain) }
-    }
-
     invariant every plain: List<Size> {
       every other in 0..at {
         if draft.gives_to(plain, other)

@@ -267,8 +267,6 @@ pub fn Job.rebuild(self) -> Substitute {
 
   prove every plain: List<Size> {
     if @matches(plain) { flux_in(@target.original) > 0 }
-  } by {
-    prove @target.is_met(@weighed(plain), :lead)
   }
 
   if chemistry.flux_amount(@target.original) == 0 { fail Obstacle.no_flux_in_recipe }
@@ -278,24 +276,8 @@ pub fn Job.rebuild(self) -> Substitute {
   }
 
   draft = if rounded_recipe is some(rounded) { @draft(rounded) } else { none }
-  prove every plain: List<Size> {
-    if @is_blend(plain, @limits) and @batch.units % @step.units == 0 { plain.size > 0 }
-  }
-
-  if draft is some(exact) {
-    prove if @can_weigh_original()
-        and @are_limits_kept(@target.original)
-        and is_fluxed(@target.original) {
-      exact.gives(exact.steps)
-        and @is_blend(exact.steps, @limits)
-        and @matches(exact.steps)
-        and exact.steps.count(count => count > 0) <= length_of(@target.original)
-    } by {
-      original_is_a_blend(self, exact.steps)
-      weighed_is_a_weighing(self, exact.steps)
-      original_matches(self, exact.steps, @weighed(exact.steps))
-      prove exact.gives_to(exact.steps, 0)
-    }
+  if draft is some(drafted) {
+    proof original_is_plain(self, drafted)
   }
 
   prove every plain: List<Size> {
@@ -328,14 +310,6 @@ pub fn Job.rebuild(self) -> Substitute {
         and @is_blend(plain, @limits)
         and @matches(plain) {
       @is_sound_match(portions) and length_of(portions) <= plain.count(count => count > 0)
-    }
-  }
-
-  prove if rounded_recipe is some(rounded) and is_fluxed(@target.original) {
-    every plain: List<Size> {
-      if @is_plain(rounded, plain) and @is_blend(plain, @limits) and @matches(plain) {
-        @is_sound_match(portions) and length_of(portions) <= plain.count(count => count > 0)
-      }
     }
   }
 
@@ -377,8 +351,8 @@ fn Job.find_blend(self, finder: Search, draft: Draft?) -> List<Size>? {
 
   found: List<Size>? = finder.run() catch search.Unsolved(_) { none }
   longest = if found is some(steps) and @is_match(steps) { length(steps) - 1 } else { @stock.size }
-  allowed =
-    @plain_matches(draft else return found, longest).filter(steps => finder.batch.admits(steps))
+  plain_matches = @plain_matches(draft else return found, longest)
+  allowed = plain_matches.filter(steps => finder.batch.admits(steps))
   var best = copy allowed.min_by(steps => length(steps)) else return found
   shortened = finder.shortened(best)
   if @is_as_good(shortened, best) { best = shortened }

@@ -24,32 +24,27 @@ spec fn Job.is_exact(self, rounded: [Int]) -> Bool {
   }
 }
 
-proof fn nothing_is_rounded(job: Job, maybe: List<Int>?) {
+proof fn nothing_is_rounded(job: Job, rounded_recipe: List<Int>?) {
   spec original = job.target.original
   spec total = job.batch.units / job.step.units
   spec whole = original.sum(portion => kept_parts(portion))
 
-  require job.can_weigh_original(), (maybe is not none) == (whole > 0)
-  require if maybe is some(rounded) {
+  require job.can_weigh_original(), (rounded_recipe is not none) == (whole > 0)
+  require if rounded_recipe is some(rounded) {
     rounded.size == original.size and every row in 0..rounded.size {
       (rounded[row] * whole - kept_parts(original[row]) * total).abs() < whole
     }
   }
 
-  claim maybe is some(rounded) and job.is_exact(rounded)
+  claim rounded_recipe is some(rounded) and job.is_exact(rounded)
 
-  prove total > 0
   prove every portion in original { kept_parts(portion) == portion.weight.units }
-  prove whole == weight_of(original)
 }
 
 proof fn weighed_is_a_weighing(job: Job, steps: [Size]) {
   require job.is_blend(steps, [])
   claim job.is_weighing(steps, job.weighed(steps))
   claim weight_of(job.weighed(steps)) == steps.sum() * job.step.units
-
-  prove every i in 0..steps.size { steps[i] * job.step.units <= job.stock[i].weight.units }
-  prove job.is_weighing(steps, job.weighed(steps))
 
   weighing_keeps_weight(job, steps, job.weighed(steps), steps.size)
 }
@@ -65,17 +60,29 @@ proof fn draft_gives_each_plain_recipe(job: Job, rounded: [Int], draft: Draft, p
   require job.has_drafted(rounded, draft.steps, draft.missing, rounded.size)
   require job.is_plain(rounded, plain), plain.size > 0
   claim draft.gives(plain)
+}
 
-  prove every at in 0..plain.size { draft.steps[at] == job.taken_from(rounded, job.stock[at]) }
+// An old recipe that can be weighed is a plain recipe that matches.
+proof fn original_is_plain(job: Job, draft: Draft) {
+  spec original = job.target.original
+  spec is_covered =
+    job.can_weigh_original() and job.are_limits_kept(original) and is_fluxed(original)
 
-  if job.is_unswapped(rounded, plain) {
-    prove draft.gives_to(plain, 0)
-  } else {
-    prove every short in 0..rounded.size {
-      every other in 0..plain.size {
-        if job.is_swap(rounded, plain, short, other) { draft.gives_to(plain, other) }
-      }
-    }
+  require if job.can_weigh_original() {
+    draft.missing == 0 and job.has_weighed(draft.steps, original)
+  }
+
+  claim if is_covered {
+    draft.gives(draft.steps)
+      and job.is_blend(draft.steps, job.limits)
+      and job.matches(draft.steps)
+      and draft.steps.count(count => count > 0) <= length_of(original)
+  }
+
+  if is_covered {
+    original_is_a_blend(job, draft.steps)
+    weighed_is_a_weighing(job, draft.steps)
+    original_matches(job, draft.steps, job.weighed(draft.steps))
   }
 }
 
@@ -91,8 +98,6 @@ proof fn match_is_in_stock(job: Job, steps: [Size]) {
 
   weighed_is_a_weighing(job, steps)
   steps_are_in_stock(job, steps, steps.size)
-  prove job.target.is_met(portions, :lead)
-  prove flux_in(portions) > 0
   flux_comes_from_a_jar(job, steps, portions, steps.size)
 }
 

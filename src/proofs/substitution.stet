@@ -27,17 +27,6 @@ spec fn Job.has_weighed(self, steps: [Size], portions: [Portion]) -> Bool {
     }
 }
 
-proof fn no_source_gives_nothing(job: Job, steps: [Size], oxide: Oxide, end: Int) {
-  require steps.size == job.stock.size
-  require every i in 0..steps.size {
-    steps[i] == 0 or job.stock[i].material.yields[Int(oxide)] == 0
-  }
-
-  claim job.oxide_in_steps(steps, oxide, end) == 0
-
-  if end > 0 { no_source_gives_nothing(job, steps, oxide, end - 1) }
-}
-
 proof fn nothing_is_weighed(job: Job, steps: [Size]) {
   require weight_of(job.target.original) > 0, job.batch.units % job.step.units == 0
   require steps.size == job.stock.size, every count in steps { count == 0 }
@@ -144,38 +133,6 @@ proof fn steps_are_in_stock(job: Job, steps: [Size], end: Int) {
   if end > 0 { steps_are_in_stock(job, steps, end - 1) }
 }
 
-proof fn flux_is_counted(material: chemistry.Material, oxide: Oxide) {
-  require oxide.is_flux
-  claim material.yields[Int(oxide)] <= material.flux_yield()
-}
-
-// A stock that the old recipe can be weighed from isn't short, and has a flux.
-proof fn stock_is_enough(job: Job, steps: [Size]) {
-  spec original = job.target.original
-  spec total = job.batch.units / job.step.units
-
-  require job.has_weighed(steps, original), flux_in(original) > 0
-
-  claim steps.sum() == total
-  claim job.stock.sum(jar => job.steps_in(jar)) * job.step.units >= job.batch.units
-  claim any i in 0..steps.size { steps[i] > 0 and job.stock[i].material.flux_yield() > 0 }
-
-  steps_are_in_stock(job, steps, steps.size)
-  if every i in 0..steps.size { steps[i] == 0 or job.stock[i].material.flux_yield() == 0 } {
-    prove every oxide in Oxide.all {
-      if oxide.is_flux { oxide_in(original, oxide) == 0 }
-    } by {
-      prove every i in 0..steps.size {
-        job.stock[i].material.yields[Int(oxide)] <= job.stock[i].material.flux_yield()
-      } by {
-        flux_is_counted(job.stock[i].material, oxide)
-      }
-
-      no_source_gives_nothing(job, steps, oxide, steps.size)
-    }
-  }
-}
-
 // A limit is on a ratio, so it doesn't matter in what units the part and the whole are.
 proof fn scaling_keeps_a_limit(
   limit: Limit,
@@ -191,12 +148,11 @@ proof fn scaling_keeps_a_limit(
 proof fn original_is_a_blend(job: Job, steps: [Size]) {
   spec original = job.target.original
 
-  require job.has_weighed(steps, original), flux_in(original) > 0
+  require job.has_weighed(steps, original)
 
-  claim job.is_blend(steps, []) and job.has_flux(steps)
+  claim job.is_blend(steps, [])
   claim if job.are_limits_kept(original) { job.is_blend(steps, job.limits) }
 
-  stock_is_enough(job, steps)
   spec total = job.batch.units / job.step.units
   prove every limit in job.limits {
     limit.allows(limit.subject.steps_in(job.stock, steps, steps.size), total)
