@@ -44,8 +44,8 @@ None.
 - An old recipe with no flux is refused. One with almost none may end with "no blend could be worked
   out", as may limits that leave room for almost none, and other figures that differ by many orders
   of magnitude. It always ends so, in place of a match, if the old recipe or the blend has less than
-  a micromole of flux in each gram. But an old recipe that has that much, can be weighed and keeps
-  the limits is never refused.
+  a micromole of flux in each gram. But a job is never refused if both the old recipe and a rounded
+  recipe or swap that rule 9 covers have that much.
 - If the blend that I'd get without limits keeps them, it's the blend that I get with them.
 - Among matches, fewer ingredients come before closeness. No ingredient stays on a sheet if the same
   weight of another one there would leave every oxide within its tolerance or no further off.
