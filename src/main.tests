@@ -3,7 +3,7 @@ import random
 import server/scenarios { CommandResult, run_command, start_command, write_file }
 import ./model { Figure, Jar, Percentage, Request, Rule }
 
-const analyses = """
+const lime_analyses = """
   material,SiO2,CaO,SnO2,LOI
   Quartz,100,,,
   Whiting,,56.03,,43.97
@@ -11,12 +11,13 @@ const analyses = """
   Tin,,,100,
   """
 
+// The machine starts with files for a glaze of wollastonite and tin.
 fn with_tool(scene: fn()) {
   scenarios.run(
     main,
     autostart: false,
     files: [
-      ("analyses", analyses),
+      ("analyses", lime_analyses),
       ("recipe", "material,parts\nwollastonite,95\ntin,5\n"),
       ("stock", "material,grams\nquartz,900\ntin,50\nwollastonite,500\nwhiting,900\n"),
     ],
@@ -25,6 +26,31 @@ fn with_tool(scene: fn()) {
 }
 
 fn glaze(options: Str) -> CommandResult { run_command("recipe analyses stock {options}") }
+
+// The three files. The recipe and the stock are given without their headers.
+data Inputs { analyses: Text, recipe: Text, stock: Text }
+
+fn Inputs.glaze(self, options: Str) -> CommandResult {
+  write_file("analyses", @analyses)
+  write_file("recipe", "material,parts\n{@recipe}")
+  write_file("stock", "material,grams\n{@stock}")
+  glaze(options)
+}
+
+fn run_request(request: Request) -> CommandResult {
+  for (name, text) in request.files() { write_file(name, text) }
+  glaze(request.options())
+}
+
+// Checks all that's printed against the model, and returns the exit code.
+fn run_checked(request: Request) -> Int {
+  result = run_request(request)
+  request.check(result.exit_code, result.stdout, result.stderr)
+  costs_the_match =
+    result.exit_code == 1 and glaze(Request { ..request, rules: [] }.options()).exit_code == 0
+  expect result.stdout.contains("\nA blend matches without the limits.\n") == costs_the_match
+  result.exit_code
+}
 
 fn refused(exit_code: u8, message: Str) -> CommandResult {
   CommandResult { exit_code, stderr: "glaze: {message}\n" }
@@ -196,17 +222,6 @@ test "lost output isn't reported as a match" with scenarios {
   })
 }
 
-// The rest checks printed sheets against the model. This returns the exit code.
-fn run_checked(request: Request) -> Int {
-  for (name, text) in request.files() { write_file(name, text) }
-  result = glaze(request.options())
-  request.check(result.exit_code, result.stdout, result.stderr)
-  costs_the_match =
-    result.exit_code == 1 and glaze(Request { ..request, rules: [] }.options()).exit_code == 0
-  expect result.stdout.contains("\nA blend matches without the limits.\n") == costs_the_match
-  result.exit_code
-}
-
 // What the oxides leave of 100% burns off.
 fn raw_material(name: Str, percents: [(Text, Figure)]) -> Jar {
   Jar { name, percents: Map.of_pairs(percents), loss: 100 - percents.sum(pair => pair.1) }
@@ -376,8 +391,7 @@ test "a glaze with almost no flux isn't called a match" with scenarios {
   }
 
   with_tool(() => {
-    for (name, text) in request.files() { write_file(name, text) }
-    expect glaze(request.options())
+    expect run_request(request)
       == refused(3, "no blend could be worked out, because the figures differ too greatly in size")
   })
 }
@@ -452,26 +466,11 @@ const studio_analyses = """
   Alumina hydrate,,,,,,65.4,,,,,,,,34.6
   """
 
-// The recipe and the stock are given without their headers.
-fn write_inputs(materials: Str, recipe: Str, stock: Str) {
-  write_file("analyses", materials)
-  write_file("recipe", "material,parts\n{recipe}")
-  write_file("stock", "material,grams\n{stock}")
-}
-
-// Returns the exit code for a recipe and a stock of the studio's materials.
-fn in_studio(recipe: Str, stock: Str, options: Str) -> Int {
-  write_inputs(studio_analyses, recipe, stock)
-  glaze(options).exit_code
-}
-
-// The same, with the old recipe's materials under other names, so that the search has no recipe to
-// fall back on.
-fn by_search_alone(recipe: Str, stock: Str, options: Str) -> Int {
-  twins = studio_analyses.lines()[1..].map(row => "Old {row}").join("\n")
-  renamed = recipe.lines().map(row => "Old {row}").join("\n")
-  write_inputs("{studio_analyses}\n{twins}", renamed, stock)
-  glaze(options).exit_code
+// The old recipe's materials get other names, so that the search has no recipe to fall back on.
+fn Inputs.for_search_alone(self) -> Inputs {
+  twins = @analyses.lines()[1..].map(row => "Old {row}").join("\n")
+  recipe = @recipe.lines().map(row => "Old {row}").join("\n")
+  Inputs { analyses: "{@analyses}\n{twins}", recipe, stock: @stock }
 }
 
 // Partway through this one, all of the solver's costs tie.
@@ -506,9 +505,10 @@ test "finds a match when many blends are equally good" with scenarios {
     Colemanite,600
     """
 
+  inputs = Inputs { analyses: studio_analyses, recipe, stock }
   with_tool(() => {
-    expect in_studio(recipe, stock, "-b 5000 -s 10") == 0
-    expect by_search_alone(recipe, stock, "-b 5000 -s 10") == 0
+    expect inputs.glaze("-b 5000 -s 10").exit_code == 0
+    expect inputs.for_search_alone().glaze("-b 5000 -s 10").exit_code == 0
   })
 }
 
@@ -536,7 +536,8 @@ test "prints a sheet when the batch takes all of the stock" with scenarios {
     Soda ash,13
     """
 
-  with_tool(() => expect in_studio("Kaolin,45\nQuartz,5\nDelft frit,78", stock, "-b 22550") == 1)
+  inputs = Inputs { analyses: studio_analyses, recipe: "Kaolin,45\nQuartz,5\nDelft frit,78", stock }
+  with_tool(() => expect inputs.glaze("-b 22550").exit_code == 1)
 }
 
 // The old recipe is itself 200 whole grams of what's in stock.
@@ -554,9 +555,10 @@ test "finds a match when a gram of cobalt is many tolerances" with scenarios {
     Dolomite,5000
     """
 
+  inputs = Inputs { analyses: studio_analyses, recipe, stock }
   with_tool(() => {
-    expect in_studio(recipe, stock, "-b 200") == 0
-    expect by_search_alone(recipe, stock, "-b 200") == 0
+    expect inputs.glaze("-b 200").exit_code == 0
+    expect inputs.for_search_alone().glaze("-b 200").exit_code == 0
   })
 }
 
@@ -569,8 +571,12 @@ test "warns of more lead when the old glaze has a trace" with scenarios {
     New frit,55.1,6.3,0.7,14,13.6,,9.9,,,0.4,,,
     """
 
-  recipe = "Old frit,80\nKaolin,11\nTin oxide,9"
-  stock = "New frit,800\nKaolin,110\nTin oxide,90"
+  inputs = Inputs {
+    analyses: materials,
+    recipe: "Old frit,80\nKaolin,11\nTin oxide,9",
+    stock: "New frit,800\nKaolin,110\nTin oxide,90",
+  }
+
   stdout = """
     MATCH: as weighed, this blend meets every oxide tolerance.
     CAUTION: New frit brings in lead (PbO), and the new glaze has more than the old.
@@ -601,10 +607,7 @@ test "warns of more lead when the old glaze has a trace" with scenarios {
 
     """
 
-  with_tool(() => {
-    write_inputs(materials, recipe, stock)
-    expect glaze("--batch 1000 --step 1") == CommandResult { stdout }
-  })
+  with_tool(() => expect inputs.glaze("--batch 1000 --step 1") == CommandResult { stdout })
 }
 
 test "warns of each source of more barium in the stock's order, and not of less lead"
@@ -618,8 +621,12 @@ test "warns of each source of more barium in the stock's order, and not of less 
     Spar,68,3,11,,,,17,,,0.6,,,0.4
     """
 
-  recipe = "Lead bisilicate,30\nBarium frit,50\nPotash feldspar,12\nKaolin,8"
-  stock = "Spar,120\nLead bisilicate,298\nBarium frit,502\nKaolin,80"
+  inputs = Inputs {
+    analyses: materials,
+    recipe: "Lead bisilicate,30\nBarium frit,50\nPotash feldspar,12\nKaolin,8",
+    stock: "Spar,120\nLead bisilicate,298\nBarium frit,502\nKaolin,80",
+  }
+
   stdout = """
     MATCH: as weighed, this blend meets every oxide tolerance.
     CAUTION: Spar brings in barium (BaO), and the new glaze has more than the old.
@@ -652,10 +659,7 @@ test "warns of each source of more barium in the stock's order, and not of less 
 
     """
 
-  with_tool(() => {
-    write_inputs(materials, recipe, stock)
-    expect glaze("--batch 1000 --step 1") == CommandResult { stdout }
-  })
+  with_tool(() => expect inputs.glaze("--batch 1000 --step 1") == CommandResult { stdout })
 }
 
 test "a rise too small to print gets a caution only if the old glaze has none" with scenarios {
@@ -668,8 +672,12 @@ test "a rise too small to print gets a caution only if the old glaze has none" w
     Tin ash,,,,,,,,0.01,99.9,
     """
 
-  recipe = "Frit 3124,80\nWashed kaolin,11\nTin oxide,9"
-  stock = "Frit 3124,800\nChina clay,110\nTin ash,90"
+  inputs = Inputs {
+    analyses: materials,
+    recipe: "Frit 3124,80\nWashed kaolin,11\nTin oxide,9",
+    stock: "Frit 3124,800\nChina clay,110\nTin ash,90",
+  }
+
   stdout = """
     MATCH: as weighed, this blend meets every oxide tolerance.
     CAUTION: Tin ash brings in lead (PbO), which the old glaze doesn't have.
@@ -697,10 +705,7 @@ test "a rise too small to print gets a caution only if the old glaze has none" w
 
     """
 
-  with_tool(() => {
-    write_inputs(materials, recipe, stock)
-    expect glaze("--batch 1000 --step 1") == CommandResult { stdout }
-  })
+  with_tool(() => expect inputs.glaze("--batch 1000 --step 1") == CommandResult { stdout })
 }
 
 test "gum with some ash isn't usable stock" with scenarios {
@@ -712,11 +717,14 @@ test "gum with some ash isn't usable stock" with scenarios {
     Gum arabic,,,1,1.5,,0.5,,,,,,97
     """
 
-  recipe = "Frit 3124,80\nKaolin,11\nTin oxide,9"
-  stock = "Frit 3124,640\nKaolin,88\nTin oxide,72\nGum arabic,500"
+  inputs = Inputs {
+    analyses: materials,
+    recipe: "Frit 3124,80\nKaolin,11\nTin oxide,9",
+    stock: "Frit 3124,640\nKaolin,88\nTin oxide,72\nGum arabic,500",
+  }
+
   with_tool(() => {
-    write_inputs(materials, recipe, stock)
-    expect glaze("--batch 1000 --step 1")
+    expect inputs.glaze("--batch 1000 --step 1")
       == refused(3, "the usable stock comes to 800 g, which is less than the batch")
   })
 }
@@ -731,8 +739,12 @@ test "an LOI of 90 is usable, and gum's ash counts in the old recipe" with scena
     Thin lime water,,,,9.999,,,,,,,90.001
     """
 
-  recipe = "Frit 3124,80\nKaolin,11\nLime water,9\nGum arabic,3"
-  stock = "Thin lime water,500\nFrit 3124,800\nKaolin,110\nLime water,90"
+  inputs = Inputs {
+    analyses: materials,
+    recipe: "Frit 3124,80\nKaolin,11\nLime water,9\nGum arabic,3",
+    stock: "Thin lime water,500\nFrit 3124,800\nKaolin,110\nLime water,90",
+  }
+
   stdout = """
     MATCH: as weighed, this blend meets every oxide tolerance.
 
@@ -760,10 +772,7 @@ test "an LOI of 90 is usable, and gum's ash counts in the old recipe" with scena
 
     """
 
-  with_tool(() => {
-    write_inputs(materials, recipe, stock)
-    expect glaze("--batch 1000 --step 1") == CommandResult { stdout }
-  })
+  with_tool(() => expect inputs.glaze("--batch 1000 --step 1") == CommandResult { stdout })
 }
 
 test "the old recipe doesn't come back longer when the jars hold just enough" with scenarios {
@@ -781,7 +790,6 @@ test "the old recipe doesn't come back longer when the jars hold just enough" wi
     Alumina hydrate,,,,,,,65.4,,,34.6
     """
 
-  recipe = "Frit 3195,40\nFrit 3134,30\nBall clay,30"
   stock = """
     Borax,1000
     Quartz,1000
@@ -794,6 +802,8 @@ test "the old recipe doesn't come back longer when the jars hold just enough" wi
     Ball clay,60
     Frit 3195,80
     """
+
+  inputs = Inputs { analyses: materials, recipe: "Frit 3195,40\nFrit 3134,30\nBall clay,30", stock }
 
   stdout = """
     MATCH: as weighed, this blend meets every oxide tolerance.
@@ -821,10 +831,7 @@ test "the old recipe doesn't come back longer when the jars hold just enough" wi
 
     """
 
-  with_tool(() => {
-    write_inputs(materials, recipe, stock)
-    expect glaze("--batch 200 --step 1") == CommandResult { stdout }
-  })
+  with_tool(() => expect inputs.glaze("--batch 200 --step 1") == CommandResult { stdout })
 }
 
 const analyses_with_kinds = """
@@ -839,13 +846,10 @@ const analyses_with_kinds = """
   """
 
 // The old recipe has 10% clay, and the shortest match has none.
-fn glaze_with_kinds(options: Str) -> CommandResult {
-  write_inputs(
-    analyses_with_kinds,
-    "Delft frit,80\nKaolin,10\nTin oxide,10",
-    "Majolica frit,90\nSoft frit,60\nKaolin,500\nBorax,100\nQuartz,500\nTin oxide,50",
-  )
-  glaze("--batch 100 --step 5 {options}")
+const clay_glaze = Inputs {
+  analyses: analyses_with_kinds,
+  recipe: "Delft frit,80\nKaolin,10\nTin oxide,10",
+  stock: "Majolica frit,90\nSoft frit,60\nKaolin,500\nBorax,100\nQuartz,500\nTin oxide,50",
 }
 
 test "shows the share of each kind, which doesn't change the blend" with scenarios {
@@ -883,13 +887,13 @@ test "shows the share of each kind, which doesn't change the blend" with scenari
 
     """
 
-  with_tool(() => expect glaze_with_kinds("") == CommandResult { stdout })
+  with_tool(() => expect clay_glaze.glaze("-b 100 -s 5") == CommandResult { stdout })
 }
 
 test "a column of kinds that's empty adds no table" with scenarios {
   with_tool(() => {
     before = glaze("-b 500")
-    write_file("analyses", analyses.replace("\n", ",\n").replace("LOI,", "LOI,kind") + ",")
+    write_file("analyses", lime_analyses.replace("\n", ",\n").replace("LOI,", "LOI,kind") + ",")
     expect glaze("-b 500") == before
   })
 }
@@ -931,7 +935,7 @@ test "keeps a kind's least and most" with scenarios {
     """
 
   with_tool(() => {
-    expect glaze_with_kinds("--min clay=10 --max soluble=0") == CommandResult { stdout }
+    expect clay_glaze.glaze("-b 100 -s 5 --min clay=10 --max soluble=0") == CommandResult { stdout }
   })
 }
 
@@ -944,7 +948,12 @@ test "judges limits on whole steps, whatever the capitals of their names" with s
     Tin oxide,,,,,,,,,,,100,,
     """
 
-  stock = "Frit 3124,500\nKaolin,2\nBentonite,1\nTin oxide,50"
+  inputs = Inputs {
+    analyses: materials,
+    recipe: "Frit 3124,90\nTin oxide,10",
+    stock: "Frit 3124,500\nKaolin,2\nBentonite,1\nTin oxide,50",
+  }
+
   stdout = """
     MATCH: as weighed, this blend meets every oxide tolerance.
 
@@ -980,49 +989,62 @@ test "judges limits on whole steps, whatever the capitals of their names" with s
     """
 
   with_tool(() => {
-    write_inputs(materials, "Frit 3124,90\nTin oxide,10", stock)
-    expect glaze("--batch 200 --step 1 --max 'tin oxide=10.4' --min 'TIN OXIDE=10' --min CLAY=1.1")
-      == CommandResult { stdout }
+    expect inputs.glaze(
+      "--batch 200 --step 1 --max 'tin oxide=10.4' --min 'TIN OXIDE=10' --min CLAY=1.1"
+    ) == CommandResult { stdout }
   })
 }
 
 test "says when the limits can't be kept" with scenarios {
   no_blend = "no weighable blend of the usable stock, with some flux in it, keeps"
   with_tool(() => {
-    expect glaze_with_kinds("--exclude Kaolin --min clay=10 --max soluble=0")
+    expect clay_glaze.glaze("-b 100 -s 5 --exclude Kaolin --min clay=10 --max soluble=0")
       == refused(3, "{no_blend} the limits on clay")
-    expect glaze_with_kinds("--min Kaolin=10 --max clay=5")
+    expect clay_glaze.glaze("-b 100 -s 5 --min Kaolin=10 --max clay=5")
       == refused(3, "{no_blend} all of the limits at once")
   })
 }
 
 test "refuses a wrong limit" with scenarios {
   with_tool(() => {
-    expect glaze_with_kinds("--min caly=10")
+    expect clay_glaze.glaze("-b 100 -s 5 --min caly=10")
       == refused(2, "--min: caly is neither a material nor a kind")
-    expect glaze_with_kinds("--min clay=15 --max Clay=10")
+    expect clay_glaze.glaze("-b 100 -s 5 --min clay=15 --max Clay=10")
       == refused(2, "the --min of clay is above its --max")
-    expect glaze_with_kinds("--max borax=5 --max BORAX=5")
+    expect clay_glaze.glaze("-b 100 -s 5 --max borax=5 --max BORAX=5")
       == refused(2, "--max: Borax is given twice")
     for figure in ["", "=", "=1,5", "=0.001", "=5%", "=ten", "=-0.01", "=100.01"] {
       problem = "must be a name, = and a number from 0 to 100 with at most 2 decimals"
-      expect glaze_with_kinds("--min clay{figure}") == refused(2, "--min {problem} (see --help)")
+      expect clay_glaze.glaze("-b 100 -s 5 --min clay{figure}")
+        == refused(2, "--min {problem} (see --help)")
     }
   })
 }
 
 test "a limit's name may have an equals sign" with scenarios {
-  with_tool(() => {
-    write_inputs("material,CaO\nCaO=100,100", "CaO=100,1", "CaO=100,500")
-    expect glaze("-b 500 --min cao=100=5").stdout.contains("\nCaO=100  100.00  100.00  5.00    -\n")
-  })
+  inputs = Inputs {
+    analyses: "material,CaO\nCaO=100,100",
+    recipe: "CaO=100,1",
+    stock: "CaO=100,500",
+  }
+
+  with_tool(
+    () => expect inputs.glaze("-b 500 --min cao=100=5").stdout
+      .contains("\nCaO=100  100.00  100.00  5.00    -\n")
+  )
 }
 
 test "a kind may share a material's name, until a limit uses it" with scenarios {
+  inputs = Inputs {
+    analyses: "material,CaO,kind\nLime,100,\nChalk,100,lime",
+    recipe: "lime,3\nchalk,1",
+    stock: "lime,500",
+  }
+
   with_tool(() => {
-    write_inputs("material,CaO,kind\nLime,100,\nChalk,100,lime", "lime,3\nchalk,1", "lime,500")
-    expect glaze("-b 500").stdout.contains("\nlime  25.00  0.00    -    -\n")
-    expect glaze("-b 500 --max LIME=100") == refused(2, "--max: LIME is both a material and a kind")
+    expect inputs.glaze("-b 500").stdout.contains("\nlime  25.00  0.00    -    -\n")
+    expect inputs.glaze("-b 500 --max LIME=100")
+      == refused(2, "--max: LIME is both a material and a kind")
   })
 }
 
@@ -1035,7 +1057,12 @@ test "says when the limits cost the match, before any caution" with scenarios {
     Tin oxide,,,,,,,,,,,100,,
     """
 
-  stock = "Frit 3124,78\nLead bisilicate,4\nKaolin,12\nTin oxide,10"
+  inputs = Inputs {
+    analyses: materials,
+    recipe: "Frit 3124,78\nKaolin,12\nTin oxide,10",
+    stock: "Frit 3124,78\nLead bisilicate,4\nKaolin,12\nTin oxide,10",
+  }
+
   stdout = """
     NO MATCH: the closest blend found is outside the tolerance for PbO, SnO2.
     A blend matches without the limits.
@@ -1074,8 +1101,7 @@ test "says when the limits cost the match, before any caution" with scenarios {
     """
 
   with_tool(() => {
-    write_inputs(materials, "Frit 3124,78\nKaolin,12\nTin oxide,10", stock)
-    expect glaze("--batch 100 --step 1 --max 'Tin oxide=6'")
+    expect inputs.glaze("--batch 100 --step 1 --max 'Tin oxide=6'")
       == CommandResult { exit_code: 1, stdout }
   })
 }
@@ -1111,8 +1137,12 @@ const analyses_with_gums = """
   """
 
 test "lists the gum on top of the batch" with scenarios {
-  recipe = "Frit 3124,80\nKaolin,11\nCMC gum,1\nTin oxide,9"
-  stock = "Frit 3124,800\nKaolin,110\nTin oxide,90\nCMC gum,250"
+  inputs = Inputs {
+    analyses: analyses_with_gums,
+    recipe: "Frit 3124,80\nKaolin,11\nCMC gum,1\nTin oxide,9",
+    stock: "Frit 3124,800\nKaolin,110\nTin oxide,90\nCMC gum,250",
+  }
+
   stdout = """
     MATCH: as weighed, this blend meets every oxide tolerance.
 
@@ -1145,10 +1175,7 @@ test "lists the gum on top of the batch" with scenarios {
 
     """
 
-  with_tool(() => {
-    write_inputs(analyses_with_gums, recipe, stock)
-    expect glaze("--batch 1000 --step 0.1") == CommandResult { stdout }
-  })
+  with_tool(() => expect inputs.glaze("--batch 1000 --step 0.1") == CommandResult { stdout })
 }
 
 test "additions are in the old recipe's order, and come before the shares" with scenarios {
@@ -1161,8 +1188,12 @@ test "additions are in the old recipe's order, and come before the shares" with 
     Dextrin,,,,,,,,,,,,,99.5
     """
 
-  recipe = "Dextrin,0.5\nFrit 3124,160\nKaolin,22\nTin oxide,18\ncmc GUM,1.48"
-  stock = "CMC gum,100\nFrit 3124,800\nKaolin,110\nTin oxide,90\nDextrin,40"
+  inputs = Inputs {
+    analyses: materials,
+    recipe: "Dextrin,0.5\nFrit 3124,160\nKaolin,22\nTin oxide,18\ncmc GUM,1.48",
+    stock: "CMC gum,100\nFrit 3124,800\nKaolin,110\nTin oxide,90\nDextrin,40",
+  }
+
   stdout = """
     MATCH: as weighed, this blend meets every oxide tolerance.
 
@@ -1200,15 +1231,18 @@ test "additions are in the old recipe's order, and come before the shares" with 
 
     """
 
-  with_tool(() => {
-    write_inputs(materials, recipe, stock)
-    expect glaze("--batch 1000 --step 1 --min clay=10") == CommandResult { stdout }
-  })
+  with_tool(
+    () => expect inputs.glaze("--batch 1000 --step 1 --min clay=10") == CommandResult { stdout }
+  )
 }
 
 test "a gum that rounds to 0 has no row" with scenarios {
-  recipe = "Frit 3124,80\nKaolin,11\nTin oxide,9\nCMC gum,0.49\nDextrin,0"
-  stock = "Frit 3124,80\nKaolin,11\nTin oxide,9\nCMC gum,100\nDextrin,100\nStarch,100"
+  inputs = Inputs {
+    analyses: analyses_with_gums,
+    recipe: "Frit 3124,80\nKaolin,11\nTin oxide,9\nCMC gum,0.49\nDextrin,0",
+    stock: "Frit 3124,80\nKaolin,11\nTin oxide,9\nCMC gum,100\nDextrin,100\nStarch,100",
+  }
+
   stdout = """
     MATCH: as weighed, this blend meets every oxide tolerance.
 
@@ -1237,15 +1271,16 @@ test "a gum that rounds to 0 has no row" with scenarios {
 
     """
 
-  with_tool(() => {
-    write_inputs(analyses_with_gums, recipe, stock)
-    expect glaze("--batch 100 --step 1") == CommandResult { stdout }
-  })
+  with_tool(() => expect inputs.glaze("--batch 100 --step 1") == CommandResult { stdout })
 }
 
 test "a sheet that isn't a match has the additions too" with scenarios {
-  recipe = "Frit 3124,80\nKaolin,11\nTin oxide,9\nCMC gum,0.75"
-  stock = "Frit 3124,420\nKaolin,60\nTin oxide,20\nCMC gum,100"
+  inputs = Inputs {
+    analyses: analyses_with_gums,
+    recipe: "Frit 3124,80\nKaolin,11\nTin oxide,9\nCMC gum,0.75",
+    stock: "Frit 3124,420\nKaolin,60\nTin oxide,20\nCMC gum,100",
+  }
+
   stdout = """
     NO MATCH: the closest blend found is outside the tolerance for SnO2.
 
@@ -1279,15 +1314,18 @@ test "a sheet that isn't a match has the additions too" with scenarios {
 
     """
 
-  with_tool(() => {
-    write_inputs(analyses_with_gums, recipe, stock)
-    expect glaze("--batch 500 --step 0.5") == CommandResult { exit_code: 1, stdout }
-  })
+  with_tool(
+    () => expect inputs.glaze("--batch 500 --step 0.5") == CommandResult { exit_code: 1, stdout }
+  )
 }
 
 test "gum with some ash isn't an addition, and its parts count as glaze" with scenarios {
-  recipe = "Frit 3124,80\nKaolin,11\nTin oxide,9\nGum arabic,3\nCMC gum,2"
-  stock = "Frit 3124,800\nKaolin,110\nTin oxide,90\nGum arabic,500\nCMC gum,100"
+  inputs = Inputs {
+    analyses: analyses_with_gums,
+    recipe: "Frit 3124,80\nKaolin,11\nTin oxide,9\nGum arabic,3\nCMC gum,2",
+    stock: "Frit 3124,800\nKaolin,110\nTin oxide,90\nGum arabic,500\nCMC gum,100",
+  }
+
   stdout = """
     MATCH: as weighed, this blend meets every oxide tolerance.
 
@@ -1320,36 +1358,35 @@ test "gum with some ash isn't an addition, and its parts count as glaze" with sc
 
     """
 
-  with_tool(() => {
-    write_inputs(analyses_with_gums, recipe, stock)
-    expect glaze("--batch 1000 --step 0.1") == CommandResult { stdout }
-  })
+  with_tool(() => expect inputs.glaze("--batch 1000 --step 0.1") == CommandResult { stdout })
 }
 
 test "an addition doesn't help to fill the batch" with scenarios {
-  recipe = "Frit 3124,80\nKaolin,11\nTin oxide,9\nCMC gum,1"
-  stock = "Frit 3124,792\nKaolin,109\nTin oxide,89\nCMC gum,250"
+  inputs = Inputs {
+    analyses: analyses_with_gums,
+    recipe: "Frit 3124,80\nKaolin,11\nTin oxide,9\nCMC gum,1",
+    stock: "Frit 3124,792\nKaolin,109\nTin oxide,89\nCMC gum,250",
+  }
+
   with_tool(() => {
-    write_inputs(analyses_with_gums, recipe, stock)
-    expect glaze("--batch 1000 --step 1")
+    expect inputs.glaze("--batch 1000 --step 1")
       == refused(3, "the usable stock comes to 990 g, which is less than the batch")
   })
 }
 
-// The batch needs 10 g of the gum.
-fn glaze_with_gum(gum_stock: Str, options: Str = "") -> CommandResult {
-  write_inputs(
-    analyses_with_gums,
-    "Frit 3124,80\nKaolin,11\nTin oxide,9\nCMC gum,1",
-    "Frit 3124,800\nKaolin,110\nTin oxide,90\n{gum_stock}",
-  )
-  glaze("--batch 1000 --step 0.5 {options}")
+// A batch of 1,000 g needs 10 g of the gum.
+fn gum_glaze(gum_stock: Str = "CMC gum,10") -> Inputs {
+  Inputs {
+    analyses: analyses_with_gums,
+    recipe: "Frit 3124,80\nKaolin,11\nTin oxide,9\nCMC gum,1",
+    stock: "Frit 3124,800\nKaolin,110\nTin oxide,90\n{gum_stock}",
+  }
 }
 
 test "an excluded gum isn't mentioned" with scenarios {
   with_tool(() => {
-    stdout = without_additions(glaze_with_gum("CMC gum,10").stdout)
-    expect glaze_with_gum("CMC gum,10", "-x 'cmc GUM'") == CommandResult { stdout }
+    stdout = without_additions(gum_glaze().glaze("-b 1000 -s 0.5").stdout)
+    expect gum_glaze().glaze("-b 1000 -s 0.5 -x 'cmc GUM'") == CommandResult { stdout }
   })
 }
 
@@ -1358,15 +1395,17 @@ test "warns of a gum that the stock is short of" with scenarios {
   stderr =
     "glaze: CMC gum is left off the sheet, since 10.0 g is more than the {in_stock} g in stock\n"
   with_tool(() => {
-    stdout = without_additions(glaze_with_gum("CMC gum,10").stdout)
-    expect glaze_with_gum(gum_stock) == CommandResult { stdout, stderr }
+    stdout = without_additions(gum_glaze().glaze("-b 1000 -s 0.5").stdout)
+    expect gum_glaze(gum_stock).glaze("-b 1000 -s 0.5") == CommandResult { stdout, stderr }
   })
 }
 
 test "warns of a gum that would break a limit" with scenarios {
   with_tool(() => {
-    expect glaze_with_gum("CMC gum,10", "--max 'CMC gum=1'").stdout.contains("CMC gum    10.0\n")
-    result = glaze_with_gum("CMC gum,10", "--max 'CMC gum=0.99'")
+    expect gum_glaze()
+      .glaze("-b 1000 -s 0.5 --max 'CMC gum=1'").stdout
+      .contains("CMC gum    10.0\n")
+    result = gum_glaze().glaze("-b 1000 -s 0.5 --max 'CMC gum=0.99'")
     expect result.exit_code == 0 and not result.stdout.contains("Additions")
     expect result.stderr
       == "glaze: CMC gum is left off the sheet, since 10.0 g would break a --max on it or its kind\n"
@@ -1376,7 +1415,9 @@ test "warns of a gum that would break a limit" with scenarios {
 test "an addition doesn't help to meet a minimum" with scenarios {
   message =
     "no weighable blend of the usable stock, with some flux in it, keeps the limits on CMC gum"
-  with_tool(() => expect glaze_with_gum("CMC gum,10", "--min 'CMC gum=1'") == refused(3, message))
+  with_tool(
+    () => expect gum_glaze().glaze("-b 1000 -s 0.5 --min 'CMC gum=1'") == refused(3, message)
+  )
 }
 
 // Two gums join the shelf, at any position. One may list oxides, but then loses all of its weight.
@@ -1417,11 +1458,10 @@ test "the rest of the sheet is the same whether or not a gum is added" (seed: u6
   var rng = random.new(seed)
   request = gummed_request(edit rng)
   with_tool(() => {
-    for (name, text) in request.files() { write_file(name, text) }
-    added = glaze(request.options())
-    plain = glaze("{request.options()} -x cmc -x dextrin")
-    expect added.exit_code == plain.exit_code
-    expect without_additions(added.stdout) == without_additions(plain.stdout)
+    added = run_request(request)
+    excluded = glaze("{request.options()} -x cmc -x dextrin")
+    expect added.exit_code == excluded.exit_code
+    expect without_additions(added.stdout) == without_additions(excluded.stdout)
   })
 }
 
@@ -1438,8 +1478,12 @@ test "warns of raw lead in place of a lead frit" with scenarios {
     Red lead,,,,,,,97.6,,2.4
     """
 
-  recipe = "Lead bisilicate,85\nKaolin,15"
-  stock = "Red lead,551\nQuartz,269\nKaolin,180"
+  inputs = Inputs {
+    analyses: materials,
+    recipe: "Lead bisilicate,85\nKaolin,15",
+    stock: "Red lead,551\nQuartz,269\nKaolin,180",
+  }
+
   stdout = """
     MATCH: as weighed, this blend meets every oxide tolerance.
     CAUTION: Red lead brings in lead (PbO), and the old recipe didn't use it.
@@ -1466,10 +1510,7 @@ test "warns of raw lead in place of a lead frit" with scenarios {
 
     """
 
-  with_tool(() => {
-    write_inputs(materials, recipe, stock)
-    expect glaze("--batch 1000 --step 1") == CommandResult { stdout }
-  })
+  with_tool(() => expect inputs.glaze("--batch 1000 --step 1") == CommandResult { stdout })
 }
 
 test "warns of barium that has 0 parts in the old recipe, and not of under 1%" with scenarios {
@@ -1484,8 +1525,12 @@ test "warns of barium that has 0 parts in the old recipe, and not of under 1%" w
     Spar,68,3,11,,,,17,0.6,,0.4
     """
 
-  recipe = "Barium frit,72\nPotash feldspar,10\nKaolin,8\nQuartz,10\nBarium carbonate,0"
-  stock = "Barium frit,677\nSoda frit,34\nBarium carbonate,8\nSpar,108\nKaolin,86\nQuartz,87"
+  inputs = Inputs {
+    analyses: materials,
+    recipe: "Barium frit,72\nPotash feldspar,10\nKaolin,8\nQuartz,10\nBarium carbonate,0",
+    stock: "Barium frit,677\nSoda frit,34\nBarium carbonate,8\nSpar,108\nKaolin,86\nQuartz,87",
+  }
+
   stdout = """
     NO MATCH: the closest blend found is outside the tolerance for BaO, SiO2.
     CAUTION: Barium carbonate brings in barium (BaO), and the old recipe didn't use it.
@@ -1516,10 +1561,9 @@ test "warns of barium that has 0 parts in the old recipe, and not of under 1%" w
 
     """
 
-  with_tool(() => {
-    write_inputs(materials, recipe, stock)
-    expect glaze("--batch 1000 --step 1") == CommandResult { exit_code: 1, stdout }
-  })
+  with_tool(
+    () => expect inputs.glaze("--batch 1000 --step 1") == CommandResult { exit_code: 1, stdout }
+  )
 }
 
 // Of each poison it lists none, about 1% or up to 30%. It's analyzed as fired, with any loss.
@@ -1561,8 +1605,12 @@ test "warns of more lead by weight when the formula has the same" with scenarios
     Quartz,99.7,0.1,,0.2
     """
 
-  recipe = "Lead bisilicate,55\nQuartz,45"
-  stock = "Lead bisilicate,950\nQuartz,50"
+  inputs = Inputs {
+    analyses: materials,
+    recipe: "Lead bisilicate,55\nQuartz,45",
+    stock: "Lead bisilicate,950\nQuartz,50",
+  }
+
   stdout = """
     NO MATCH: the closest blend found is outside the tolerance for SiO2.
     CAUTION: Lead bisilicate brings in lead (PbO), and the new glaze has more by weight than the old.
@@ -1584,10 +1632,9 @@ test "warns of more lead by weight when the formula has the same" with scenarios
 
     """
 
-  with_tool(() => {
-    write_inputs(materials, recipe, stock)
-    expect glaze("--batch 1000 --step 1") == CommandResult { exit_code: 1, stdout }
-  })
+  with_tool(
+    () => expect inputs.glaze("--batch 1000 --step 1") == CommandResult { exit_code: 1, stdout }
+  )
 }
 
 fn silicate(name: Str, symbol: Str, percent: Figure, loss: Figure) -> Jar {
@@ -1624,8 +1671,12 @@ test "warns of an LOI of 40 for 0.4, and still prints the sheet" with scenarios 
     Tin oxide,,,,,,,,100,,
     """
 
-  recipe = "Delft frit,78\nKaolin,8\nQuartz,5\nTin oxide,9"
-  stock = "Soda frit,414\nPotash feldspar,250\nKaolin,130\nQuartz,104\nTin oxide,80\nTalc,22"
+  inputs = Inputs {
+    analyses: materials,
+    recipe: "Delft frit,78\nKaolin,8\nQuartz,5\nTin oxide,9",
+    stock: "Soda frit,414\nPotash feldspar,250\nKaolin,130\nQuartz,104\nTin oxide,80\nTalc,22",
+  }
+
   stdout = """
     MATCH: as weighed, this blend meets every oxide tolerance.
 
@@ -1656,10 +1707,7 @@ test "warns of an LOI of 40 for 0.4, and still prints the sheet" with scenarios 
     """
 
   stderr = "glaze: check the analysis of Potash feldspar, which comes to 139.6% with its LOI\n"
-  with_tool(() => {
-    write_inputs(materials, recipe, stock)
-    expect glaze("--batch 1000 --step 1") == CommandResult { stdout, stderr }
-  })
+  with_tool(() => expect inputs.glaze("--batch 1000 --step 1") == CommandResult { stdout, stderr })
 }
 
 // The batch takes all of the lime and the chalk. The tin's LOI makes it a gum that's out of stock.
@@ -1674,6 +1722,12 @@ test "warns of each analysis over 105% that's used, in the analyses' order and b
     Marble,100,,10
     """
 
+  inputs = Inputs {
+    analyses: materials,
+    recipe: "marble,10\nunused,0\ntin,1",
+    stock: "lime,50\nunused,0\nchalk,50",
+  }
+
   stderr = """
     glaze: check the analysis of Chalk, which comes to 105.001% with its LOI
     glaze: check the analysis of Tin, which comes to 200% with its LOI
@@ -1683,8 +1737,7 @@ test "warns of each analysis over 105% that's used, in the analyses' order and b
     """
 
   with_tool(() => {
-    write_inputs(materials, "marble,10\nunused,0\ntin,1", "lime,50\nunused,0\nchalk,50")
-    result = glaze("-b 100")
+    result = inputs.glaze("-b 100")
     expect result.exit_code == 0 and result.stderr == stderr
   })
 }
@@ -1705,8 +1758,6 @@ test "a part of gum doesn't get the old recipe rebuilt" with scenarios {
     CMC gum,,,,,,,,,,100
     """
 
-  recipe = "Delft frit,69\nKaolin,19\nTin oxide,12\nCMC gum,1"
-
   stock = """
     Delft frit,69
     Borax frit,500
@@ -1720,6 +1771,12 @@ test "a part of gum doesn't get the old recipe rebuilt" with scenarios {
     Tin oxide,200
     CMC gum,50
     """
+
+  inputs = Inputs {
+    analyses: materials,
+    recipe: "Delft frit,69\nKaolin,19\nTin oxide,12\nCMC gum,1",
+    stock,
+  }
 
   stdout = """
     MATCH: as weighed, this blend meets every oxide tolerance.
@@ -1751,10 +1808,7 @@ test "a part of gum doesn't get the old recipe rebuilt" with scenarios {
 
     """
 
-  with_tool(() => {
-    write_inputs(materials, recipe, stock)
-    expect glaze("--batch 100 --step 1") == CommandResult { stdout }
-  })
+  with_tool(() => expect inputs.glaze("--batch 100 --step 1") == CommandResult { stdout })
 }
 
 test "parts that total 102 don't get the old recipe rebuilt" with scenarios {
@@ -1773,8 +1827,6 @@ test "parts that total 102 don't get the old recipe rebuilt" with scenarios {
     Tin oxide,,,,,,,,100,,
     """
 
-  recipe = "Delft frit,75\nKaolin,20\nTin oxide,7"
-
   stock = """
     Delft frit,73
     Soda frit,500
@@ -1788,6 +1840,8 @@ test "parts that total 102 don't get the old recipe rebuilt" with scenarios {
     Talc,500
     Tin oxide,200
     """
+
+  inputs = Inputs { analyses: materials, recipe: "Delft frit,75\nKaolin,20\nTin oxide,7", stock }
 
   stdout = """
     MATCH: as weighed, this blend meets every oxide tolerance.
@@ -1815,10 +1869,7 @@ test "parts that total 102 don't get the old recipe rebuilt" with scenarios {
 
     """
 
-  with_tool(() => {
-    write_inputs(materials, recipe, stock)
-    expect glaze("--batch 100 --step 1") == CommandResult { stdout }
-  })
+  with_tool(() => expect inputs.glaze("--batch 100 --step 1") == CommandResult { stdout })
 }
 
 // The others can make up the Delft frit in many ways, which is what leads the search astray.
@@ -1890,8 +1941,6 @@ test "a frit with the same analysis takes the place of an excluded one" with sce
     Twin frit,56.5,7.2,2.3,11.8,13.5,1.2,7.5,,,
     """
 
-  recipe = "Delft frit,77\nKaolin,12\nTin oxide,11"
-
   stock = """
     Borax frit,500
     Calcium borate frit,500
@@ -1905,6 +1954,8 @@ test "a frit with the same analysis takes the place of an excluded one" with sce
     Tin oxide,200
     Twin frit,77
     """
+
+  inputs = Inputs { analyses: materials, recipe: "Delft frit,77\nKaolin,12\nTin oxide,11", stock }
 
   stdout = """
     MATCH: as weighed, this blend meets every oxide tolerance.
@@ -1932,10 +1983,10 @@ test "a frit with the same analysis takes the place of an excluded one" with sce
 
     """
 
-  with_tool(() => {
-    write_inputs(materials, recipe, stock)
-    expect glaze("--batch 100 --step 1 --exclude 'Delft frit'") == CommandResult { stdout }
-  })
+  with_tool(
+    () => expect inputs.glaze("--batch 100 --step 1 --exclude 'Delft frit'")
+      == CommandResult { stdout }
+  )
 }
 
 test "a short frit is swapped in a recipe with gum and uneven parts" with scenarios {
@@ -1955,8 +2006,6 @@ test "a short frit is swapped in a recipe with gum and uneven parts" with scenar
     CMC gum,,,,,,,,,,100
     """
 
-  recipe = "Delft frit,81\nKaolin,15\nTin oxide,7\nCMC gum,1"
-
   stock = """
     Delft frit,5
     Soda frit,500
@@ -1971,6 +2020,12 @@ test "a short frit is swapped in a recipe with gum and uneven parts" with scenar
     Twin frit,79
     CMC gum,50
     """
+
+  inputs = Inputs {
+    analyses: materials,
+    recipe: "Delft frit,81\nKaolin,15\nTin oxide,7\nCMC gum,1",
+    stock,
+  }
 
   stdout = """
     MATCH: as weighed, this blend meets every oxide tolerance.
@@ -2002,10 +2057,7 @@ test "a short frit is swapped in a recipe with gum and uneven parts" with scenar
 
     """
 
-  with_tool(() => {
-    write_inputs(materials, recipe, stock)
-    expect glaze("--batch 100 --step 1") == CommandResult { stdout }
-  })
+  with_tool(() => expect inputs.glaze("--batch 100 --step 1") == CommandResult { stdout })
 }
 
 // One material of the old recipe is excluded or short. Two others are its twins or nearly so, and
