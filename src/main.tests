@@ -1,6 +1,7 @@
 // These tests run the real main on a simulated machine.
 import random
 import server/scenarios { CommandResult, run_command, start_command, write_file }
+import ./command/shelves { studio, workshop }
 import ./model { Figure, Jar, Percentage, Request, Rule }
 
 const lime_analyses = """
@@ -440,32 +441,6 @@ test "whenever the sheet shows more of a poison, it warns of every source" (seed
   with_tool(() => _ = run_checked(Request { jars, step: 1, step_count: 100 }))
 }
 
-const studio_analyses = """
-  material,Na2O,K2O,MgO,CaO,SrO,Al2O3,B2O3,SiO2,TiO2,P2O5,Fe2O3,MnO,CoO,LOI
-  Potash feldspar,2.7,11.8,,0.3,,18.4,,66.3,,,0.1,,,0.4
-  Colemanite,,,2,27,1,,40,5,,,,,,25
-  Delft frit,7.2,2.3,1.2,11.8,,7.5,13.5,56.5,,,,,,
-  Bone ash,,,,55.8,,,,,,42.4,,,,1.8
-  Bentonite,3,1,2,1,,20,,59,,,3.5,,,10.5
-  Ball clay,0.3,2.3,0.4,0.3,,29,,55,1.2,,1.1,,,10.4
-  Quartz,,,,,,0.1,,99.7,,,,,,0.2
-  Whiting,,,0.3,55.8,,,,,,,,,,43.9
-  Rutile,,,,,,,,,90,,10,,,
-  Red iron,,,,,,,,3,,,95,,,2
-  Manganese,,,,,,,,,,,,81.6,,18.4
-  Cobalt carbonate,,,,,,,,,,,,,63,37
-  Dolomite,,,21.7,30.5,,,,,,,,,,47.8
-  Calcium borate frit,,,,27,,5,50,18,,,,,,
-  Kaolin,0.1,1.6,0.3,0.1,,37.2,,47.3,,,0.7,,,12.7
-  Wood ash,1,10,5,35,,2,,12,,4,1,1.5,,28.5
-  Cobalt oxide,,,,,,,,,,,,,93.35,6.65
-  Nepheline syenite,10.5,4.7,,0.4,,23.6,,60.2,,,0.1,,,0.5
-  Soda ash,58.5,,,,,,,,,,,,,41.5
-  Wollastonite,,,0.6,46,,0.5,,51,,,0.3,,,1.6
-  Soda feldspar,9.8,0.6,,1.5,,19,,68.5,,,0.1,,,0.5
-  Alumina hydrate,,,,,,65.4,,,,,,,,34.6
-  """
-
 // The old recipe's materials get other names, so that the search has no recipe to fall back on.
 fn Inputs.for_search_alone(self) -> Inputs {
   twins = @analyses.lines()[1..].map(row => "Old {row}").join("\n")
@@ -505,7 +480,7 @@ test "finds a match when many blends are equally good" with scenarios {
     Colemanite,600
     """
 
-  inputs = Inputs { analyses: studio_analyses, recipe, stock }
+  inputs = Inputs { analyses: studio.analyses(), recipe, stock }
   with_tool(() => {
     expect inputs.glaze("-b 5000 -s 10").exit_code == 0
     expect inputs.for_search_alone().glaze("-b 5000 -s 10").exit_code == 0
@@ -536,7 +511,12 @@ test "prints a sheet when the batch takes all of the stock" with scenarios {
     Soda ash,13
     """
 
-  inputs = Inputs { analyses: studio_analyses, recipe: "Kaolin,45\nQuartz,5\nDelft frit,78", stock }
+  inputs = Inputs {
+    analyses: studio.analyses(),
+    recipe: "Kaolin,45\nQuartz,5\nDelft frit,78",
+    stock,
+  }
+
   with_tool(() => expect inputs.glaze("-b 22550").exit_code == 1)
 }
 
@@ -555,7 +535,7 @@ test "finds a match when a gram of cobalt is many tolerances" with scenarios {
     Dolomite,5000
     """
 
-  inputs = Inputs { analyses: studio_analyses, recipe, stock }
+  inputs = Inputs { analyses: studio.analyses(), recipe, stock }
   with_tool(() => {
     expect inputs.glaze("-b 200").exit_code == 0
     expect inputs.for_search_alone().glaze("-b 200").exit_code == 0
@@ -563,16 +543,13 @@ test "finds a match when a gram of cobalt is many tolerances" with scenarios {
 }
 
 test "warns of more lead when the old glaze has a trace" with scenarios {
-  materials = """
-    material,SiO2,Na2O,K2O,CaO,B2O3,MgO,Al2O3,TiO2,P2O5,PbO,SnO2,Fe2O3,LOI
-    Old frit,55.3,6.3,0.7,14.1,13.7,,9.9,,,0.001,,,
-    Kaolin,45.7,,0.3,0.2,,0.1,37.4,0.4,0.2,,,0.8,13.9
-    Tin oxide,,,,,,,,,,,100,,
-    New frit,55.1,6.3,0.7,14,13.6,,9.9,,,0.4,,,
-    """
+  shelf = workshop.plus("""
+    Old frit: SiO2=55.3 Al2O3=9.9 B2O3=13.7 Na2O=6.3 K2O=0.7 CaO=14.1 PbO=0.001
+    New frit: SiO2=55.1 Al2O3=9.9 B2O3=13.6 Na2O=6.3 K2O=0.7 CaO=14 PbO=0.4
+    """)
 
   inputs = Inputs {
-    analyses: materials,
+    analyses: shelf.analyses(),
     recipe: "Old frit,80\nKaolin,11\nTin oxide,9",
     stock: "New frit,800\nKaolin,110\nTin oxide,90",
   }
@@ -612,17 +589,8 @@ test "warns of more lead when the old glaze has a trace" with scenarios {
 
 test "warns of each source of more barium in the stock's order, and not of less lead"
     with scenarios {
-  materials = """
-    material,SiO2,Na2O,K2O,CaO,B2O3,MgO,Al2O3,TiO2,P2O5,BaO,PbO,Fe2O3,LOI
-    Lead bisilicate,33,,,,,,2,,,,65,,
-    Barium frit,54,6,,14,13.5,,9.5,,,3,,,
-    Potash feldspar,68.5,3,10,0.3,,,17,,,,,0.1,0.3
-    Kaolin,45.7,,0.3,0.2,,0.1,37.4,0.4,0.2,,,0.8,13.9
-    Spar,68,3,11,,,,17,,,0.6,,,0.4
-    """
-
   inputs = Inputs {
-    analyses: materials,
+    analyses: workshop.analyses(),
     recipe: "Lead bisilicate,30\nBarium frit,50\nPotash feldspar,12\nKaolin,8",
     stock: "Spar,120\nLead bisilicate,298\nBarium frit,502\nKaolin,80",
   }
@@ -663,17 +631,14 @@ test "warns of each source of more barium in the stock's order, and not of less 
 }
 
 test "a rise too small to print gets a caution only if the old glaze has none" with scenarios {
-  materials = """
-    material,SiO2,Na2O,K2O,CaO,B2O3,Al2O3,BaO,PbO,SnO2,LOI
-    Frit 3124,55.3,6.3,0.7,14.1,13.7,9.9,,,,
-    Washed kaolin,46.3,,,,,39.6,0.001,,,14.1
-    Tin oxide,,,,,,,,,100,
-    China clay,46.3,,,,,39.6,0.002,,,14.1
-    Tin ash,,,,,,,,0.01,99.9,
-    """
+  shelf = studio.plus("""
+    Washed kaolin: SiO2=46.3 Al2O3=39.6 BaO=0.001 LOI=14.1
+    China clay: SiO2=46.3 Al2O3=39.6 BaO=0.002 LOI=14.1
+    Tin ash: PbO=0.01 SnO2=99.9
+    """)
 
   inputs = Inputs {
-    analyses: materials,
+    analyses: shelf.analyses(),
     recipe: "Frit 3124,80\nWashed kaolin,11\nTin oxide,9",
     stock: "Frit 3124,800\nChina clay,110\nTin ash,90",
   }
@@ -709,16 +674,8 @@ test "a rise too small to print gets a caution only if the old glaze has none" w
 }
 
 test "gum with some ash isn't usable stock" with scenarios {
-  materials = """
-    material,SiO2,Na2O,K2O,CaO,B2O3,MgO,Al2O3,TiO2,P2O5,SnO2,Fe2O3,LOI
-    Frit 3124,55.3,6.3,0.7,14.1,13.7,,9.9,,,,,
-    Kaolin,45.7,,0.3,0.2,,0.1,37.4,0.4,0.2,,0.8,13.9
-    Tin oxide,,,,,,,,,,100,,
-    Gum arabic,,,1,1.5,,0.5,,,,,,97
-    """
-
   inputs = Inputs {
-    analyses: materials,
+    analyses: workshop.analyses(),
     recipe: "Frit 3124,80\nKaolin,11\nTin oxide,9",
     stock: "Frit 3124,640\nKaolin,88\nTin oxide,72\nGum arabic,500",
   }
@@ -730,17 +687,13 @@ test "gum with some ash isn't usable stock" with scenarios {
 }
 
 test "an LOI of 90 is usable, and gum's ash counts in the old recipe" with scenarios {
-  materials = """
-    material,SiO2,Na2O,K2O,CaO,B2O3,MgO,Al2O3,TiO2,P2O5,Fe2O3,LOI
-    Frit 3124,55.3,6.3,0.7,14.1,13.7,,9.9,,,,
-    Kaolin,45.7,,0.3,0.2,,0.1,37.4,0.4,0.2,0.8,13.9
-    Lime water,,,,10,,,,,,,90
-    Gum arabic,,,1,1.5,,0.5,,,,,97
-    Thin lime water,,,,9.999,,,,,,,90.001
-    """
+  shelf = workshop.plus("""
+    Lime water: CaO=10 LOI=90
+    Thin lime water: CaO=9.999 LOI=90.001
+    """)
 
   inputs = Inputs {
-    analyses: materials,
+    analyses: shelf.analyses(),
     recipe: "Frit 3124,80\nKaolin,11\nLime water,9\nGum arabic,3",
     stock: "Thin lime water,500\nFrit 3124,800\nKaolin,110\nLime water,90",
   }
@@ -776,20 +729,6 @@ test "an LOI of 90 is usable, and gum's ash counts in the old recipe" with scena
 }
 
 test "the old recipe doesn't come back longer when the jars hold just enough" with scenarios {
-  materials = """
-    material,SiO2,Na2O,K2O,CaO,B2O3,MgO,Al2O3,TiO2,Fe2O3,LOI
-    Frit 3195,48.4,5.7,,11.3,22.4,0.1,12.1,,,
-    Frit 3134,46.5,10.3,,20.1,23.1,,,,,
-    Ball clay,55.2,0.3,1,0.3,,0.4,27.9,1.2,1.1,12.6
-    Borax,,16.3,,,36.5,,,,,47.2
-    Quartz,99.7,,,,,,0.1,,,0.2
-    Frit 3124,55.3,6.3,0.7,14.1,13.7,,9.9,,,
-    Iron oxide,,,,,,,,,100,
-    Rutile,,,,,,,,90,10,
-    Frit 3249,42.1,,,3.5,28.9,12.2,13.3,,,
-    Alumina hydrate,,,,,,,65.4,,,34.6
-    """
-
   stock = """
     Borax,1000
     Quartz,1000
@@ -803,7 +742,11 @@ test "the old recipe doesn't come back longer when the jars hold just enough" wi
     Frit 3195,80
     """
 
-  inputs = Inputs { analyses: materials, recipe: "Frit 3195,40\nFrit 3134,30\nBall clay,30", stock }
+  inputs = Inputs {
+    analyses: workshop.analyses(),
+    recipe: "Frit 3195,40\nFrit 3134,30\nBall clay,30",
+    stock,
+  }
 
   stdout = """
     MATCH: as weighed, this blend meets every oxide tolerance.
@@ -834,20 +777,9 @@ test "the old recipe doesn't come back longer when the jars hold just enough" wi
   with_tool(() => expect inputs.glaze("--batch 200 --step 1") == CommandResult { stdout })
 }
 
-const analyses_with_kinds = """
-  material,kind,SiO2,Na2O,K2O,CaO,B2O3,MgO,Al2O3,TiO2,P2O5,SnO2,Fe2O3,LOI
-  Delft frit,,56.5,7.2,2.3,11.8,13.5,1.2,7.5,,,,,
-  Majolica frit,,55.7,6.5,2.1,10.8,12.1,1.2,11.6,,,,,
-  Soft frit,,52.5,7.9,2.6,13,14.9,1.3,7.8,,,,,
-  Kaolin,clay,45.7,,0.3,0.2,,0.1,37.4,0.4,0.2,,0.8,13.9
-  Borax,soluble,,16.3,,,36.5,,,,,,,47.2
-  Quartz,,99.7,,,,,,0.1,,,,,0.2
-  Tin oxide,,,,,,,,,,,100,,
-  """
-
 // The old recipe has 10% clay, and the shortest match has none.
 const clay_glaze = Inputs {
-  analyses: analyses_with_kinds,
+  analyses: workshop.plus("Kaolin: kind=clay\nBorax: kind=soluble").analyses(),
   recipe: "Delft frit,80\nKaolin,10\nTin oxide,10",
   stock: "Majolica frit,90\nSoft frit,60\nKaolin,500\nBorax,100\nQuartz,500\nTin oxide,50",
 }
@@ -940,16 +872,8 @@ test "keeps a kind's least and most" with scenarios {
 }
 
 test "judges limits on whole steps, whatever the capitals of their names" with scenarios {
-  materials = """
-    material,kind,SiO2,Na2O,K2O,CaO,B2O3,MgO,Al2O3,TiO2,P2O5,SnO2,Fe2O3,LOI
-    Frit 3124,,55.3,6.3,0.7,14.1,13.7,,9.9,,,,,
-    Kaolin,Clay,45.7,,0.3,0.2,,0.1,37.4,0.4,0.2,,0.8,13.9
-    Bentonite,clay,59,3,1,1,,2,20,,,,3.5,10
-    Tin oxide,,,,,,,,,,,100,,
-    """
-
   inputs = Inputs {
-    analyses: materials,
+    analyses: workshop.plus("Kaolin: kind=Clay\nBentonite: kind=clay").analyses(),
     recipe: "Frit 3124,90\nTin oxide,10",
     stock: "Frit 3124,500\nKaolin,2\nBentonite,1\nTin oxide,50",
   }
@@ -1049,16 +973,8 @@ test "a kind may share a material's name, until a limit uses it" with scenarios 
 }
 
 test "says when the limits cost the match, before any caution" with scenarios {
-  materials = """
-    material,SiO2,Na2O,K2O,CaO,B2O3,MgO,Al2O3,TiO2,P2O5,PbO,SnO2,Fe2O3,LOI
-    Frit 3124,55.3,6.3,0.7,14.1,13.7,,9.9,,,,,,
-    Lead bisilicate,33,,,,,,2,,,65,,,
-    Kaolin,45.7,,0.3,0.2,,0.1,37.4,0.4,0.2,,,0.8,13.9
-    Tin oxide,,,,,,,,,,,100,,
-    """
-
   inputs = Inputs {
-    analyses: materials,
+    analyses: workshop.analyses(),
     recipe: "Frit 3124,78\nKaolin,12\nTin oxide,10",
     stock: "Frit 3124,78\nLead bisilicate,4\nKaolin,12\nTin oxide,10",
   }
@@ -1125,20 +1041,9 @@ test "the hint about a finer scale goes by the limits as they were given" with s
   })
 }
 
-const analyses_with_gums = """
-  material,SiO2,Na2O,K2O,CaO,B2O3,MgO,Al2O3,TiO2,P2O5,SnO2,Fe2O3,LOI
-  Frit 3124,55.3,6.3,0.7,14.1,13.7,,9.9,,,,,
-  Kaolin,45.7,,0.3,0.2,,0.1,37.4,0.4,0.2,,0.8,13.9
-  Tin oxide,,,,,,,,,,100,,
-  CMC gum,,,,,,,,,,,,100
-  Dextrin,,,,,,,,,,,,99.5
-  Starch,,,,,,,,,,,,100
-  Gum arabic,,,1,1.5,,0.5,,,,,,97
-  """
-
 test "lists the gum on top of the batch" with scenarios {
   inputs = Inputs {
-    analyses: analyses_with_gums,
+    analyses: workshop.analyses(),
     recipe: "Frit 3124,80\nKaolin,11\nCMC gum,1\nTin oxide,9",
     stock: "Frit 3124,800\nKaolin,110\nTin oxide,90\nCMC gum,250",
   }
@@ -1179,17 +1084,8 @@ test "lists the gum on top of the batch" with scenarios {
 }
 
 test "additions are in the old recipe's order, and come before the shares" with scenarios {
-  materials = """
-    material,kind,SiO2,Na2O,K2O,CaO,B2O3,MgO,Al2O3,TiO2,P2O5,SnO2,Fe2O3,LOI
-    Frit 3124,,55.3,6.3,0.7,14.1,13.7,,9.9,,,,,
-    Kaolin,clay,45.7,,0.3,0.2,,0.1,37.4,0.4,0.2,,0.8,13.9
-    Tin oxide,,,,,,,,,,,100,,
-    CMC gum,,,,,,,,,,,,,100
-    Dextrin,,,,,,,,,,,,,99.5
-    """
-
   inputs = Inputs {
-    analyses: materials,
+    analyses: workshop.plus("Kaolin: kind=clay").analyses(),
     recipe: "Dextrin,0.5\nFrit 3124,160\nKaolin,22\nTin oxide,18\ncmc GUM,1.48",
     stock: "CMC gum,100\nFrit 3124,800\nKaolin,110\nTin oxide,90\nDextrin,40",
   }
@@ -1238,7 +1134,7 @@ test "additions are in the old recipe's order, and come before the shares" with 
 
 test "a gum that rounds to 0 has no row" with scenarios {
   inputs = Inputs {
-    analyses: analyses_with_gums,
+    analyses: workshop.analyses(),
     recipe: "Frit 3124,80\nKaolin,11\nTin oxide,9\nCMC gum,0.49\nDextrin,0",
     stock: "Frit 3124,80\nKaolin,11\nTin oxide,9\nCMC gum,100\nDextrin,100\nStarch,100",
   }
@@ -1276,7 +1172,7 @@ test "a gum that rounds to 0 has no row" with scenarios {
 
 test "a sheet that isn't a match has the additions too" with scenarios {
   inputs = Inputs {
-    analyses: analyses_with_gums,
+    analyses: workshop.analyses(),
     recipe: "Frit 3124,80\nKaolin,11\nTin oxide,9\nCMC gum,0.75",
     stock: "Frit 3124,420\nKaolin,60\nTin oxide,20\nCMC gum,100",
   }
@@ -1321,7 +1217,7 @@ test "a sheet that isn't a match has the additions too" with scenarios {
 
 test "gum with some ash isn't an addition, and its parts count as glaze" with scenarios {
   inputs = Inputs {
-    analyses: analyses_with_gums,
+    analyses: workshop.analyses(),
     recipe: "Frit 3124,80\nKaolin,11\nTin oxide,9\nGum arabic,3\nCMC gum,2",
     stock: "Frit 3124,800\nKaolin,110\nTin oxide,90\nGum arabic,500\nCMC gum,100",
   }
@@ -1363,7 +1259,7 @@ test "gum with some ash isn't an addition, and its parts count as glaze" with sc
 
 test "an addition doesn't help to fill the batch" with scenarios {
   inputs = Inputs {
-    analyses: analyses_with_gums,
+    analyses: workshop.analyses(),
     recipe: "Frit 3124,80\nKaolin,11\nTin oxide,9\nCMC gum,1",
     stock: "Frit 3124,792\nKaolin,109\nTin oxide,89\nCMC gum,250",
   }
@@ -1377,7 +1273,7 @@ test "an addition doesn't help to fill the batch" with scenarios {
 // A batch of 1,000 g needs 10 g of the gum.
 fn gum_glaze(gum_stock: Str = "CMC gum,10") -> Inputs {
   Inputs {
-    analyses: analyses_with_gums,
+    analyses: workshop.analyses(),
     recipe: "Frit 3124,80\nKaolin,11\nTin oxide,9\nCMC gum,1",
     stock: "Frit 3124,800\nKaolin,110\nTin oxide,90\n{gum_stock}",
   }
@@ -1470,16 +1366,8 @@ fn without_additions(printed: Str) -> Text {
 }
 
 test "warns of raw lead in place of a lead frit" with scenarios {
-  materials = """
-    material,SiO2,Na2O,K2O,CaO,MgO,Al2O3,PbO,Fe2O3,LOI
-    Lead bisilicate,33,,,,,2,65,,
-    Kaolin,47.3,0.1,1.6,0.1,0.3,37.2,,0.7,12.7
-    Quartz,99.7,,,,,0.1,,,0.2
-    Red lead,,,,,,,97.6,,2.4
-    """
-
   inputs = Inputs {
-    analyses: materials,
+    analyses: studio.analyses(),
     recipe: "Lead bisilicate,85\nKaolin,15",
     stock: "Red lead,551\nQuartz,269\nKaolin,180",
   }
@@ -1514,19 +1402,8 @@ test "warns of raw lead in place of a lead frit" with scenarios {
 }
 
 test "warns of barium that has 0 parts in the old recipe, and not of under 1%" with scenarios {
-  materials = """
-    material,SiO2,Na2O,K2O,CaO,B2O3,MgO,Al2O3,BaO,Fe2O3,LOI
-    Soda frit,46.5,10.3,,20.1,23.1,,,,,
-    Potash feldspar,66.3,2.7,11.8,0.3,,,18.4,,0.1,0.4
-    Kaolin,47.3,0.1,1.6,0.1,,0.3,37.2,,0.7,12.7
-    Quartz,99.7,,,,,,0.1,,,0.2
-    Barium frit,50,6,,9,12,,8,15,,
-    Barium carbonate,,,,,,,,77.7,,22.3
-    Spar,68,3,11,,,,17,0.6,,0.4
-    """
-
   inputs = Inputs {
-    analyses: materials,
+    analyses: studio.analyses(),
     recipe: "Barium frit,72\nPotash feldspar,10\nKaolin,8\nQuartz,10\nBarium carbonate,0",
     stock: "Barium frit,677\nSoda frit,34\nBarium carbonate,8\nSpar,108\nKaolin,86\nQuartz,87",
   }
@@ -1599,14 +1476,8 @@ test "a source of a poison gets the first caution that applies, and otherwise no
 }
 
 test "warns of more lead by weight when the formula has the same" with scenarios {
-  materials = """
-    material,SiO2,Al2O3,PbO,LOI
-    Lead bisilicate,33,2,65,
-    Quartz,99.7,0.1,,0.2
-    """
-
   inputs = Inputs {
-    analyses: materials,
+    analyses: studio.analyses(),
     recipe: "Lead bisilicate,55\nQuartz,45",
     stock: "Lead bisilicate,950\nQuartz,50",
   }
@@ -1660,19 +1531,8 @@ test "a rise by weight gets a caution only if it's over a point" (seed: u64) wit
 }
 
 test "warns of an LOI of 40 for 0.4, and still prints the sheet" with scenarios {
-  materials = """
-    material,SiO2,Na2O,K2O,CaO,B2O3,MgO,Al2O3,SnO2,Fe2O3,LOI
-    Delft frit,56.5,7.2,2.3,11.8,13.5,1.2,7.5,,,
-    Soda frit,46.5,10.3,,20.1,23.1,,,,,
-    Potash feldspar,66.3,2.7,11.8,0.3,,,18.4,,0.1,40
-    Kaolin,47.3,0.1,1.6,0.1,,0.3,37.2,,0.7,12.7
-    Quartz,99.7,,,,,,0.1,,,0.2
-    Talc,62.5,,,0.3,,31.2,0.5,,0.5,5
-    Tin oxide,,,,,,,,100,,
-    """
-
   inputs = Inputs {
-    analyses: materials,
+    analyses: studio.plus("Potash feldspar: LOI=40").analyses(),
     recipe: "Delft frit,78\nKaolin,8\nQuartz,5\nTin oxide,9",
     stock: "Soda frit,414\nPotash feldspar,250\nKaolin,130\nQuartz,104\nTin oxide,80\nTalc,22",
   }
@@ -1743,21 +1603,6 @@ test "warns of each analysis over 105% that's used, in the analyses' order and b
 }
 
 test "a part of gum doesn't get the old recipe rebuilt" with scenarios {
-  materials = """
-    material,SiO2,Na2O,K2O,CaO,B2O3,MgO,Al2O3,SnO2,Fe2O3,LOI
-    Delft frit,56.5,7.2,2.3,11.8,13.5,1.2,7.5,,,
-    Borax frit,52,12,1.2,6,21,,7.8,,,
-    Calcium borate frit,18,,,27,50,,5,,,
-    Potash feldspar,66.3,2.7,11.8,0.3,,,18.4,,0.1,0.4
-    Soda feldspar,68.5,9.8,0.6,1.5,,,19,,0.1,0.5
-    Kaolin,47.3,0.1,1.6,0.1,,0.3,37.2,,0.7,12.7
-    Quartz,99.7,,,,,,0.1,,,0.2
-    Wollastonite,51,,,46,,0.6,0.5,,0.3,1.6
-    Talc,62.5,,,0.3,,31.2,0.5,,0.5,5
-    Tin oxide,,,,,,,,100,,
-    CMC gum,,,,,,,,,,100
-    """
-
   stock = """
     Delft frit,69
     Borax frit,500
@@ -1773,7 +1618,7 @@ test "a part of gum doesn't get the old recipe rebuilt" with scenarios {
     """
 
   inputs = Inputs {
-    analyses: materials,
+    analyses: studio.analyses(),
     recipe: "Delft frit,69\nKaolin,19\nTin oxide,12\nCMC gum,1",
     stock,
   }
@@ -1812,21 +1657,6 @@ test "a part of gum doesn't get the old recipe rebuilt" with scenarios {
 }
 
 test "parts that total 102 don't get the old recipe rebuilt" with scenarios {
-  materials = """
-    material,SiO2,Na2O,K2O,CaO,B2O3,MgO,Al2O3,SnO2,Fe2O3,LOI
-    Delft frit,56.5,7.2,2.3,11.8,13.5,1.2,7.5,,,
-    Soda frit,46.5,10.3,,20.1,23.1,,,,,
-    Borax frit,52,12,1.2,6,21,,7.8,,,
-    Calcium borate frit,18,,,27,50,,5,,,
-    Potash feldspar,66.3,2.7,11.8,0.3,,,18.4,,0.1,0.4
-    Soda feldspar,68.5,9.8,0.6,1.5,,,19,,0.1,0.5
-    Kaolin,47.3,0.1,1.6,0.1,,0.3,37.2,,0.7,12.7
-    Quartz,99.7,,,,,,0.1,,,0.2
-    Wollastonite,51,,,46,,0.6,0.5,,0.3,1.6
-    Talc,62.5,,,0.3,,31.2,0.5,,0.5,5
-    Tin oxide,,,,,,,,100,,
-    """
-
   stock = """
     Delft frit,73
     Soda frit,500
@@ -1841,7 +1671,11 @@ test "parts that total 102 don't get the old recipe rebuilt" with scenarios {
     Tin oxide,200
     """
 
-  inputs = Inputs { analyses: materials, recipe: "Delft frit,75\nKaolin,20\nTin oxide,7", stock }
+  inputs = Inputs {
+    analyses: studio.analyses(),
+    recipe: "Delft frit,75\nKaolin,20\nTin oxide,7",
+    stock,
+  }
 
   stdout = """
     MATCH: as weighed, this blend meets every oxide tolerance.
@@ -1872,35 +1706,36 @@ test "parts that total 102 don't get the old recipe rebuilt" with scenarios {
   with_tool(() => expect inputs.glaze("--batch 100 --step 1") == CommandResult { stdout })
 }
 
-// The others can make up the Delft frit in many ways, which is what leads the search astray.
-const tin_glaze_shelf = """
-  material,SiO2,Na2O,K2O,CaO,B2O3,MgO,Al2O3,SnO2,Fe2O3
-  delft,56.5,7.2,2.3,11.8,13.5,1.2,7.5,0,0
-  kaolin,47.3,0.1,1.6,0.1,0,0.3,37.2,0,0.7
-  tin,0,0,0,0,0,0,0,100,0
-  quartz,99.7,0,0,0,0,0,0.1,0,0
-  cmc,0,0,0,0,0,0,0,0,0
-  arabic,0,0,1,1.5,0,0.5,0,0,0
-  borax_frit,52,12,1.2,6,21,0,7.8,0,0
-  lime_frit,18,0,0,27,50,0,5,0,0
-  orthoclase,66.3,2.7,11.8,0.3,0,0,18.4,0,0.1
-  albite,68.5,9.8,0.6,1.5,0,0,19,0,0.1
-  wollastonite,51,0,0,46,0,0.6,0.5,0,0.3
-  talc,62.5,0,0,0.3,0,31.2,0.5,0,0.5
-  """
+// A material of the studio's, under a name of one word, since the model splits rows at their
+// spaces.
+fn studio_jar(name: Str) -> Jar {
+  cells = studio.materials.get(name) else panic("it's on the shelf")
+  figures =
+    cells.map((heading, cell) => (Text(heading), Figure.read(cell) else panic("it's a number")))
+  raw_material(name.lower_ascii().replace(" ", "_"), figures.filter(figure => figure.0 != "LOI"))
+}
+
+// The first six are for the old recipe. The others can make up the Delft frit in many ways, which
+// is what leads the search astray.
+const tin_glaze_materials: List<Text> = [
+  "Delft frit",
+  "Kaolin",
+  "Tin oxide",
+  "Quartz",
+  "CMC gum",
+  "Gum arabic",
+  "Borax frit",
+  "Calcium borate frit",
+  "Potash feldspar",
+  "Soda feldspar",
+  "Wollastonite",
+  "Talc",
+]
 
 // A tin glaze with any total of parts, and often gum. Each jar has plenty, or just enough for the
 // rounded recipe, and the clay may be limited to about what that has.
 fn tin_glaze_request(edit rng: random.Rng) -> Request {
-  rows = tin_glaze_shelf.lines().map(line => line.split(',').list())
-  var jars = rows[1..].map(cells => {
-    percents = List.filled_by(cells.size - 1, at => {
-      (Text(rows[0][at + 1]), Figure.read(cells[at + 1]) else panic("it's a number"))
-    })
-
-    Jar { ..raw_material(cells[0], percents), grams: 1000 }
-  })
-
+  var jars = tin_glaze_materials.map(name => Jar { ..studio_jar(name), grams: 1000 })
   for at, (least, most) in [(65, 85), (4, 20), (5, 13), (0, 3), (0, 2), (0, 1)] {
     jars[at].parts = Figure(least + rng.below(most - least + 1))
   }
@@ -1925,22 +1760,6 @@ test "a rounded recipe that matches gets a match that's no longer" (seed: u64) w
 }
 
 test "a frit with the same analysis takes the place of an excluded one" with scenarios {
-  materials = """
-    material,SiO2,Na2O,K2O,CaO,B2O3,MgO,Al2O3,SnO2,Fe2O3,LOI
-    Delft frit,56.5,7.2,2.3,11.8,13.5,1.2,7.5,,,
-    Borax frit,52,12,1.2,6,21,,7.8,,,
-    Calcium borate frit,18,,,27,50,,5,,,
-    Potash feldspar,66.3,2.7,11.8,0.3,,,18.4,,0.1,0.4
-    Soda feldspar,68.5,9.8,0.6,1.5,,,19,,0.1,0.5
-    Nepheline syenite,60.2,10.5,4.7,0.4,,,23.6,,0.1,0.5
-    Kaolin,47.3,0.1,1.6,0.1,,0.3,37.2,,0.7,12.7
-    Quartz,99.7,,,,,,0.1,,,0.2
-    Wollastonite,51,,,46,,0.6,0.5,,0.3,1.6
-    Talc,62.5,,,0.3,,31.2,0.5,,0.5,5
-    Tin oxide,,,,,,,,100,,
-    Twin frit,56.5,7.2,2.3,11.8,13.5,1.2,7.5,,,
-    """
-
   stock = """
     Borax frit,500
     Calcium borate frit,500
@@ -1955,7 +1774,11 @@ test "a frit with the same analysis takes the place of an excluded one" with sce
     Twin frit,77
     """
 
-  inputs = Inputs { analyses: materials, recipe: "Delft frit,77\nKaolin,12\nTin oxide,11", stock }
+  inputs = Inputs {
+    analyses: studio.analyses(),
+    recipe: "Delft frit,77\nKaolin,12\nTin oxide,11",
+    stock,
+  }
 
   stdout = """
     MATCH: as weighed, this blend meets every oxide tolerance.
@@ -1990,22 +1813,6 @@ test "a frit with the same analysis takes the place of an excluded one" with sce
 }
 
 test "a short frit is swapped in a recipe with gum and uneven parts" with scenarios {
-  materials = """
-    material,SiO2,Na2O,K2O,CaO,B2O3,MgO,Al2O3,SnO2,Fe2O3,LOI
-    Delft frit,56.5,7.2,2.3,11.8,13.5,1.2,7.5,,,
-    Soda frit,46.5,10.3,,20.1,23.1,,,,,
-    Calcium borate frit,18,,,27,50,,5,,,
-    Potash feldspar,66.3,2.7,11.8,0.3,,,18.4,,0.1,0.4
-    Soda feldspar,68.5,9.8,0.6,1.5,,,19,,0.1,0.5
-    Kaolin,47.3,0.1,1.6,0.1,,0.3,37.2,,0.7,12.7
-    Quartz,99.7,,,,,,0.1,,,0.2
-    Wollastonite,51,,,46,,0.6,0.5,,0.3,1.6
-    Talc,62.5,,,0.3,,31.2,0.5,,0.5,5
-    Tin oxide,,,,,,,,100,,
-    Twin frit,56.5,7.2,2.3,11.8,13.5,1.2,7.5,,,
-    CMC gum,,,,,,,,,,100
-    """
-
   stock = """
     Delft frit,5
     Soda frit,500
@@ -2022,7 +1829,7 @@ test "a short frit is swapped in a recipe with gum and uneven parts" with scenar
     """
 
   inputs = Inputs {
-    analyses: materials,
+    analyses: studio.analyses(),
     recipe: "Delft frit,81\nKaolin,15\nTin oxide,7\nCMC gum,1",
     stock,
   }
@@ -2064,7 +1871,12 @@ test "a short frit is swapped in a recipe with gum and uneven parts" with scenar
 // may be in the recipe already, or have too little in stock.
 fn swappable_request(edit rng: random.Rng) -> Request {
   var request = tin_glaze_request(edit rng)
-  name = if rng.below(4) > 0 { "delft" } else { ["kaolin", "tin", "quartz"][rng.below(3)] }
+  name = if rng.below(4) > 0 {
+    "delft_frit"
+  } else {
+    ["kaolin", "tin_oxide", "quartz"][rng.below(3)]
+  }
+
   at = request.jars.find_where(jar => jar.name == name) else panic("it's on the shelf")
   for number in 0..2 {
     var twin = Jar {
@@ -2074,7 +1886,7 @@ fn swappable_request(edit rng: random.Rng) -> Request {
     }
 
     twin.parts = Figure(if rng.below(4) == 0 { rng.below(10) } else { 0 })
-    twin.percents["MgO"] += Figure.units(rng.below(2) * rng.below(500))
+    twin.percents.get_or_insert("MgO", 0) += Figure.units(rng.below(2) * rng.below(500))
     request.jars.push(twin)
   }
 
