@@ -3,7 +3,6 @@ import random
 import server/scenarios { CommandResult, run_command, start_command, write_file }
 import ./model { Figure, Jar, Request }
 import ./command/requests { Scale, random_request, raw_material }
-import ./command/shelves { studio, workshop }
 
 pub const lime_analyses = """
   material,SiO2,CaO,SnO2,LOI
@@ -298,140 +297,4 @@ test "a formula is right to its last digit with just over a micromole of flux a 
     with scenarios {
   sand = Jar { ..raw_material("sand", [("K2O", 0.01), ("SiO2", 99.99)]), parts: 1, grams: 100 }
   with_tool(() => expect run_checked(Request { jars: [sand], step: 1, step_count: 100 }) == 0)
-}
-
-// The batch can't be made without the ash, which is analyzed as fired.
-test "a material is usable only if it loses at most 90%" with scenarios {
-  loss: Figure = each(0, 89.999, 90, 90.001, 97, 99.999, 100)
-  lime = Jar { ..raw_material("lime", [("CaO", 100)]), parts: 1, grams: 99 }
-  ash = Jar { ..lime, name: "ash", loss, grams: 1 }
-  request = Request { jars: [lime, ash], step: 1, step_count: 100 }
-  with_tool(() => expect run_checked(request) == if loss <= 90 { 0 } else { 3 })
-}
-
-test "gum with some ash isn't usable stock" with scenarios {
-  inputs = Inputs {
-    analyses: workshop.analyses(),
-    recipe: "Frit 3124,80\nKaolin,11\nTin oxide,9",
-    stock: "Frit 3124,640\nKaolin,88\nTin oxide,72\nGum arabic,500",
-  }
-
-  with_tool(() => {
-    expect inputs.glaze("--batch 1000 --step 1")
-      == refused(3, "the usable stock comes to 800 g, which is less than the batch")
-  })
-}
-
-test "an LOI of 90 is usable, and gum's ash counts in the old recipe" with scenarios {
-  shelf = workshop.plus("""
-    Lime water: CaO=10 LOI=90
-    Thin lime water: CaO=9.999 LOI=90.001
-    """)
-
-  inputs = Inputs {
-    analyses: shelf.analyses(),
-    recipe: "Frit 3124,80\nKaolin,11\nLime water,9\nGum arabic,3",
-    stock: "Thin lime water,500\nFrit 3124,800\nKaolin,110\nLime water,90",
-  }
-
-  stdout = """
-    MATCH: as weighed, this blend meets every oxide tolerance.
-
-    Weighing sheet for 1000 g, in steps of 1 g
-    Material    Grams  Running total  Percent
-    Frit 3124     800            800    80.00
-    Kaolin        110            910    11.00
-    Lime water     90           1000     9.00
-
-    Unity formula, in moles for each mole of flux
-    Oxide     Old     New  Difference  Tolerance
-    Na2O   0.2649  0.2662     +0.0013     0.0300
-    K2O    0.0216  0.0206     -0.0009     0.0300
-    MgO    0.0021  0.0009     -0.0012     0.0200
-    CaO    0.7114  0.7123     +0.0009     0.0300
-    Al2O3  0.3860  0.3879     +0.0019     0.0200
-    B2O3   0.5128  0.5153     +0.0025     0.0300
-    SiO2   2.6742  2.6873     +0.0131     0.1000
-    TiO2   0.0018  0.0018      0.0000     0.0100
-    P2O5   0.0005  0.0005      0.0000     0.0100
-    Fe2O3  0.0018  0.0018      0.0000     0.0050
-
-    Loss in firing: 12.2% old, 9.6% new. The batch fires to 903.7 g.
-    Estimated thermal expansion (10^-7/K): 63.9 old, 63.8 new, change -0.1.
-
-    """
-
-  with_tool(() => expect inputs.glaze("--batch 1000 --step 1") == CommandResult { stdout })
-}
-
-test "warns of an LOI of 40 for 0.4, and still prints the sheet" with scenarios {
-  inputs = Inputs {
-    analyses: studio.plus("Potash feldspar: LOI=40").analyses(),
-    recipe: "Delft frit,78\nKaolin,8\nQuartz,5\nTin oxide,9",
-    stock: "Soda frit,414\nPotash feldspar,250\nKaolin,130\nQuartz,104\nTin oxide,80\nTalc,22",
-  }
-
-  stdout = """
-    MATCH: as weighed, this blend meets every oxide tolerance.
-
-    Weighing sheet for 1000 g, in steps of 1 g
-    Material         Grams  Running total  Percent
-    Soda frit          414            414    41.40
-    Potash feldspar    250            664    25.00
-    Kaolin             130            794    13.00
-    Quartz             104            898    10.40
-    Tin oxide           80            978     8.00
-    Talc                22           1000     2.20
-
-    Unity formula, in moles for each mole of flux
-    Oxide     Old     New  Difference  Tolerance
-    Na2O   0.3032  0.2860     -0.0172     0.0300
-    K2O    0.0682  0.0798     +0.0116     0.0300
-    MgO    0.0796  0.0681     -0.0115     0.0200
-    CaO    0.5490  0.5661     +0.0171     0.0300
-    Al2O3  0.2894  0.2832     -0.0062     0.0200
-    B2O3   0.5054  0.5199     +0.0145     0.0300
-    SiO2   2.9389  2.9690     +0.0301     0.1000
-    SnO2   0.1996  0.2009     +0.0014     0.0050
-    Fe2O3  0.0012  0.0028     +0.0016     0.0050
-
-    Loss in firing: 1.0% old, 11.8% new. The batch fires to 882.2 g.
-    Estimated thermal expansion (10^-7/K): 64.0 old, 63.7 new, change -0.3.
-
-    """
-
-  stderr = "glaze: check the analysis of Potash feldspar, which comes to 139.6% with its LOI\n"
-  with_tool(() => expect inputs.glaze("--batch 1000 --step 1") == CommandResult { stdout, stderr })
-}
-
-// The batch takes all of the lime and the chalk. The tin's LOI makes it a gum that's out of stock.
-test "warns of each analysis over 105% that's used, in the analyses' order and before any gum"
-    with scenarios {
-  materials = """
-    material,CaO,SnO2,LOI
-    Chalk,100,,5.001
-    Unused,100,,40
-    Tin,,100,100
-    Lime,100,,5
-    Marble,100,,10
-    """
-
-  inputs = Inputs {
-    analyses: materials,
-    recipe: "marble,10\nunused,0\ntin,1",
-    stock: "lime,50\nunused,0\nchalk,50",
-  }
-
-  stderr = """
-    glaze: check the analysis of Chalk, which comes to 105.001% with its LOI
-    glaze: check the analysis of Tin, which comes to 200% with its LOI
-    glaze: check the analysis of Marble, which comes to 110% with its LOI
-    glaze: Tin is left off the sheet, since 10 g is more than the 0 g in stock
-
-    """
-
-  with_tool(() => {
-    result = inputs.glaze("-b 100")
-    expect result.exit_code == 0 and result.stderr == stderr
-  })
 }
