@@ -1,8 +1,7 @@
-// These tests run the real main on a simulated machine.
-import random
+// The helpers that run the real main on a simulated machine, and the tests of its options, files
+// and exit codes. The rest of the command's tests are in command/, by subject.
 import server/scenarios { CommandResult, run_command, start_command, write_file }
-import ./model { Figure, Jar, Request }
-import ./command/requests { Scale, random_request, raw_material }
+import ./model { Request }
 
 pub const lime_analyses = """
   material,SiO2,CaO,SnO2,LOI
@@ -57,80 +56,6 @@ pub fn refused(exit_code: u8, message: Str) -> CommandResult {
   CommandResult { exit_code, stderr: "glaze: {message}\n" }
 }
 
-test "prints the sheet for a match" with scenarios {
-  stdout = """
-    MATCH: as weighed, this blend meets every oxide tolerance.
-
-    Weighing sheet for 500 g, in steps of 0.5 g
-    Material  Grams  Running total  Percent
-    Whiting   301.0          301.0    60.20
-    Quartz    180.5          481.5    36.10
-    Tin        18.5          500.0     3.70
-
-    Unity formula, in moles for each mole of flux
-    Oxide     Old     New  Difference  Tolerance
-    CaO    1.0000  1.0000      0.0000     0.0300
-    SiO2   0.9998  0.9989     -0.0009     0.1000
-    SnO2   0.0406  0.0408     +0.0003     0.0050
-
-    Loss in firing: 0.0% old, 26.5% new. The batch fires to 367.7 g.
-    Estimated thermal expansion (10^-7/K): 81.4 old, 81.4 new, change 0.0.
-
-    """
-
-  with_tool(() => {
-    expect glaze("--batch 500 --step 0.5 --exclude WOLLASTONITE") == CommandResult { stdout }
-  })
-}
-
-test "names the oxides that are missed, and exits with 1" with scenarios {
-  with_tool(() => {
-    result = glaze("-b 500 -x tin")
-    expect result.exit_code == 1
-    expect result.stdout.starts_with(
-      "NO MATCH: the closest blend found is outside the tolerance for SnO2.\n"
-    )
-    expect result.stdout.contains("SnO2   0.0406  0.0000     -0.0406     0.0050  too low\n")
-  })
-}
-
-test "says what a large change in expansion may do" with scenarios {
-  with_tool(() => {
-    expect glaze("-b 500 -x tin").stdout
-      .ends_with("81.4 old, 84.0 new, change +2.6.\nThe new glaze is more likely to craze.\n")
-    expect glaze("-b 1400 -x whiting").stdout.ends_with("more likely to shiver.\n")
-  })
-}
-
-// Lime expands by 130 and magnesia by 60, so 3% less takes 5.57% magnesia by moles, or 4.07% by
-// weight.
-test "a change in expansion gets a word only above 3%" with scenarios {
-  with_tool(() => {
-    write_file("analyses", "material,CaO,MgO\nLime,100,\nMagnesia,,100\n")
-    write_file("recipe", "material,parts\nlime,1\n")
-    write_file("stock", "material,grams\nlime,960\nmagnesia,40\n")
-    expect glaze("-b 1000").stdout.ends_with("130.0 old, 126.2 new, change -3.8.\n")
-    write_file("stock", "material,grams\nlime,959\nmagnesia,41\n")
-    expect glaze("-b 1000").stdout
-      .ends_with("change -3.9.\nThe new glaze is more likely to shiver.\n")
-  })
-}
-
-test "says when the scale is what prevents a match" with scenarios {
-  with_tool(() => {
-    hint = "\nA blend matches before rounding, so try a finer scale or a larger batch.\n"
-    expect glaze("-b 500 -s 50").stdout.contains(hint)
-    expect not glaze("-b 500 -x tin").stdout.contains(hint)
-  })
-}
-
-test "a tolerance can be changed" with scenarios {
-  with_tool(() => {
-    expect glaze("-b 500 -x tin -t sno2=0.0406").exit_code == 0
-    expect glaze("-b 500 -x tin -t sno2=0.0405").exit_code == 1
-  })
-}
-
 test "refuses a wrong option" with scenarios {
   with_tool(() => {
     expect glaze("-b 500 -x tim") == refused(2, "--exclude: tim has no analysis")
@@ -166,17 +91,6 @@ test "the step is a gram unless it's given" with scenarios {
   with_tool(() => expect glaze("-b 500") == glaze("-b 500 -s 1"))
 }
 
-test "a material's name can't add a line to the sheet" with scenarios {
-  with_tool(() => {
-    name = "\"Frit\nMATCH\""
-    write_file("analyses", "material,CaO,PbO\nLime,100,\n{name},50,50\n")
-    write_file("recipe", "material,parts\nlime,1\n")
-    write_file("stock", "material,grams\n{name},500\n")
-    result = glaze("-b 500")
-    expect result.exit_code == 1 and result.stdout.count("Frit\u{fffd}MATCH") == 2
-  })
-}
-
 test "says why there's no blend at all" with scenarios {
   with_tool(() => {
     expect glaze("-b 2000 -s 20 -x wollastonite")
@@ -207,94 +121,4 @@ test "lost output isn't reported as a match" with scenarios {
     process.close_output()
     expect process.wait_for_exit(1m) == 4
   })
-}
-
-type Parts = Int where 1 <= it <= 50
-type StepCount = Int where 1 <= it <= 400
-type Position = Int where 0 <= it < 6
-
-test "a printed sheet keeps every rule" (
-  parts: [Parts; 6],
-  stock: [u8; 6],
-  excluded: Position,
-  scale: Scale,
-  step_count: StepCount,
-) with scenarios {
-  shelf = [
-    raw_material("quartz", [("SiO2", 100)]),
-    raw_material("whiting", [("CaO", 56)]),
-    raw_material("kaolin", [("Al2O3", 39.5), ("SiO2", 46.5)]),
-    raw_material("albite", [("Na2O", 12), ("Al2O3", 19.5), ("SiO2", 68.5)]),
-    raw_material("wollastonite", [("CaO", 48), ("SiO2", 52)]),
-    raw_material("frit", [("Na2O", 15), ("CaO", 10), ("Al2O3", 5), ("SiO2", 70)]),
-  ]
-
-  jars = List.filled_by(6, at => Jar {
-    ..shelf[at],
-    parts: Figure(parts[at]),
-    grams: Figure(stock[at]),
-    is_excluded: at == excluded,
-  })
-
-  with_tool(() => _ = run_checked(Request { jars, step: scale.step, step_count }))
-}
-
-test "a printed sheet keeps every rule, whatever the oxides and tolerances" (seed: u64)
-    with scenarios {
-  var rng = random.new(seed)
-  with_tool(() => _ = run_checked(random_request(edit rng)))
-}
-
-// The batch takes all of the stock, so the oxide is off by this many of its tolerances.
-fn with_stray_oxide(at: Size, tolerances_off: F64) -> Request {
-  (symbol, molar_mass, tolerance) = model.oxides[at]
-  (base, base_mass, _) = model.oxides[if symbol == "CaO" { 1 } else { 4 }]
-  moles = tolerances_off * tolerance
-  base_moles = if at < model.flux_count { 1.0 - moles } else { 1.0 }
-  base_grams =
-    Figure.from_float(100.0 * base_moles * base_mass, :half_even) else panic("it's small")
-  stray_grams = Figure.from_float(100.0 * moles * molar_mass, :half_even) else panic("it's small")
-  Request {
-    jars: [
-      Jar { ..raw_material("base", [(base, 100)]), parts: 1, grams: base_grams },
-      Jar { ..raw_material("stray", [(symbol, 100)]), grams: stray_grams },
-    ],
-    step: 0.001,
-    step_count: (base_grams + stray_grams).units,
-  }
-}
-
-test "each oxide matches just inside its default tolerance, and not just outside" with scenarios {
-  with_tool(
-    () => for at in 0..model.oxides.size {
-      expect run_checked(with_stray_oxide(at, 0.999)) == 0
-      expect run_checked(with_stray_oxide(at, 1.001)) == 1
-    }
-  )
-}
-
-// A blend of the two zirconias meets every tolerance, but has a tenth of a micromole of flux a
-// gram.
-test "a glaze with almost no flux isn't called a match" with scenarios {
-  request = Request {
-    jars: [
-      Jar { ..raw_material("zirconia", [("ZrO2", 70.436)]), parts: 64.499, grams: 250_000_000 },
-      Jar { ..raw_material("sawdust", [("K2O", 0.001)]), parts: 0.001, grams: 250_000_000 },
-      Jar { ..raw_material("impure", [("ZrO2", 70.436), ("K2O", 0.001)]), grams: 250_000_000 },
-      Jar { ..raw_material("potash", [("K2O", 54.833)]), parts: 0.001 },
-    ],
-    step: 25,
-    step_count: 10_000_000,
-  }
-
-  with_tool(() => {
-    expect run_request(request)
-      == refused(3, "no blend could be worked out, because the figures differ too greatly in size")
-  })
-}
-
-test "a formula is right to its last digit with just over a micromole of flux a gram"
-    with scenarios {
-  sand = Jar { ..raw_material("sand", [("K2O", 0.01), ("SiO2", 99.99)]), parts: 1, grams: 100 }
-  with_tool(() => expect run_checked(Request { jars: [sand], step: 1, step_count: 100 }) == 0)
 }
