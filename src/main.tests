@@ -1,6 +1,7 @@
 // The helpers that run the real main on a simulated machine, and the tests of its options, files
 // and exit codes. The rest of the command's tests are in command/, by subject.
 import server/scenarios { CommandResult, run_command, start_command, write_file }
+import ./command/shelves { workshop }
 import ./model { Request }
 
 pub const lime_analyses = """
@@ -89,6 +90,46 @@ test "refuses a malformed or repeated figure in an option" with scenarios {
 
 test "the step is a gram unless it's given" with scenarios {
   with_tool(() => expect glaze("-b 500") == glaze("-b 500 -s 1"))
+}
+
+test "reads a Dutch spreadsheet's semicolons, decimal commas and line ends" with scenarios {
+  recipe = "material;parts\r\nFrit 3124;79,5\r\nKaolin;11,5\r\nTin oxide;9\r\n"
+  stock = "material;grams\r\nFrit 3124;397,7\r\nKaolin;57,9\r\nTin oxide;45,25\r\n"
+  analyses = workshop.analyses().replace(",", ";").replace(".", ",").replace("\n", "\r\n") + "\r\n"
+  stdout = """
+    MATCH: as weighed, this blend meets every oxide tolerance.
+
+    Weighing sheet for 500 g, in steps of 0.5 g
+    Material   Grams  Running total  Percent
+    Frit 3124  397.5          397.5    79.50
+    Kaolin      57.5          455.0    11.50
+    Tin oxide   45.0          500.0     9.00
+
+    Unity formula, in moles for each mole of flux
+    Oxide     Old     New  Difference  Tolerance
+    Na2O   0.2809  0.2809      0.0000     0.0300
+    K2O    0.0218  0.0218      0.0000     0.0300
+    MgO    0.0010  0.0010      0.0000     0.0200
+    CaO    0.6963  0.6963      0.0000     0.0300
+    Al2O3  0.4167  0.4167      0.0000     0.0200
+    B2O3   0.5438  0.5438      0.0000     0.0300
+    SiO2   2.8510  2.8510      0.0000     0.1000
+    SnO2   0.2076  0.2076      0.0000     0.0050
+    TiO2   0.0020  0.0020      0.0000     0.0100
+    P2O5   0.0006  0.0006      0.0000     0.0100
+    Fe2O3  0.0020  0.0020      0.0000     0.0050
+
+    Loss in firing: 1.6% old, 1.6% new. The batch fires to 492.0 g.
+    Estimated thermal expansion (10^-7/K): 58.5 old, 58.5 new, change 0.0.
+
+    """
+
+  with_tool(() => {
+    write_file("recipe", recipe)
+    write_file("analyses", analyses)
+    write_file("stock", stock)
+    expect glaze("--batch 500 --step 0.5") == CommandResult { stdout }
+  })
 }
 
 test "says why there's no blend at all" with scenarios {

@@ -285,6 +285,59 @@ test "warns of a gum that would break a limit" with scenarios {
   })
 }
 
+test "each gum is added or left off for its own reason" with scenarios {
+  inputs = Inputs {
+    analyses: workshop.plus("Gum: LOI=100\nStarch: LOI=95").analyses(),
+    recipe: "Frit 3124,80\nKaolin,11\nTin oxide,9\nCMC gum,1\nDextrin,2\nGum,1.5\nStarch,0.4",
+    stock: "Frit 3124,800\nKaolin,110\nTin oxide,90\nCMC gum,9\nDextrin,100\nGum,100\nStarch,4",
+  }
+
+  stdout = """
+    MATCH: as weighed, this blend meets every oxide tolerance.
+
+    Weighing sheet for 1000 g, in steps of 1 g
+    Material   Grams  Running total  Percent
+    Frit 3124    800            800    80.00
+    Kaolin       110            910    11.00
+    Tin oxide     90           1000     9.00
+
+    Additions, on top of the batch
+    Material  Grams
+    Starch        4
+
+    Shares, in percent of the raw weight
+    Name   Old   New  Min   Max
+    Gum   1.43  0.00    -  1.49
+
+    Unity formula, in moles for each mole of flux
+    Oxide     Old     New  Difference  Tolerance
+    Na2O   0.2809  0.2809      0.0000     0.0300
+    K2O    0.0218  0.0218      0.0000     0.0300
+    MgO    0.0010  0.0010      0.0000     0.0200
+    CaO    0.6963  0.6963      0.0000     0.0300
+    Al2O3  0.4094  0.4094      0.0000     0.0200
+    B2O3   0.5439  0.5439      0.0000     0.0300
+    SiO2   2.8363  2.8363      0.0000     0.1000
+    SnO2   0.2063  0.2063      0.0000     0.0050
+    TiO2   0.0019  0.0019      0.0000     0.0100
+    P2O5   0.0005  0.0005      0.0000     0.0100
+    Fe2O3  0.0019  0.0019      0.0000     0.0050
+
+    Loss in firing: 6.1% old, 1.5% new. The batch fires to 984.7 g.
+    Estimated thermal expansion (10^-7/K): 58.7 old, 58.7 new, change 0.0.
+
+    """
+
+  stderr = """
+    glaze: CMC gum is left off the sheet, since 10 g is more than the 9 g in stock
+    glaze: Gum is left off the sheet, since 15 g would break a --max on it or its kind
+
+    """
+
+  options = "--batch 1000 --step 1 --exclude Dextrin --max Gum=1.49"
+  with_tool(() => expect inputs.glaze(options) == CommandResult { stdout, stderr })
+}
+
 // Two gums join the shelf, at any position. One may list oxides, but then loses all of its weight.
 fn gummed_request(edit rng: random.Rng) -> Request {
   var request = limited_request(edit rng)

@@ -1,4 +1,4 @@
-// Materials that all but burn away, and analyses that come to over 105%.
+// Materials that all but burn away, and analyses that don't come to about 100%.
 import server/scenarios { CommandResult }
 import ../main { Inputs, refused, run_checked, with_tool }
 import ../model { Figure, Jar, Request }
@@ -69,6 +69,19 @@ test "an LOI of 90 is usable, and gum's ash counts in the old recipe" with scena
   with_tool(() => expect inputs.glaze("--batch 1000 --step 1") == CommandResult { stdout })
 }
 
+test "a row with only a name is refused, and isn't taken for a gum" with scenarios {
+  inputs = Inputs {
+    analyses: workshop.plus("Mystery frit:").analyses(),
+    recipe: "Frit 3124,80\nKaolin,11\nTin oxide,9\nMystery frit,1",
+    stock: "Frit 3124,800\nKaolin,110\nTin oxide,90",
+  }
+
+  line = inputs.analyses.lines().size
+  message =
+    "analyses: line {line}: the oxides and LOI of Mystery frit add up to 0%, and not to about 100%"
+  with_tool(() => expect inputs.glaze("--batch 1000 --step 1") == refused(2, message))
+}
+
 test "warns of an LOI of 40 for 0.4, and still prints the sheet" with scenarios {
   inputs = Inputs {
     analyses: studio.plus("Potash feldspar: LOI=40").analyses(),
@@ -106,6 +119,41 @@ test "warns of an LOI of 40 for 0.4, and still prints the sheet" with scenarios 
     """
 
   stderr = "glaze: check the analysis of Potash feldspar, which comes to 139.6% with its LOI\n"
+  with_tool(() => expect inputs.glaze("--batch 1000 --step 1") == CommandResult { stdout, stderr })
+}
+
+test "warns of a fired analysis that comes to just over 105%" with scenarios {
+  inputs = Inputs {
+    analyses: studio.plus("Fired kaolin: SiO2=54 Al2O3=46 LOI=5.001").analyses(),
+    recipe: "Frit 3124,80\nFired kaolin,11\nTin oxide,9",
+    stock: "Frit 3124,800\nFired kaolin,110\nTin oxide,90",
+  }
+
+  stdout = """
+    MATCH: as weighed, this blend meets every oxide tolerance.
+
+    Weighing sheet for 1000 g, in steps of 1 g
+    Material      Grams  Running total  Percent
+    Frit 3124       800            800    80.00
+    Fired kaolin    110            910    11.00
+    Tin oxide        90           1000     9.00
+
+    Unity formula, in moles for each mole of flux
+    Oxide     Old     New  Difference  Tolerance
+    Na2O   0.2819  0.2819      0.0000     0.0300
+    K2O    0.0206  0.0206      0.0000     0.0300
+    CaO    0.6974  0.6974      0.0000     0.0300
+    Al2O3  0.4328  0.4328      0.0000     0.0200
+    B2O3   0.5458  0.5458      0.0000     0.0300
+    SiO2   2.8786  2.8786      0.0000     0.1000
+    SnO2   0.2071  0.2071      0.0000     0.0050
+
+    Loss in firing: 0.6% old, 0.6% new. The batch fires to 994.5 g.
+    Estimated thermal expansion (10^-7/K): 58.1 old, 58.1 new, change 0.0.
+
+    """
+
+  stderr = "glaze: check the analysis of Fired kaolin, which comes to 105.001% with its LOI\n"
   with_tool(() => expect inputs.glaze("--batch 1000 --step 1") == CommandResult { stdout, stderr })
 }
 

@@ -191,6 +191,37 @@ test "warns of more lead by weight when the formula has the same" with scenarios
   )
 }
 
+test "a rise of exactly one point by weight gets no caution" with scenarios {
+  inputs = Inputs {
+    analyses: studio.plus("Soft lead frit: SiO2=50 PbO=50\nPure quartz: SiO2=100").analyses(),
+    recipe: "Soft lead frit,60\nPure quartz,40",
+    stock: "Soft lead frit,620\nPure quartz,380",
+  }
+
+  stdout = """
+    NO MATCH: the closest blend found is outside the tolerance for SiO2.
+
+    Weighing sheet for 1000 g, in steps of 1 g
+    Material        Grams  Running total  Percent
+    Soft lead frit    620            620    62.00
+    Pure quartz       380           1000    38.00
+
+    Unity formula, in moles for each mole of flux
+    Oxide     Old     New  Difference  Tolerance
+    PbO    1.0000  1.0000      0.0000     0.0050
+    SiO2   8.6678  8.2684     -0.3994     0.1000  too low
+
+    Loss in firing: 0.0% old, 0.0% new. The batch fires to 1000.0 g.
+    Estimated thermal expansion (10^-7/K): 27.2 old, 28.1 new, change +0.9.
+    The new glaze is more likely to craze.
+
+    """
+
+  with_tool(
+    () => expect inputs.glaze("--batch 1000 --step 1") == CommandResult { exit_code: 1, stdout }
+  )
+}
+
 fn silicate(name: Str, symbol: Str, percent: Figure, loss: Figure) -> Jar {
   Jar { ..raw_material(name, [(symbol, percent), ("SiO2", 100 - percent)]), loss }
 }

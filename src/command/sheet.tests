@@ -1,9 +1,10 @@
 // The verdict, the weights, the formulas and the expansion on the sheet.
 import random
 import server/scenarios { CommandResult, write_file }
-import ../main { glaze, refused, run_checked, run_request, with_tool }
+import ../main { Inputs, glaze, refused, run_checked, run_request, with_tool }
 import ../model { Figure, Jar, Request }
 import ./requests { Scale, random_request, raw_material }
+import ./shelves { studio, workshop }
 
 test "prints the sheet for a match" with scenarios {
   stdout = """
@@ -50,6 +51,47 @@ test "says when the scale is what prevents a match" with scenarios {
   })
 }
 
+test "a sheet on a coarse scale has the hint under its verdict" with scenarios {
+  inputs = Inputs {
+    analyses: workshop.analyses(),
+    recipe: "Frit 3124,80\nKaolin,11\nTin oxide,9",
+    stock: "Frit 3124,100\nKaolin,20\nTin oxide,10",
+  }
+
+  stdout = """
+    NO MATCH: the closest blend found is outside the tolerance for SnO2.
+    A blend matches before rounding, so try a finer scale or a larger batch.
+
+    Weighing sheet for 100 g, in steps of 10 g
+    Material   Grams  Running total  Percent
+    Frit 3124     80             80    80.00
+    Kaolin        10             90    10.00
+    Tin oxide     10            100    10.00
+
+    Unity formula, in moles for each mole of flux
+    Oxide     Old     New  Difference  Tolerance
+    Na2O   0.2809  0.2810     +0.0001     0.0300
+    K2O    0.0218  0.0217     -0.0001     0.0300
+    MgO    0.0010  0.0009     -0.0001     0.0200
+    CaO    0.6963  0.6964     +0.0001     0.0300
+    Al2O3  0.4094  0.3967     -0.0127     0.0200
+    B2O3   0.5439  0.5441     +0.0002     0.0300
+    SiO2   2.8363  2.8106     -0.0257     0.1000
+    SnO2   0.2063  0.2293     +0.0230     0.0050  too high
+    TiO2   0.0019  0.0018     -0.0002     0.0100
+    P2O5   0.0005  0.0005      0.0000     0.0100
+    Fe2O3  0.0019  0.0018     -0.0002     0.0050
+
+    Loss in firing: 1.5% old, 1.4% new. The batch fires to 98.6 g.
+    Estimated thermal expansion (10^-7/K): 58.7 old, 58.5 new, change -0.2.
+
+    """
+
+  with_tool(
+    () => expect inputs.glaze("--batch 100 --step 10") == CommandResult { exit_code: 1, stdout }
+  )
+}
+
 test "a material's name can't add a line to the sheet" with scenarios {
   with_tool(() => {
     name = "\"Frit\nMATCH\""
@@ -66,6 +108,47 @@ test "a tolerance can be changed" with scenarios {
     expect glaze("-b 500 -x tin -t sno2=0.0406").exit_code == 0
     expect glaze("-b 500 -x tin -t sno2=0.0405").exit_code == 1
   })
+}
+
+test "each tolerance that's given is printed, and judges its own oxide" with scenarios {
+  inputs = Inputs {
+    analyses: workshop.analyses(),
+    recipe: "Frit 3124,80\nKaolin,11\nTin oxide,9",
+    stock: "Frit 3124,700\nKaolin,100\nTin oxide,90\nQuartz,110",
+  }
+
+  stdout = """
+    NO MATCH: the closest blend found is outside the tolerance for Al2O3, SnO2.
+
+    Weighing sheet for 1000 g, in steps of 1 g
+    Material   Grams  Running total  Percent
+    Frit 3124    700            700    70.00
+    Quartz       110            810    11.00
+    Kaolin       100            910    10.00
+    Tin oxide     90           1000     9.00
+
+    Unity formula, in moles for each mole of flux
+    Oxide     Old     New  Difference  Tolerance
+    Na2O   0.2809  0.2809      0.0000     0.0300
+    K2O    0.0218  0.0218      0.0000     0.0300
+    MgO    0.0010  0.0010      0.0000     0.0200
+    CaO    0.6963  0.6963      0.0000     0.0300
+    Al2O3  0.4094  0.4153     +0.0059     0.0010  too high
+    B2O3   0.5439  0.5438     -0.0001     0.0300
+    SiO2   2.8363  3.5679     +0.7316     0.7500
+    SnO2   0.2063  0.2358     +0.0294     0.0050  too high
+    TiO2   0.0019  0.0020     +0.0001     0.0100
+    P2O5   0.0005  0.0006      0.0000     0.0100
+    Fe2O3  0.0019  0.0020     +0.0001     0.0050
+
+    Loss in firing: 1.5% old, 1.4% new. The batch fires to 985.9 g.
+    Estimated thermal expansion (10^-7/K): 58.7 old, 55.4 new, change -3.2.
+    The new glaze is more likely to shiver.
+
+    """
+
+  options = "--batch 1000 --step 1 --tolerance SiO2=0.75 --tolerance Al2O3=0.001"
+  with_tool(() => expect inputs.glaze(options) == CommandResult { exit_code: 1, stdout })
 }
 
 // The batch takes all of the stock, so the oxide is off by this many of its tolerances.
@@ -142,6 +225,39 @@ test "a change in expansion gets a word only above 3%" with scenarios {
     expect glaze("-b 1000").stdout
       .ends_with("change -3.9.\nThe new glaze is more likely to shiver.\n")
   })
+}
+
+test "chromium has no factor, but counts in silica's share" with scenarios {
+  inputs = Inputs {
+    analyses: studio.plus("Window glass: SiO2=75 Na2O=15 CaO=10\nChrome oxide: Cr2O3=100")
+      .analyses(),
+    recipe: "Window glass,100",
+    stock: "Window glass,970\nChrome oxide,30",
+  }
+
+  stdout = """
+    NO MATCH: the closest blend found is outside the tolerance for Cr2O3.
+
+    Weighing sheet for 1000 g, in steps of 1 g
+    Material      Grams  Running total  Percent
+    Window glass    970            970    97.00
+    Chrome oxide     30           1000     3.00
+
+    Unity formula, in moles for each mole of flux
+    Oxide     Old     New  Difference  Tolerance
+    Na2O   0.5758  0.5758      0.0000     0.0300
+    CaO    0.4242  0.4242      0.0000     0.0300
+    SiO2   2.9696  2.9696      0.0000     0.1000
+    Cr2O3  0.0000  0.0484     +0.0484     0.0005  too high
+
+    Loss in firing: 0.0% old, 0.0% new. The batch fires to 1000.0 g.
+    Estimated thermal expansion (10^-7/K): 93.8 old, 94.4 new, change +0.7.
+
+    """
+
+  with_tool(
+    () => expect inputs.glaze("--batch 1000 --step 1") == CommandResult { exit_code: 1, stdout }
+  )
 }
 
 type Parts = Int where 1 <= it <= 50
