@@ -8,13 +8,13 @@ fn target(take original: List<Portion>) -> Target {
 // With these two materials, the formula's SiO2 is exactly a thousandth of the silica's weight.
 fn lime_and_silica(silica: Grams) -> List<Portion> {
   [
-    Portion { material: pure(:calcium), weight: 1000 },
-    Portion { material: pure(:silicon), weight: silica },
+    Portion { material: hundredth_of_a_mole(:calcium), weight: 1000 },
+    Portion { material: hundredth_of_a_mole(:silicon), weight: silica },
   ]
 }
 
 // A gram of it leaves exactly a hundredth of a mole.
-fn pure(oxide: Oxide) -> Material {
+fn hundredth_of_a_mole(oxide: Oxide) -> Material {
   Material(
     oxide.symbol,
     samples.analysis([(oxide, 100)], Percent.units(100_000 - oxide.molar_mass.units)),

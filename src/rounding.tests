@@ -1,15 +1,15 @@
 import random
-import ./samples { plain_batch }
+import ./samples { batch_without_limits }
 
-expect plain_batch(100, [100, 100, 100]).round([1.0 / 3.0; 3]) == [33, 34, 33]
-expect plain_batch(10, [4, 10]).round([0.9, 0.1]) == [4, 6]
-expect plain_batch(10, [10, 4]).round([0.1, 0.9]) == [6, 4]
+expect batch_without_limits(100, [100, 100, 100]).round([1.0 / 3.0; 3]) == [33, 34, 33]
+expect batch_without_limits(10, [4, 10]).round([0.9, 0.1]) == [4, 6]
+expect batch_without_limits(10, [10, 4]).round([0.1, 0.9]) == [6, 4]
 
 test "each material gets its share to within a step" (parts: [u8], total: u16) {
   whole = parts.sum(part => Int(part))
   if whole == 0 { return }
   shares = parts.map(part => F64(part) / F64(whole))
-  steps = plain_batch(total, List.filled(parts.size, Int(total))).round(shares)
+  steps = batch_without_limits(total, List.filled(parts.size, Int(total))).round(shares)
   for at, share in shares { expect (F64(steps[at]) - share * F64(total)).abs() < 1.001 }
   for at, part in parts {
     if part == 0 { expect steps[at] == 0 }
@@ -19,7 +19,7 @@ test "each material gets its share to within a step" (parts: [u8], total: u16) {
 // In the materials' own order, the first and the third would both be rounded up.
 test "a group gets its share to within a step too" {
   paired = Batch {
-    ..plain_batch(10, [10, 10, 10, 10]),
+    ..batch_without_limits(10, [10, 10, 10, 10]),
     group_of: [0, 1, 0, 1],
     groups: Bounds { least: [0, 0], most: [10, 10] },
   }

@@ -43,7 +43,7 @@ pub fn is_near(a: F64, b: F64, within_distance: F64 = 0.001) -> Bool {
 }
 
 // A batch that's bounded only by the most that each material can give.
-pub fn plain_batch(total: Size, most: [Int]) -> Batch {
+pub fn batch_without_limits(total: Size, most: [Int]) -> Batch {
   Batch {
     total,
     materials: Bounds { least: List.filled(most.size, 0), most },

@@ -1,5 +1,5 @@
 import ./matching { Target }
-import ./samples { Sample, plain_batch, recipe }
+import ./samples { Sample, batch_without_limits, recipe }
 
 // Makes 100 steps of wollastonite from whiting, quartz and wollastonite.
 fn lime_search() -> Search {
@@ -9,7 +9,7 @@ fn lime_search() -> Search {
   }
 
   shelf = [Sample.whiting, :quartz, :wollastonite].map(sample => sample.material())
-  Search { blender: Blender(target, shelf), batch: plain_batch(100, [100, 100, 100]) }
+  Search { blender: Blender(target, shelf), batch: batch_without_limits(100, [100, 100, 100]) }
 }
 
 test "fewer ingredients come first, and then closeness" {

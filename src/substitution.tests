@@ -162,7 +162,7 @@ test "finds a match when the old recipe can be weighed" (parts: [Part; 9], spare
   expect weighable.search_finds_a_match()
 }
 
-fn pure(oxide: Oxide) -> chemistry.Material {
+fn pure_oxide(oxide: Oxide) -> chemistry.Material {
   chemistry.Material(oxide.symbol, samples.analysis([(oxide, 100)]))
 }
 
@@ -178,11 +178,11 @@ test "finds a match when an old recipe with colorants can be weighed" {
   }
 
   for _ in 0..2 {
-    colorant = pure(colorants[rng.below(colorants.size)])
+    colorant = pure_oxide(colorants[rng.below(colorants.size)])
     original.push(Portion { material: colorant, weight: Grams(1 + rng.below(3)) })
   }
 
-  shelf = Sample.all.map(sample => sample.material()) + Oxide.all.map(oxide => pure(oxide))
+  shelf = Sample.all.map(sample => sample.material()) + Oxide.all.map(oxide => pure_oxide(oxide))
   colored = Job {
     target: Target { original, tolerances: matching.default_tolerances() },
     stock: shelf.map(material => Portion { material, weight: 1000 }),
@@ -302,7 +302,7 @@ test "the old recipe stands if a shorter match has too little flux" {
   var sandy = job([], [])
   sandy.stock = [
     Portion { material: sand, weight: 999.9 },
-    Portion { material: pure(:potassium), weight: 0.1 },
+    Portion { material: pure_oxide(:potassium), weight: 0.1 },
   ]
   sandy.target.original = sandy.stock
   sandy.stock[0].weight = 1000
@@ -320,7 +320,7 @@ test "an old recipe with almost no flux is refused even if it can be weighed" {
 fn weighable_job(edit rng: random.Rng) -> Job {
   var shelf = Sample.all.map(sample => sample.material())
   rng.shuffle(edit shelf)
-  shelf.extend(Oxide.all.map(oxide => pure(oxide)).filter(_ => rng.below(2) == 0))
+  shelf.extend(Oxide.all.map(oxide => pure_oxide(oxide)).filter(_ => rng.below(2) == 0))
   var weighable = job([], [], step: [Weight(0.1), 1, 5][rng.below(3)])
   length = 2 + rng.below(4)
   scale = 1 + rng.below(4)
@@ -359,7 +359,7 @@ fn Job.is_no_worse(self, other: [Portion], portions: [Portion]) -> Bool {
 
 test "no ingredient could give way to another on the sheet at no cost" (seed: u64) {
   var rng = random.new(seed)
-  shelf = Sample.all.map(sample => sample.material()) + Oxide.all.map(oxide => pure(oxide))
+  shelf = Sample.all.map(sample => sample.material()) + Oxide.all.map(oxide => pure_oxide(oxide))
   var sparse = job([(:soda_frit, 50)], [(:soda_frit, 1000)])
   for material in shelf.filter(material => material.name != "soda_frit") {
     if rng.below(5) == 0 {
