@@ -37,8 +37,7 @@ pub fn Blender.new(target: Target, materials: [Material]) -> Blender {
   })
 
   // Scaling the old glaze's flux to 1 keeps the solver's numbers near 1.
-  old_flux =
-    F64(chemistry.flux_amount(original)) / original.sum(portion => F64(portion.weight.units))
+  old_flux = F64(chemistry.flux_amount(original)) / F64(chemistry.raw_weight(original))
   formula = present.map(oxide => (oxide, chemistry.unity(original, oxide)))
   effects = materials.map(material => {
     flux = F64(material.flux_yield()) / old_flux

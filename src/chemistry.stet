@@ -128,6 +128,15 @@ pub fn is_used(material: Material, recipe: [Portion]) -> Bool {
   recipe.any(portion => portion.weight > 0 and portion.material.name == material.name)
 }
 
+// In milligrams.
+pub fn raw_weight(recipe: [Portion]) -> i128 {
+  claim result == weight_of(recipe)
+
+  recipe.sum(portion => i128(portion.weight.units))
+}
+
+pub fn in_grams(milligrams: i128) -> F64 { F64(milligrams) / 1000.0 }
+
 pub fn amount_of(recipe: [Portion], oxide: Oxide) -> i128 {
   claim result == oxide_in(recipe, oxide)
 
@@ -146,7 +155,7 @@ pub fn flux_amount(recipe: [Portion]) -> i128 {
 pub fn has_enough_flux(recipe: [Portion]) -> Bool {
   claim result == is_fluxed(recipe)
 
-  flux_amount(recipe) >= recipe.sum(portion => i128(portion.weight.units)) * 1_000_000_000_000
+  flux_amount(recipe) >= raw_weight(recipe) * 1_000_000_000_000
 }
 
 pub spec fn is_fluxed(recipe: [Portion]) -> Bool {
@@ -225,7 +234,8 @@ fn fired_share(recipe: [Portion], oxide: Oxide) -> Ratio {
   Ratio { part: of_oxide.part, whole: of_oxide.whole.mul(Integer.from_i128(fired)) }
 }
 
-// The percentage of a recipe's weight that burns off.
+// The percentage of a recipe's weight that burns off. Both sums are in floats, since dividing by
+// the exact `raw_weight` would change how some ties, such as 9.55%, are printed.
 pub fn firing_loss(recipe: [Portion]) -> F64 {
   lost = recipe.sum(portion => F64(portion.weight) * F64(portion.material.analysis.loss))
   lost / recipe.sum(portion => F64(portion.weight))

@@ -14,6 +14,15 @@ test "a mole each of whiting and quartz fires to wollastonite, and loses a mole 
   expect is_near(firing_loss(mix), 100.0 * 44.01 / 160.171, 0.01)
 }
 
+// On paper it's exactly 9.55%. This catches an edit to the arithmetic that would change a sheet.
+test "a tie in the loss is printed as it always was" {
+  clay = Material("clay", analysis([(:silicon, 87.3)], 12.7))
+  mix = recipe([(:quartz, 6.3)]) + [Portion { material: clay, weight: 19.1 }]
+  expect firing_loss(mix).to_fixed(1) == "9.5"
+}
+
+expect raw_weight(recipe([(:quartz, 1_000_000_000), (:whiting, 0.001)])) == 1_000_000_000_001
+
 // By hand, this has 0.0719 moles of K2O, 0.1998 of CaO, 0.1106 of Al2O3 and 1.0079 of SiO2.
 test "Leach's 4-3-2-1 glaze" {
   glaze = recipe([(:feldspar, 40), (:quartz, 30), (:whiting, 20), (:kaolin, 10)])

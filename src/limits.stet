@@ -1,6 +1,6 @@
 // The least and the most of a glaze that a material, or a kind of material, may be.
 import unicode
-import ./chemistry { Grams, Material, Portion, weight_of }
+import ./chemistry { Grams, Material, Portion, in_grams, raw_weight, weight_of }
 import ./rounding { Batch, Bounds }
 
 part proofs/limits
@@ -32,12 +32,7 @@ pub fn Subject.milligrams_in(self, recipe: [Portion]) -> i128 {
 
 // In percent of the recipe's raw weight.
 pub fn Subject.share_of(self, recipe: [Portion]) -> F64 {
-  covered = recipe.filter(portion => @covers(portion.material))
-  100.0 * raw_weight(covered) / raw_weight(recipe)
-}
-
-fn raw_weight(recipe: [Portion]) -> F64 {
-  F64(recipe.sum(portion => i128(portion.weight.units))) / 1000.0
+  100.0 * in_grams(@milligrams_in(recipe)) / in_grams(raw_weight(recipe))
 }
 
 // A percentage of the batch's raw weight.

@@ -186,7 +186,7 @@ fn Job.plain_matches(self, draft: Draft, longest: Int) -> List<List<Size>> {
 }
 
 fn Job.needs_no_rounding(self) -> Bool {
-  parts = @target.original.sum(portion => i128(portion.weight.units))
+  parts = chemistry.raw_weight(@target.original)
   @target.original.all(portion => i128(portion.weight.units) * @total_steps() % parts == 0)
 }
 

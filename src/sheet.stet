@@ -266,7 +266,7 @@ fn analysis_warnings(job: Job, portions: [Portion]) -> List<Text> {
 
 fn gum_warnings(job: Job, portions: [Portion]) -> List<Text> {
   additions.omissions(job, portions).map(gum => {
-    wanted = (F64(gum.wanted_milligrams) / 1000.0).to_fixed(decimals_of(job.step))
+    wanted = chemistry.in_grams(gum.wanted_milligrams).to_fixed(decimals_of(job.step))
     reason = if gum.wanted_milligrams > gum.in_stock.units {
       "is more than the {grams(gum.in_stock)} in stock"
     } else {
