@@ -1,6 +1,7 @@
 // Finds the proportions of materials that come closest to the old glaze, before any rounding.
 // This works in floats, and only proposes. The matching module decides what's a match.
 import ./chemistry { Material }
+import ./lists { positions_where }
 import ./matching { Target }
 import ./oxides { Oxide }
 import ./simplex { Constraint }
@@ -81,9 +82,7 @@ pub fn worst(errors: [F64]) -> F64 { errors.max() else 0.0 }
 // the errors equal to the gaps, which are (the Charnes-Cooper transformation). The variables are
 // the amounts of the usable materials, then each oxide's error, and last the worst error.
 pub fn Blender.closest(self, ranges: [Range], aim: Aim, groups: Groups = Groups {}) -> List<F64>? {
-  usable = List
-    .filled_by(ranges.size, material => material)
-    .filter(material => ranges[material].high > 0.0)
+  usable = positions_where(ranges, range => range.high > 0.0)
   costs =
     List.filled(usable.size, cost_of_weight) + List.filled(@gap_count, 1.0) + [aim.weight_of_worst]
   var constraints = @error_constraints(usable)

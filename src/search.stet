@@ -1,6 +1,7 @@
 // Looks for a weighable blend that matches. A blend here is a count of scale steps for each
 // material.
 import ./blending { Aim, Blender, Groups, Range, worst }
+import ./lists { positions_where }
 import ./rounding { Batch, Bounds }
 
 pub data Search { blender: Blender, batch: Batch }
@@ -49,7 +50,7 @@ pub fn Search.run(self) -> List<Size> {
   require @batch.total > 0, @batch.is_possible()
   claim if succeeds { @batch.allows(result) }
 
-  shelf = positive_positions(@batch.materials.most)
+  shelf = @shelf()
   matching = @matching()
   if @attempt(shelf, matching, tries_to_match) is some(steps) { return @pruned(steps, matching) }
 
@@ -74,17 +75,17 @@ fn Search.matching(self) -> Goal {
 
 // Whether there would be a match if the scale could weigh any amount within the batch's bounds.
 pub fn Search.matches_unrounded(self) -> Bool {
-  shares =
-    @closest(@ranges(positive_positions(@batch.materials.most)), :least_worst) else return false
+  shares = @closest(@ranges(@shelf()), :least_worst) else return false
   worst(@blender.errors(shares)) <= safe_error
 }
 
-fn positive_positions(counts: [Int]) -> List<Int> {
-  List.filled_by(counts.size, at => at).filter(at => counts[at] > 0)
-}
+// The materials that the batch may have some of.
+fn Search.shelf(self) -> List<Int> { positions_where(@batch.materials.most, most => most > 0) }
 
 // The materials that a blend uses, with the most minor first.
-fn ingredients(steps: [Size]) -> List<Int> { positive_positions(steps).sorted_by(at => steps[at]) }
+fn ingredients(steps: [Size]) -> List<Int> {
+  positions_where(steps, count => count > 0).sorted_by(at => steps[at])
+}
 
 fn Search.errors(self, steps: [Size]) -> List<F64> {
   @blender.errors(steps.map(count => F64(count)))
@@ -137,7 +138,7 @@ fn Search.halves(self, ranges: [Range], shares: [F64]) -> List<List<Range>> {
   total = F64(@batch.total)
   counts = shares.map(share => share * total)
   fractions = counts.map(count => (count - count.round()).abs())
-  uneven = List.filled_by(counts.size, at => at).filter(at => fractions[at] >= 1e-6)
+  uneven = positions_where(fractions, fraction => fraction >= 1e-6)
   material = uneven.max_by(at => fractions[at] * @blender.strength(at)) else return []
   count = counts[material]
 
@@ -156,7 +157,7 @@ fn Search.pruned(self, start: [Size], goal: Goal) -> List<Size> {
   var steps = @thinned(start, [], goal)
   loop {
     count = ingredients(steps).size
-    for material in positive_positions(@batch.materials.most) {
+    for material in @shelf() {
       if steps[material] == 0 { steps = @thinned(steps, [material], goal) }
     }
 
@@ -210,8 +211,7 @@ fn Search.is_better(self, steps: [Size], rival: [Size], aim: Aim) -> Bool {
 fn Search.polished(self, shares: [F64], aim: Aim) -> List<Size> {
   claim @batch.allows(result)
 
-  used =
-    List.filled_by(shares.size, material => material).filter(material => shares[material] > 0.0)
+  used = positions_where(shares, share => share > 0.0)
   var steps = @batch.round(shares)
   for _ in 0..max_moves { steps = @best_move(steps, used, aim) else break }
 
