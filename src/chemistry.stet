@@ -1,5 +1,4 @@
 // Turns weights of raw materials into moles of fired oxides.
-import big { Integer }
 import ./oxides { Oxide, oxide_count }
 
 part proofs/chemistry
@@ -123,11 +122,6 @@ pub spec fn flux_in(recipe: [Portion]) -> Int {
     + oxide_in(recipe, :lead)
 }
 
-// A material that's listed with a weight of 0 isn't used.
-pub fn is_used(material: Material, recipe: [Portion]) -> Bool {
-  recipe.any(portion => portion.weight > 0 and portion.material.name == material.name)
-}
-
 // In milligrams.
 pub fn raw_weight(recipe: [Portion]) -> i128 {
   claim result == weight_of(recipe)
@@ -201,38 +195,8 @@ pub fn unity(recipe: [Portion], oxide: Oxide) -> F64 {
   F64(amount_of(recipe, oxide)) / F64(flux_amount(recipe))
 }
 
-// Whether the oxide's share of the fired weight is over a percentage point more in the blend. It
-// goes by the analyses and not the rounded moles, so that a rise of exactly a point never counts.
-pub fn rises_by_weight(oxide: Oxide, original: [Portion], blend: [Portion]) -> Bool {
-  before = fired_share(original, oxide)
-  after = fired_share(blend, oxide)
-  rise = after.part.mul(before.whole).sub(before.part.mul(after.whole))
-  rise.mul_int(100).compare(before.whole.mul(after.whole)) > 0
-}
-
-data Ratio { part: Integer, whole: Integer }
-
-// Each material's oxides share the weight that it has left after firing.
-fn fired_share(recipe: [Portion], oxide: Oxide) -> Ratio {
-  var fired: i128 = 0
-  var of_oxide = Ratio { part: Integer.from_int(0), whole: Integer.from_int(1) }
-  for Portion { material, weight } in recipe {
-    if weight == 0 or material.is_gum() { continue }
-    left = weight.units * (100_000 - material.analysis.loss.units)
-    fired += left
-    percent = material.analysis.percents[Int(oxide)].units
-    if percent == 0 { continue }
-
-    // This adds left * percent / total.
-    total = material.analysis.oxide_total().units
-    of_oxide = Ratio {
-      part: of_oxide.part.mul_int(total).add(of_oxide.whole.mul_int(left).mul_int(percent)),
-      whole: of_oxide.whole.mul_int(total),
-    }
-  }
-
-  Ratio { part: of_oxide.part, whole: of_oxide.whole.mul(Integer.from_i128(fired)) }
-}
+// How many decimals the figures of a unity formula are printed with.
+pub const formula_decimals = 4
 
 // The percentage of a recipe's weight that burns off. Both sums are in floats, since dividing by
 // the exact `raw_weight` would change how some ties, such as 9.55%, are printed.

@@ -14,6 +14,13 @@ pub fn estimate(recipe: [Portion]) -> F64 {
   weighted / moles
 }
 
+// A change of more than this percentage may make the glaze craze or shiver.
+const notable_change = 3.0
+
+pub fn is_about_the_same(before: F64, after: F64) -> Bool {
+  (after - before).abs() <= before.abs() * notable_change / 100.0
+}
+
 // Three factors depend on the rest of the glass, within set ranges. Chromium has none.
 fn factor(oxide: Oxide, recipe: [Portion]) -> F64? {
   match oxide {

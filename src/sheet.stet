@@ -2,10 +2,8 @@
 import printf
 import unicode
 import ./additions
-import ./chemistry {
-  Grams, Percent, Portion, Thousandths, amount_of, firing_loss, is_used, oxide_in, rises_by_weight,
-  unity,
-}
+import ./cautions { Caution }
+import ./chemistry { Grams, Portion, Thousandths, firing_loss, formula_decimals, unity }
 import ./expansion
 import ./oxides { Oxide }
 import ./substitution { Job, Obstacle, Substitute }
@@ -14,7 +12,7 @@ pub fn render(job: Job, substitute: Substitute) -> Text {
   claim result.starts_with(if substitute.is_match() { "MATCH" } else { "NO MATCH" })
 
   [
-    verdict(substitute) + cautions(job, substitute.portions),
+    verdict(substitute) + caution_lines(job, substitute.portions),
     weighing(job, substitute.portions)
       + on_top(job, substitute.portions)
       + shares(job, substitute.portions),
@@ -40,92 +38,19 @@ fn verdict(substitute: Substitute) -> Text {
   lines
 }
 
-// Why a source of a poison gets a caution. It gets only the first of these that applies.
-table Reason      | ending: Str {
-  lacked_before   | "which the old glaze doesn't have"
-  more_in_formula | "and the new glaze has more than the old"
-  more_by_weight  | "and the new glaze has more by weight than the old"
-  new_source      | "and the old recipe didn't use it"
+table ending(reason: cautions.Reason) -> Str {
+  :lacked_before   => "which the old glaze doesn't have"
+  :more_in_formula => "and the new glaze has more than the old"
+  :more_by_weight  => "and the new glaze has more by weight than the old"
+  :new_source      => "and the old recipe didn't use it"
 }
 
-// `at` is the position of the material that brings the oxide in.
-data Caution { oxide: Oxide, at: Int, reason: Reason }
-
-spec fn needs_caution(oxide: Oxide, original: [Portion], portions: [Portion], at: Int) -> Bool {
-  material = portions[at].material
-  is_added = oxide_in(original, oxide) == 0
-    or shows_more(oxide, original, portions)
-    or rises_by_weight(oxide, original, portions)
-  is_new = every portion in original {
-    portion.weight == 0 or portion.material.name != material.name
-  }
-
-  (is_added and oxide_in([portions[at]], oxide) > 0)
-    or (is_new and portions[at].weight > 0 and material.analysis.percents[Int(oxide)] >= 1)
-}
-
-// A poison is worth knowing about even in an amount that's within its tolerance.
-fn added_poisons(original: [Portion], portions: [Portion]) -> List<Caution> {
-  claim every oxide in Oxide.all {
-    every at in 0..portions.size {
-      (any caution in result { caution.oxide == oxide and caution.at == at })
-        == ((oxide is :lead | :barium) and needs_caution(oxide, original, portions, at))
-    }
-  }
-
-  added_sources(:lead, original, portions) + added_sources(:barium, original, portions)
-}
-
-// A material that's new to the glaze gets a caution if it lists this much of a poison, since it may
-// be far more dangerous to handle than the one that it replaces.
-const notable_poison: Percent = 1
-
-fn added_sources(oxide: Oxide, original: [Portion], portions: [Portion]) -> List<Caution> {
-  claim every caution in result { caution.oxide == oxide }
-  claim every at in 0..portions.size {
-    (any caution in result { caution.at == at }) == needs_caution(oxide, original, portions, at)
-  }
-
-  increase = increase_in(oxide, original, portions)
-  var sources = List<Caution>()
-  for at, Portion { material, weight } in portions {
-    invariant every caution in sources { caution.oxide == oxide and caution.at < at }
-
-    if weight == 0 { continue }
-    if increase is some(reason) and material.yield_of(oxide) > 0 {
-      sources.push(Caution { oxide, at, reason })
-    } else if material.analysis.percents[Int(oxide)] >= notable_poison
-        and not is_used(material, original) {
-      sources.push(Caution { oxide, at, reason: :new_source })
-    }
-  }
-
-  sources
-}
-
-// The reason to warn of every source of the oxide, if there is one.
-fn increase_in(oxide: Oxide, original: [Portion], portions: [Portion]) -> Reason? {
-  if amount_of(original, oxide) == 0 { return :lacked_before }
-  if shows_more(oxide, original, portions) { return :more_in_formula }
-  if rises_by_weight(oxide, original, portions) { return :more_by_weight }
-  none
-}
-
-const formula_decimals = 4
-
-// Whether the oxide's New figure is above its Old one, as the sheet prints them.
-fn shows_more(oxide: Oxide, original: [Portion], portions: [Portion]) -> Bool {
-  before = unity(original, oxide)
-  after = unity(portions, oxide)
-  after > before and after.to_fixed(formula_decimals) != before.to_fixed(formula_decimals)
-}
-
-fn cautions(job: Job, portions: [Portion]) -> Text {
-  added_poisons(job.target.original, portions)
+fn caution_lines(job: Job, portions: [Portion]) -> Text {
+  cautions.for_blend(job.target.original, portions)
     .map(caution => {
       Caution { oxide, at, reason } = caution
       name = printf.replace_control_chars(portions[at].material.name)
-      "CAUTION: {name} brings in {oxide.name} ({oxide.symbol}), {reason.ending}.\n"
+      "CAUTION: {name} brings in {oxide.name} ({oxide.symbol}), {ending(reason)}.\n"
     })
     .join("")
 }
@@ -234,15 +159,12 @@ fn firing(job: Job, portions: [Portion]) -> Text {
   "Loss in firing: {before.to_fixed(1)}% old, {after.to_fixed(1)}% new. The batch fires to {fired.to_fixed(1)} g.\n"
 }
 
-// A change of more than this percentage gets a word on what it may do to the pot.
-const notable_expansion = 3.0
-
 fn expansion_change(job: Job, portions: [Portion]) -> Text {
   before = expansion.estimate(job.target.original)
   after = expansion.estimate(portions)
   figures = "{before.to_fixed(1)} old, {after.to_fixed(1)} new, change {signed(after - before, 1)}"
   line = "Estimated thermal expansion (10^-7/K): {figures}.\n"
-  if (after - before).abs() <= before.abs() * notable_expansion / 100.0 { return line }
+  if expansion.is_about_the_same(before, after) { return line }
   "{line}The new glaze is more likely to {if after > before { "craze" } else { "shiver" }}.\n"
 }
 
