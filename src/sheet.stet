@@ -8,17 +8,20 @@ import ./expansion
 import ./oxides { Oxide }
 import ./substitution { Job, Obstacle, Substitute }
 
+// Each section ends with a newline, so joining them leaves a blank line between.
 pub fn render(job: Job, substitute: Substitute) -> Text {
   claim result.starts_with(if substitute.is_match() { "MATCH" } else { "NO MATCH" })
 
-  [
-    verdict(substitute) + caution_lines(job, substitute.portions),
-    weighing(job, substitute.portions)
-      + on_top(job, substitute.portions)
-      + shares(job, substitute.portions),
-    differences(job, substitute),
-    firing(job, substitute.portions) + expansion_change(job, substitute.portions),
-  ].join("\n")
+  portions = substitute.portions
+  var sections: List<Text> = [
+    verdict(substitute) + caution_lines(job, portions),
+    weighing(job, portions),
+  ]
+  if on_top(job, portions) is some(section) { sections.push(section) }
+  if shares(job, portions) is some(section) { sections.push(section) }
+  sections.push(differences(job, substitute))
+  sections.push(firing(job, portions) + expansion_change(job, portions))
+  sections.join("\n")
 }
 
 fn verdict(substitute: Substitute) -> Text {
@@ -81,8 +84,7 @@ fn weighing(job: Job, portions: [Portion]) -> Text {
   "{title}\n{unicode.format_table(rows, [:left, :right, :right, :right])}"
 }
 
-// Begins with the blank line that sets it apart, since a sheet with no additions has no such table.
-fn on_top(job: Job, portions: [Portion]) -> Text {
+fn on_top(job: Job, portions: [Portion]) -> Text? {
   var rows: List<List<Text>> = [["Material", "Grams"]]
   for addition in additions.weigh(job, portions) {
     if addition.weight > 0 {
@@ -90,13 +92,11 @@ fn on_top(job: Job, portions: [Portion]) -> Text {
     }
   }
 
-  if rows.size == 1 { return "" }
-  "\nAdditions, on top of the batch\n{unicode.format_table(rows, [:left, :right])}"
+  if rows.size == 1 { return none }
+  "Additions, on top of the batch\n{unicode.format_table(rows, [:left, :right])}"
 }
 
-// Begins with the blank line that sets it apart, since a sheet with no kinds or limits has no such
-// table.
-fn shares(job: Job, portions: [Portion]) -> Text {
+fn shares(job: Job, portions: [Portion]) -> Text? {
   var rows: List<List<Text>> = [["Name", "Old", "New", "Min", "Max"]]
   for subject in job.subjects {
     limit = job.limits.first_where(limit => limit.subject == subject)
@@ -110,9 +110,9 @@ fn shares(job: Job, portions: [Portion]) -> Text {
     ])
   }
 
-  if rows.size == 1 { return "" }
+  if rows.size == 1 { return none }
   title = "Shares, in percent of the raw weight"
-  "\n{title}\n{unicode.format_table(rows, [:left, :right, :right, :right, :right])}"
+  "{title}\n{unicode.format_table(rows, [:left, :right, :right, :right, :right])}"
 }
 
 // A change that rounds to zero has no sign.
