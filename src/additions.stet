@@ -42,15 +42,21 @@ spec fn is_weighed(job: Job, blend: [Portion], added: [Portion], at: Int) -> Boo
     and added[at].weight.units == if is_allowed { dose(job, portion) } else { 0 }
 }
 
-// Returns a weight for each material of the old recipe, in the same order, which is 0 unless it's
-// added. A gum gets its full weight or none, since a row with less would look like the right dose.
-pub fn weigh(job: Job, blend: [Portion]) -> List<Portion> {
+// `portions` has a weight for each material of the old recipe, in the same order, which is 0 unless
+// it's added. `omissions` has the gums that are wanted but left off.
+pub data Additions { portions: List<Portion>, omissions: List<Omission> }
+
+pub data Omission { name: Text, wanted_milligrams: i128, reason: Reason }
+pub type Reason = short_stock(in_stock: Grams) | over_a_limit
+
+// A gum gets its full weight or none, since a row with less would look like the right dose.
+pub fn weigh(job: Job, blend: [Portion]) -> Additions {
   // Each gum gets its dose, unless the stock or a limit rules that out.
-  claim result.size == job.target.original.size
-    and every i in 0..result.size { is_weighed(job, blend, result, i) }
+  claim result.portions.size == job.target.original.size
+    and every i in 0..result.portions.size { is_weighed(job, blend, result.portions, i) }
 
   // An addition is whole steps of something that leaves no oxide, isn't excluded and is in stock.
-  claim every addition in result {
+  claim every addition in result.portions {
     addition.weight == 0
       or (addition.weight.units % job.step.units == 0
         and leaves_nothing(addition.material)
@@ -62,58 +68,48 @@ pub fn weigh(job: Job, blend: [Portion]) -> List<Portion> {
   claim every limit in job.limits {
     in_blend = limit.subject.weight_in(blend)
     if limit.allows(in_blend, job.batch.units) {
-      limit.allows(in_blend + limit.subject.weight_in(result), job.batch.units)
+      limit.allows(in_blend + limit.subject.weight_in(result.portions), job.batch.units)
     }
   }
 
-  var added = List<Portion>()
+  var added = List<Portion>(), omissions = List<Omission>()
   for portion in job.target.original {
-    added.push(Portion {
-      material: portion.material,
-      weight: allowed_weight(job, portion, blend, added),
-    })
+    material = portion.material
+    wanted = wanted_milligrams(job, portion)
+    if reason_to_omit(job, portion, wanted, blend, added) is some(reason) {
+      omissions.push(Omission { name: material.name, wanted_milligrams: wanted, reason })
+      added.push(Portion { material, weight: 0 })
+    } else {
+      added.push(Portion { material, weight: Grams.units(Int(wanted)) })
+    }
   }
 
-  added
+  Additions { portions: added, omissions }
 }
 
-fn allowed_weight(job: Job, portion: Portion, blend: [Portion], above: [Portion]) -> Grams {
-  claim result.units
-    == if is_in_stock(job, portion.material, dose(job, portion))
-        and has_room(job, portion, blend, above) {
-          dose(job, portion)
-        } else {
-          0
-        }
+// Returns none if nothing is wanted, or if all that's wanted can be added.
+fn reason_to_omit(
+  job: Job,
+  portion: Portion,
+  wanted: i128,
+  blend: [Portion],
+  above: [Portion],
+) -> Reason? {
+  proved require wanted == dose(job, portion)
+  claim (result is none)
+    == (wanted == 0
+      or (is_in_stock(job, portion.material, wanted) and has_room(job, portion, blend, above)))
 
-  wanted = wanted_milligrams(job, portion)
-  if wanted == 0 or wanted > stock_of(job, portion.material).units { return 0 }
+  if wanted == 0 { return none }
+  in_stock = stock_of(job, portion.material)
+  if wanted > in_stock.units { return :short_stock(in_stock) }
   for limit in job.limits {
     if not limit.subject.covers(portion.material) { continue }
     total = limit.subject.milligrams_in(blend) + limit.subject.milligrams_in(above) + wanted
-    if not limit.has_room_for(total, job.batch) { return 0 }
+    if not limit.has_room_for(total, job.batch) { return :over_a_limit }
   }
 
-  Grams.units(Int(wanted))
-}
-
-// A gum that's left off. If there's enough of it in stock, a limit is the reason.
-pub data Omission { name: Text, wanted_milligrams: i128, in_stock: Grams }
-
-pub fn omissions(job: Job, blend: [Portion]) -> List<Omission> {
-  added = weigh(job, blend)
-  var omitted = List<Omission>()
-  for at, portion in job.target.original {
-    wanted = wanted_milligrams(job, portion)
-    if wanted == 0 or added[at].weight > 0 { continue }
-    omitted.push(Omission {
-      name: portion.material.name,
-      wanted_milligrams: wanted,
-      in_stock: stock_of(job, portion.material),
-    })
-  }
-
-  omitted
+  none
 }
 
 // The result may be more than any jar holds.

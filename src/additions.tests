@@ -21,7 +21,7 @@ fn gummed(gums: [Portion], batch: Weight = 1000, step: Weight = 1) -> Job {
 }
 
 fn added_weights(job: Job) -> List<Grams> {
-  weigh(job, job.rebuild().portions).map(portion => portion.weight)
+  weigh(job, job.rebuild().portions).portions.map(portion => portion.weight)
 }
 
 expect added_weights(gummed([gum("cmc", 1), gum("starch", 0), gum("dextrin", 25)]))
@@ -81,7 +81,7 @@ test "a kind's limit counts the blend and the gums above" {
 test "the largest figures don't overflow" {
   var job = gummed([gum("cmc", 100), gum("dextrin", 1_000_000_000)], 1_000_000_000, 0.001)
   blend = recipe([(:wollastonite, 1_000_000_000)])
-  expect weigh(job, blend).map(portion => portion.weight) == [1_000_000_000, 0, 0]
+  expect weigh(job, blend).portions.map(portion => portion.weight) == [1_000_000_000, 0, 0]
   job.target.original[2].weight = 0.001
-  expect weigh(job, blend).all(portion => portion.weight == 0)
+  expect weigh(job, blend).portions.all(portion => portion.weight == 0)
 }

@@ -86,7 +86,7 @@ fn weighing(job: Job, portions: [Portion]) -> Text {
 
 fn on_top(job: Job, portions: [Portion]) -> Text? {
   var rows: List<List<Text>> = [["Material", "Grams"]]
-  for addition in additions.weigh(job, portions) {
+  for addition in additions.weigh(job, portions).portions {
     if addition.weight > 0 {
       rows.push([addition.material.name, on_scale(addition.weight, job.step)])
     }
@@ -187,12 +187,11 @@ fn analysis_warnings(job: Job, portions: [Portion]) -> List<Text> {
 }
 
 fn gum_warnings(job: Job, portions: [Portion]) -> List<Text> {
-  additions.omissions(job, portions).map(gum => {
+  additions.weigh(job, portions).omissions.map(gum => {
     wanted = chemistry.in_grams(gum.wanted_milligrams).to_fixed(decimals_of(job.step))
-    reason = if gum.wanted_milligrams > gum.in_stock.units {
-      "is more than the {grams(gum.in_stock)} in stock"
-    } else {
-      "would break a --max on it or its kind"
+    reason = match gum.reason {
+      :short_stock(in_stock) => "is more than the {grams(in_stock)} in stock"
+      :over_a_limit => "would break a --max on it or its kind"
     }
 
     "{gum.name} is left off the sheet, since {wanted} g {reason}"
