@@ -151,7 +151,7 @@ fn Job.plain_matches(self, draft: Draft, longest: Int) -> List<List<Size>> {
   claim every plain: List<Size> {
     if draft.gives(plain)
         and @is_blend(plain, [])
-        and plain.count(count => count > 0) <= longest
+        and jars_used(plain) <= longest
         and @matches(plain) {
       result.has(plain)
     }
@@ -159,7 +159,7 @@ fn Job.plain_matches(self, draft: Draft, longest: Int) -> List<List<Size>> {
 
   Draft { steps, missing } = draft
   if missing == 0 {
-    is_wanted = length(steps) <= longest or @needs_no_rounding()
+    is_wanted = ingredient_count(steps) <= longest or @needs_no_rounding()
     return if is_wanted and @is_plain_match(steps) { [steps] } else { [] }
   }
 
@@ -169,7 +169,7 @@ fn Job.plain_matches(self, draft: Draft, longest: Int) -> List<List<Size>> {
       every other in 0..at {
         if draft.gives_to(plain, other)
             and @is_blend(plain, [])
-            and plain.count(count => count > 0) <= longest
+            and jars_used(plain) <= longest
             and @matches(plain) {
           swaps.has(plain)
         }
@@ -179,7 +179,7 @@ fn Job.plain_matches(self, draft: Draft, longest: Int) -> List<List<Size>> {
     if missing > @usable_steps(jar) - steps[at] { continue }
     var swapped = copy steps
     swapped[at] += missing
-    if length(swapped) <= longest and @is_plain_match(swapped) { swaps.push(swapped) }
+    if ingredient_count(swapped) <= longest and @is_plain_match(swapped) { swaps.push(swapped) }
   }
 
   swaps

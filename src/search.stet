@@ -87,6 +87,8 @@ fn ingredients(steps: [Size]) -> List<Int> {
   positions_where(steps, count => count > 0).sorted_by(at => steps[at])
 }
 
+pub fn ingredient_count(steps: [Size]) -> Int { steps.count(count => count > 0) }
+
 fn Search.errors(self, steps: [Size]) -> List<F64> {
   @blender.errors(steps.map(count => F64(count)))
 }
@@ -156,12 +158,12 @@ fn Search.pruned(self, start: [Size], goal: Goal) -> List<Size> {
 
   var steps = @thinned(start, [], goal)
   loop {
-    count = ingredients(steps).size
+    count = ingredient_count(steps)
     for material in @shelf() {
       if steps[material] == 0 { steps = @thinned(steps, [material], goal) }
     }
 
-    if ingredients(steps).size == count { steps = @merged(steps, goal) else return steps }
+    if ingredient_count(steps) == count { steps = @merged(steps, goal) else return steps }
   }
 }
 
@@ -203,7 +205,7 @@ fn Search.thinned(self, start: [Size], extras: [Int], goal: Goal) -> List<Size> 
 
 // Fewer ingredients come first, and then closeness.
 fn Search.is_better(self, steps: [Size], rival: [Size], aim: Aim) -> Bool {
-  saved = ingredients(rival).size - ingredients(steps).size
+  saved = ingredient_count(rival) - ingredient_count(steps)
   saved > 0 or (saved == 0 and aim.cost(@errors(steps)) < aim.cost(@errors(rival)))
 }
 

@@ -37,7 +37,7 @@ test "a group's least is met by as few of its members as can match" {
   var needy = lime_search()
   needy.batch.groups = Bounds { least: [0, 2], most: [100, 100] }
   needy.batch.group_of = [1, 1, 0]
-  expect ingredients(needy.run()).size == 2
+  expect ingredient_count(needy.run()) == 2
   needy.batch.groups.least[1] = 40
   steps = needy.run()
   expect steps[2] == 0 and worst(needy.errors(steps)) < 1.0

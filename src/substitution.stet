@@ -9,7 +9,7 @@ import ./limits { Limit, Subject, are_distinct }
 import ./matching { Target }
 import ./oxides { Oxide }
 import ./rounding { Batch }
-import ./search { Search }
+import ./search { Search, ingredient_count }
 
 part plain, proofs/plain, proofs/substitution
 
@@ -186,7 +186,9 @@ spec fn Job.weighed(self, steps: [Size]) -> [Portion] {
 
 spec fn Job.matches(self, steps: [Size]) -> Bool { @is_sound_match(@weighed(steps)) }
 
+// The ingredients of a recipe, and of one that's given as steps of each jar.
 spec fn length_of(recipe: [Portion]) -> Int { recipe.count(portion => portion.weight > 0) }
+spec fn jars_used(steps: [Size]) -> Int { steps.count(count => count > 0) }
 
 pub fn Job.rebuild(self) -> Substitute {
   proved require has_no_repeats(@stock), are_distinct(@limits)
@@ -258,9 +260,7 @@ pub fn Job.rebuild(self) -> Substitute {
   claim if @rounded_recipe() is some(rounded) and is_fluxed(@target.original) {
     every plain: List<Size> {
       if @is_plain(rounded, plain) and @is_blend(plain, @limits) and @matches(plain) {
-        succeeds
-          and result.is_match()
-          and length_of(result.portions) <= plain.count(count => count > 0)
+        succeeds and result.is_match() and length_of(result.portions) <= jars_used(plain)
       }
     }
   }
@@ -309,7 +309,7 @@ pub fn Job.rebuild(self) -> Substitute {
         and is_fluxed(@target.original)
         and @is_blend(plain, @limits)
         and @matches(plain) {
-      @is_sound_match(portions) and length_of(portions) <= plain.count(count => count > 0)
+      @is_sound_match(portions) and length_of(portions) <= jars_used(plain)
     }
   }
 
@@ -342,31 +342,32 @@ fn Job.find_blend(self, finder: Search, draft: Draft?) -> List<Size>? {
           and @is_blend(plain, [])
           and finder.batch.allows(plain)
           and @matches(plain) {
-        result is some(steps)
-          and @matches(steps)
-          and steps.count(count => count > 0) <= plain.count(count => count > 0)
+        result is some(steps) and @matches(steps) and jars_used(steps) <= jars_used(plain)
       }
     }
   }
 
   found: List<Size>? = finder.run() catch search.Unsolved(_) { none }
-  longest = if found is some(steps) and @is_match(steps) { length(steps) - 1 } else { @stock.size }
+  longest = if found is some(steps) and @is_match(steps) {
+    ingredient_count(steps) - 1
+  } else {
+    @stock.size
+  }
+
   plain_matches = @plain_matches(draft else return found, longest)
   allowed = plain_matches.filter(steps => finder.batch.admits(steps))
-  var best = copy allowed.min_by(steps => length(steps)) else return found
+  var best = copy allowed.min_by(steps => ingredient_count(steps)) else return found
   shortened = finder.shortened(best)
   if @is_as_good(shortened, best) { best = shortened }
   if found is some(steps) and @is_as_good(steps, best) { best = steps }
   best
 }
 
-fn length(steps: [Size]) -> Int { steps.count(count => count > 0) }
-
 // Whether the proposal is a match with enough flux, and is no longer than its rival.
 fn Job.is_as_good(self, proposal: [Size], rival: [Size]) -> Bool {
   claim if result { @matches(proposal) }
 
-  length(proposal) <= length(rival) and @is_match(proposal)
+  ingredient_count(proposal) <= ingredient_count(rival) and @is_match(proposal)
 }
 
 fn Job.is_match(self, steps: [Size]) -> Bool {

@@ -76,7 +76,7 @@ proof fn original_is_plain(job: Job, draft: Draft) {
     draft.gives(draft.steps)
       and job.is_blend(draft.steps, job.limits)
       and job.matches(draft.steps)
-      and draft.steps.count(count => count > 0) <= length_of(original)
+      and jars_used(draft.steps) <= length_of(original)
   }
 
   if is_covered {

@@ -17,7 +17,7 @@ spec fn Job.has_weighed(self, steps: [Size], portions: [Portion]) -> Bool {
     and steps.size == @stock.size
     and (every i in 0..steps.size { steps[i] <= @steps_in(@stock[i]) })
     and steps.sum() * parts == weight_of(portions) * total
-    and steps.count(count => count > 0) <= length_of(portions)
+    and jars_used(steps) <= length_of(portions)
     and (every limit in @limits {
       limit.subject.steps_in(@stock, steps, steps.size) * parts
         == limit.subject.weight_in(portions) * total
@@ -191,7 +191,7 @@ proof fn weighing_keeps_oxides(
 
 proof fn weighing_keeps_length(job: Job, steps: [Size], portions: [Portion], end: Int) {
   require job.is_weighing(steps, portions), 0 <= end <= steps.size
-  claim length_of(portions[..end]) == steps[..end].count(count => count > 0)
+  claim length_of(portions[..end]) == jars_used(steps[..end])
 
   if end > 0 { weighing_keeps_length(job, steps, portions, end - 1) }
 }
