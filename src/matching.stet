@@ -41,7 +41,13 @@ pub fn Target.accepts(self, blend: [Portion], oxide: Oxide) -> Bool {
   gap.abs().mul_int(10_000).compare(allowed) <= 0
 }
 
-// The oxides that are outside their tolerances. A blend is a match if there are none.
+pub fn Target.accepts_all(self, blend: [Portion]) -> Bool {
+  claim result == every oxide in Oxide.all { @is_met(blend, oxide) }
+
+  Oxide.all.all(oxide => @accepts(blend, oxide))
+}
+
+// The oxides that are outside their tolerances.
 pub fn Target.misses(self, blend: [Portion]) -> List<Oxide> {
   claim every oxide in Oxide.all { result.has(oxide) == not @is_met(blend, oxide) }
   claim result.is_empty() == every oxide in Oxide.all { @is_met(blend, oxide) }

@@ -140,10 +140,16 @@ fn Job.draft(self, rounded: [Int]) -> Draft? {
   draft
 }
 
-// The plain recipes that fit the usable stock and match, though they may break a limit. Checking
-// and pruning a long one is slow, so those with more ingredients than `longest` are left out,
-// unless it's the old recipe with nothing rounded or swapped.
-fn Job.plain_matches(self, draft: Draft, longest: Int) -> List<List<Size>> {
+// Whether nothing is swapped, and each row of the old recipe scales to whole steps of the batch.
+fn Job.is_original(self, draft: Draft) -> Bool {
+  parts = chemistry.raw_weight(@target.original)
+  draft.missing == 0
+    and @target.original.all(portion => i128(portion.weight.units) * @total_steps() % parts == 0)
+}
+
+// The rounded recipe or its swaps, as far as they fit the usable stock and are contenders. They may
+// break a limit.
+fn Job.plain_contenders(self, draft: Draft, to_beat: Int?) -> List<List<Size>> {
   claim every plain in result {
     if is_fluxed(@target.original) { @matches(plain) }
   }
@@ -151,7 +157,7 @@ fn Job.plain_matches(self, draft: Draft, longest: Int) -> List<List<Size>> {
   claim every plain: List<Size> {
     if draft.gives(plain)
         and @is_blend(plain, [])
-        and jars_used(plain) <= longest
+        and is_shorter(plain, to_beat)
         and @matches(plain) {
       result.has(plain)
     }
@@ -159,8 +165,7 @@ fn Job.plain_matches(self, draft: Draft, longest: Int) -> List<List<Size>> {
 
   Draft { steps, missing } = draft
   if missing == 0 {
-    is_wanted = ingredient_count(steps) <= longest or @needs_no_rounding()
-    return if is_wanted and @is_plain_match(steps) { [steps] } else { [] }
+    return if @is_contender(steps, to_beat) { [steps] } else { [] }
   }
 
   var swaps = List<List<Size>>()
@@ -169,7 +174,7 @@ fn Job.plain_matches(self, draft: Draft, longest: Int) -> List<List<Size>> {
       every other in 0..at {
         if draft.gives_to(plain, other)
             and @is_blend(plain, [])
-            and jars_used(plain) <= longest
+            and is_shorter(plain, to_beat)
             and @matches(plain) {
           swaps.has(plain)
         }
@@ -179,24 +184,8 @@ fn Job.plain_matches(self, draft: Draft, longest: Int) -> List<List<Size>> {
     if missing > @usable_steps(jar) - steps[at] { continue }
     var swapped = copy steps
     swapped[at] += missing
-    if ingredient_count(swapped) <= longest and @is_plain_match(swapped) { swaps.push(swapped) }
+    if @is_contender(swapped, to_beat) { swaps.push(swapped) }
   }
 
   swaps
-}
-
-fn Job.needs_no_rounding(self) -> Bool {
-  parts = chemistry.raw_weight(@target.original)
-  @target.original.all(portion => i128(portion.weight.units) * @total_steps() % parts == 0)
-}
-
-// If the old recipe has too little flux, so may this. The job is then refused, where the search
-// might have reported that there's no match.
-fn Job.is_plain_match(self, steps: [Size]) -> Bool {
-  claim if @matches(steps) { result }
-  claim if result and is_fluxed(@target.original) { @matches(steps) }
-
-  portions = @weigh(steps)
-  Oxide.all.all(oxide => @target.accepts(portions, oxide))
-    and (has_enough_flux(portions) or not has_enough_flux(@target.original))
 }

@@ -11,7 +11,7 @@ import ./oxides { Oxide }
 import ./rounding { Batch }
 import ./search { Search, ingredient_count }
 
-part plain, proofs/plain, proofs/substitution
+part choice, plain, proofs/plain, proofs/substitution
 
 pub type Weight = Grams where it > 0, "must be above 0"
 
@@ -315,9 +315,7 @@ pub fn Job.rebuild(self) -> Substitute {
 
   if chemistry.flux_amount(portions) == 0 { fail Obstacle.unsolved }
   misses = @target.misses(portions)
-  if misses.is_empty() and not (has_enough_flux(@target.original) and has_enough_flux(portions)) {
-    fail Obstacle.unsolved
-  }
+  if misses.is_empty() and not @can_report_match(steps) { fail Obstacle.unsolved }
 
   Substitute {
     portions,
@@ -325,56 +323,22 @@ pub fn Job.rebuild(self) -> Substitute {
     is_scale_too_coarse: not misses.is_empty()
       and Search { blender, batch: @in_fine_steps() }.matches_unrounded(),
     matches_without_limits: not misses.is_empty()
-      and has_enough_flux(@target.original)
       and unlimited is some(found)
-      and @is_match(found),
+      and @can_report_match(found),
   }
 }
 
-// The search is bounded and works in floats, so a plain recipe that matches stands unless a blend
-// that it proposes is as good. Of two that are equally short, the one from the whole shelf is
-// taken. Returns none if there's no such recipe and the solver is defeated.
-fn Job.find_blend(self, finder: Search, draft: Draft?) -> List<Size>? {
-  claim if result is some(steps) { finder.batch.allows(steps) }
-  claim if draft is some(drafted) and is_fluxed(@target.original) {
-    every plain: List<Size> {
-      if drafted.gives(plain)
-          and @is_blend(plain, [])
-          and finder.batch.allows(plain)
-          and @matches(plain) {
-        result is some(steps) and @matches(steps) and jars_used(steps) <= jars_used(plain)
-      }
-    }
-  }
-
-  found: List<Size>? = finder.run() catch search.Unsolved(_) { none }
-  longest = if found is some(steps) and @is_match(steps) {
-    ingredient_count(steps) - 1
-  } else {
-    @stock.size
-  }
-
-  plain_matches = @plain_matches(draft else return found, longest)
-  allowed = plain_matches.filter(steps => finder.batch.admits(steps))
-  var best = copy allowed.min_by(steps => ingredient_count(steps)) else return found
-  shortened = finder.shortened(best)
-  if @is_as_good(shortened, best) { best = shortened }
-  if found is some(steps) and @is_as_good(steps, best) { best = steps }
-  best
-}
-
-// Whether the proposal is a match with enough flux, and is no longer than its rival.
-fn Job.is_as_good(self, proposal: [Size], rival: [Size]) -> Bool {
-  claim if result { @matches(proposal) }
-
-  ingredient_count(proposal) <= ingredient_count(rival) and @is_match(proposal)
-}
-
+// A match meets every tolerance, and has enough flux for its formula to be trusted.
 fn Job.is_match(self, steps: [Size]) -> Bool {
   claim result == @matches(steps)
 
   portions = @weigh(steps)
-  has_enough_flux(portions) and @target.misses(portions).is_empty()
+  has_enough_flux(portions) and @target.accepts_all(portions)
+}
+
+// The potter is told of a match only if the old glaze's formula can be trusted too.
+fn Job.can_report_match(self, steps: [Size]) -> Bool {
+  has_enough_flux(@target.original) and @is_match(steps)
 }
 
 fn Job.weigh(self, steps: [Size]) -> List<Portion> {

@@ -194,12 +194,14 @@ test "finds a match when an old recipe with colorants can be weighed" {
   expect colored.rebuild().is_match() and colored.search_finds_a_match()
 }
 
-fn Job.plain_matches_up_to(self, longest: Int) -> List<List<Size>> {
+// The plain recipes that are still worth a try once the search has found this blend.
+fn Job.contenders_after(self, found: List<Size>?) -> List<List<Size>> {
   rounded = @rounded_recipe() else return []
-  @plain_matches(@draft(rounded) else return [], longest)
+  draft = @draft(rounded) else return []
+  @plain_contenders(draft, @length_to_beat(draft, found))
 }
 
-fn Job.every_plain_match(self) -> List<List<Size>> { @plain_matches_up_to(@stock.size) }
+fn Job.every_plain_match(self) -> List<List<Size>> { @contenders_after(none) }
 
 test "the rounded recipe has to fit its own usable stock" {
   original: List<(Sample, Grams)> = [(:quartz, 3), (:tin_oxide, 0), (:whiting, 5)]
@@ -281,9 +283,17 @@ test "a plain recipe that's too long is left out, unless it's the old one exactl
   exact: List<(Sample, Grams)> = [(:whiting, 625), (:quartz, 375)]
   uneven = job([(:whiting, 625), (:quartz, 375.1)], lime_shelf)
   swapped = with_twins(exact, [(:quartz, 375)], 625)
-  expect job(exact, lime_shelf).plain_matches_up_to(1).size == 1
-  expect uneven.plain_matches_up_to(2).size == 1 and uneven.plain_matches_up_to(1).is_empty()
-  expect swapped.plain_matches_up_to(2).size == 2 and swapped.plain_matches_up_to(1).is_empty()
+  expect job(exact, lime_shelf).contenders_after([0, 0, 1000]).size == 1
+  expect job(exact, lime_shelf).contenders_after([624, 376, 0]).size == 1
+  expect uneven.contenders_after([620, 372, 8]).size == 1
+  expect uneven.contenders_after([624, 376, 0]).is_empty()
+  expect swapped.contenders_after([375, 600, 25]).size == 2
+  expect swapped.contenders_after([376, 624, 0]).is_empty()
+}
+
+test "a blend that isn't a match leaves out no plain recipe, however short it is" {
+  uneven = job([(:whiting, 625), (:quartz, 375.1)], lime_shelf)
+  expect uneven.contenders_after([1000, 0, 0]) == [[625, 375, 0]]
 }
 
 test "the largest old recipe can be weighed in the finest steps" {
