@@ -1,6 +1,36 @@
 // Chooses between the search's blend and the plain recipes.
 part of substitution
 
+// `unlimited` is the blend that the job would get without its limits, if there's one.
+data Choice { steps: List<Size>, unlimited: List<Size>? }
+
+// Returns none if there's no blend within the limits to be found.
+fn Job.choose(self, blender: Blender, draft: Draft?) -> Choice? {
+  proved require has_no_repeats(@stock), are_distinct(@limits)
+  claim if result is some(choice) { @is_blend(choice.steps, @limits) }
+  claim if draft is some(drafted) and is_fluxed(@target.original) {
+    every plain: List<Size> {
+      if drafted.gives(plain) and @is_blend(plain, @limits) and @matches(plain) {
+        result is some(choice)
+          and @matches(choice.steps)
+          and jars_used(choice.steps) <= jars_used(plain)
+      }
+    }
+  }
+
+  finder = Search { blender, batch: @in_steps(@limits) }
+
+  // The search is bounded, so within the limits it might miss a blend that it finds without them.
+  unlimited = @find_blend(Search { blender, batch: @in_steps([]) }, draft)
+  steps = if unlimited is some(found) and finder.batch.admits(found) {
+    found
+  } else {
+    try @find_blend(finder, draft)
+  }
+
+  Choice { steps, unlimited }
+}
+
 // The search is bounded and works in floats, so a plain recipe that matches stands unless a blend
 // that it proposes is as good. Of two that are equally short, the one from the whole shelf is
 // taken. Returns none if there's no such recipe and the solver is defeated.

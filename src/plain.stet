@@ -38,6 +38,7 @@ spec fn Job.is_swap(self, rounded: [Int], steps: [Size], short: Int, other: Int)
 
 // No file that's read has repeats.
 spec fn Job.is_plain(self, rounded: [Int], steps: [Size]) -> Bool {
+  opaque
   has_no_repeats(@target.original)
     and has_no_repeats(@stock)
     and @batch.units % @step.units == 0
@@ -85,44 +86,21 @@ spec fn Draft.gives(self, steps: [Size]) -> Bool {
 // Returns none if the usable stock is short of several materials.
 fn Job.draft(self, rounded: [Int]) -> Draft? {
   proved require rounded.size == @target.original.size, every count in rounded { count >= 0 }
-  proved require if @can_weigh_original() { @is_exact(rounded) }
   claim every plain: List<Size> {
     if @is_plain(rounded, plain) and plain.size > 0 { result is some(draft) and draft.gives(plain) }
   }
 
-  claim if @can_weigh_original() {
-    result is some(draft) and draft.missing == 0 and @has_weighed(draft.steps, @target.original)
-  }
-
   var steps: List<Size> = List.filled(@stock.size, 0), missing: Size = 0
-  prove if @can_weigh_original() { @has_weighed(steps, @target.original[..0]) } by {
-    nothing_is_weighed(self, steps)
-  }
-
   for row, count in rounded {
     invariant steps.size == @stock.size
     invariant if has_no_repeats(@target.original) and has_no_repeats(@stock) {
       @has_drafted(rounded, steps, missing, row)
     }
 
-    invariant if @can_weigh_original() {
-      missing == 0 and @has_weighed(steps, @target.original[..row])
-    }
-
-    prove if @can_weigh_original() and count == 0 {
-      @has_weighed(steps, @target.original[..row + 1])
-    } by {
-      nothing_is_added(self, steps, row)
-    }
-
     if count == 0 { continue }
     jar = @stock.find_where(jar => jar.material == @target.original[row].material)
     if jar is some(at) and count <= @usable_steps(@stock[at]) - steps[at] {
-      spec before = steps
       steps[at] += count
-      prove if @can_weigh_original() { @has_weighed(steps, @target.original[..row + 1]) } by {
-        portion_is_added(self, before, steps, row, at)
-      }
     } else if missing == 0 {
       missing = count
     } else {
@@ -131,12 +109,7 @@ fn Job.draft(self, rounded: [Int]) -> Draft? {
   }
 
   draft = Draft { steps, missing }
-  prove every plain: List<Size> {
-    if @is_plain(rounded, plain) and plain.size > 0 { draft.gives(plain) }
-  } by {
-    draft_gives_each_plain_recipe(self, rounded, draft, plain)
-  }
-
+  proof draft_gives_each_plain_recipe(self, rounded, draft)
   draft
 }
 

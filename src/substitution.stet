@@ -28,10 +28,13 @@ pub data Job {
 }
 
 // `portions` has a weight for each material in stock, in the same order, which is 0 if it's unused.
+// The two flags are hints at why it isn't a match, so both are false for a match.
 pub data Substitute {
   portions: List<Portion>,
   misses: List<Oxide>,
+  // A blend within the limits would match, if the scale could weigh any amount.
   is_scale_too_coarse: Bool,
+  // The same job without its limits gets a match.
   matches_without_limits: Bool,
 }
 
@@ -184,6 +187,11 @@ spec fn Job.weighed(self, steps: [Size]) -> [Portion] {
   })
 }
 
+// What the claims on length mean by a match: it meets every tolerance, and has enough flux.
+spec fn Job.is_sound_match(self, portions: [Portion]) -> Bool {
+  is_fluxed(portions) and every oxide in Oxide.all { @target.is_met(portions, oxide) }
+}
+
 spec fn Job.matches(self, steps: [Size]) -> Bool { @is_sound_match(@weighed(steps)) }
 
 // The ingredients of a recipe, and of one that's given as steps of each jar.
@@ -224,11 +232,12 @@ pub fn Job.rebuild(self) -> Substitute {
     }
   }
 
-  // Both glazes have a unity formula to print, and nothing that burns away entirely pads the batch.
+  // Both glazes have a unity formula to print.
   claim if succeeds {
     flux_in(@target.original) > 0 and flux_in(result.portions) > 0
   }
 
+  // Nothing that burns away entirely pads the batch.
   claim if succeeds {
     every portion in result.portions {
       portion.weight == 0 or any amount in portion.material.yields { amount > 0 }
@@ -265,53 +274,18 @@ pub fn Job.rebuild(self) -> Substitute {
     }
   }
 
-  prove every plain: List<Size> {
-    if @matches(plain) { flux_in(@target.original) > 0 }
-  }
+  rounded_recipe = @rounded_recipe()
+  proof original_is_plain(self, rounded_recipe)
+  proof match_is_in_stock(self)
 
   if chemistry.flux_amount(@target.original) == 0 { fail Obstacle.no_flux_in_recipe }
-  rounded_recipe = @rounded_recipe()
-  prove if @can_weigh_original() { rounded_recipe is some(rounded) and @is_exact(rounded) } by {
-    nothing_is_rounded(self, rounded_recipe)
-  }
-
-  draft = if rounded_recipe is some(rounded) { @draft(rounded) } else { none }
-  if draft is some(drafted) {
-    proof original_is_plain(self, drafted)
-  }
-
-  prove every plain: List<Size> {
-    if @batch.units % @step.units == 0 and @is_blend(plain, @limits) and @matches(plain) {
-      @has_flux(plain) and @stock.sum(jar => @steps_in(jar)) * @step.units >= @batch.units
-    }
-  } by {
-    match_is_in_stock(self, plain)
-  }
-
   @check_stock()
   blender = Blender(@target, @stock.map(jar => jar.material))
-  finder = Search { blender, batch: @in_steps(@limits) }
-
-  // The search is bounded, so within the limits it might miss a blend that it finds without them.
-  unlimited = @find_blend(Search { blender, batch: @in_steps([]) }, draft)
-  steps = if unlimited is some(found) and finder.batch.admits(found) {
-    found
-  } else {
-    @find_blend(finder, draft) else fail Obstacle.unsolved
-  }
-
+  draft = if rounded_recipe is some(rounded) { @draft(rounded) } else { none }
+  Choice { steps, unlimited } = @choose(blender, draft) else fail Obstacle.unsolved
   portions = @weigh(steps)
   proof weighing_keeps_length(self, steps, portions, steps.size)
-  prove @are_limits_kept(portions) by { weighing_keeps_limits(self, steps, portions) }
-  prove every plain: List<Size> {
-    if draft is some(drafted)
-        and drafted.gives(plain)
-        and is_fluxed(@target.original)
-        and @is_blend(plain, @limits)
-        and @matches(plain) {
-      @is_sound_match(portions) and length_of(portions) <= jars_used(plain)
-    }
-  }
+  proof weighing_keeps_limits(self, steps, portions)
 
   if chemistry.flux_amount(portions) == 0 { fail Obstacle.unsolved }
   misses = @target.misses(portions)

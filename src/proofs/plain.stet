@@ -56,49 +56,99 @@ proof fn weighing_keeps_weight(job: Job, steps: [Size], portions: [Portion], end
   if end > 0 { weighing_keeps_weight(job, steps, portions, end - 1) }
 }
 
-proof fn draft_gives_each_plain_recipe(job: Job, rounded: [Int], draft: Draft, plain: [Size]) {
-  require job.has_drafted(rounded, draft.steps, draft.missing, rounded.size)
-  require job.is_plain(rounded, plain), plain.size > 0
-  claim draft.gives(plain)
+proof fn draft_gives_each_plain_recipe(job: Job, rounded: [Int], draft: Draft) {
+  require if has_no_repeats(job.target.original) and has_no_repeats(job.stock) {
+    job.has_drafted(rounded, draft.steps, draft.missing, rounded.size)
+  }
+
+  claim every plain: List<Size> {
+    if job.is_plain(rounded, plain) and plain.size > 0 { draft.gives(plain) }
+  }
 }
 
-// An old recipe that can be weighed is a plain recipe that matches.
-proof fn original_is_plain(job: Job, draft: Draft) {
+// Some plain recipe keeps the limits, matches and is no longer than the old recipe.
+spec fn Job.has_plain_match(self, rounded: [Int]) -> Bool {
+  any plain: List<Size> {
+    @is_plain(rounded, plain)
+      and @is_blend(plain, @limits)
+      and @matches(plain)
+      and jars_used(plain) <= length_of(@target.original)
+  }
+}
+
+// An old recipe that can be weighed is its own rounded recipe. So `rebuild`'s first claim on length
+// follows from its second.
+proof fn original_is_plain(job: Job, rounded_recipe: List<Int>?) {
   spec original = job.target.original
   spec is_covered =
     job.can_weigh_original() and job.are_limits_kept(original) and is_fluxed(original)
 
-  require if job.can_weigh_original() {
-    draft.missing == 0 and job.has_weighed(draft.steps, original)
+  spec total = job.batch.units / job.step.units
+  spec whole = original.sum(portion => kept_parts(portion))
+
+  require (rounded_recipe is not none) == (whole > 0)
+  require if rounded_recipe is some(rounded) {
+    rounded.size == original.size and every row in 0..rounded.size {
+      (rounded[row] * whole - kept_parts(original[row]) * total).abs() < whole
+    }
   }
 
   claim if is_covered {
-    draft.gives(draft.steps)
-      and job.is_blend(draft.steps, job.limits)
-      and job.matches(draft.steps)
-      and jars_used(draft.steps) <= length_of(original)
+    rounded_recipe is some(rounded) and job.has_plain_match(rounded)
   }
 
   if is_covered {
-    original_is_a_blend(job, draft.steps)
-    weighed_is_a_weighing(job, draft.steps)
-    original_matches(job, draft.steps, job.weighed(draft.steps))
+    nothing_is_rounded(job, rounded_recipe)
+    if rounded_recipe is some(rounded) {
+      nothing = job.stock.map(_ => Size(0))
+      nothing_is_weighed(job, nothing)
+      other_rows_can_be_weighed(job, rounded, nothing, 0)
+    }
   }
 }
 
-// A stock that a match can be weighed from isn't short, and has a flux.
-proof fn match_is_in_stock(job: Job, steps: [Size]) {
-  spec portions = job.weighed(steps)
+// The steps have the first `done` rows of the old recipe, and this adds the rest one at a time.
+proof fn other_rows_can_be_weighed(job: Job, rounded: [Int], steps: [Size], done: Int) {
+  spec original = job.target.original
 
-  require job.batch.units % job.step.units == 0, job.is_blend(steps, job.limits)
-  require job.matches(steps)
+  require job.can_weigh_original(), job.are_limits_kept(original), is_fluxed(original)
+  require job.is_exact(rounded), job.has_drafted(rounded, steps, 0, done)
+  require job.has_weighed(steps, original[..done])
+  decreases original.size - done
 
-  claim job.has_flux(steps)
-  claim job.stock.sum(jar => job.steps_in(jar)) * job.step.units >= job.batch.units
+  claim job.has_plain_match(rounded)
 
-  weighed_is_a_weighing(job, steps)
-  steps_are_in_stock(job, steps, steps.size)
-  flux_comes_from_a_jar(job, steps, portions, steps.size)
+  if done == original.size {
+    original_is_a_blend(job, steps)
+    weighed_is_a_weighing(job, steps)
+    original_matches(job, steps, job.weighed(steps))
+    prove job.is_plain(rounded, steps)
+  } else if original[done].weight == 0 {
+    nothing_is_added(job, steps, done)
+    other_rows_can_be_weighed(job, rounded, steps, done + 1)
+  } else if job.stock.find_where(jar => jar.material == original[done].material) is some(at) {
+    prove rounded[done] > 0 and rounded[done] <= job.steps_in(job.stock[at]) and steps[at] == 0
+    after = steps.with_item_at(at, Size(rounded[done]))
+    portion_is_added(job, steps, after, done, at)
+    other_rows_can_be_weighed(job, rounded, after, done + 1)
+  }
+}
+
+// If a blend of the stock matches, neither glaze lacks a flux and the stock isn't short.
+proof fn match_is_in_stock(job: Job) {
+  claim every steps: List<Size> {
+    if job.batch.units % job.step.units == 0
+        and job.is_blend(steps, job.limits)
+        and job.matches(steps) {
+      flux_in(job.target.original) > 0
+        and job.has_flux(steps)
+        and job.stock.sum(jar => job.steps_in(jar)) * job.step.units >= job.batch.units
+    }
+  } by {
+    weighed_is_a_weighing(job, steps)
+    steps_are_in_stock(job, steps, steps.size)
+    flux_comes_from_a_jar(job, steps, job.weighed(steps), steps.size)
+  }
 }
 
 proof fn flux_comes_from_a_jar(job: Job, steps: [Size], portions: [Portion], end: Int) {

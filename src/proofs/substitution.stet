@@ -240,10 +240,6 @@ proof fn scaled_recipe_matches(target: Target, blend: [Portion]) {
   prove flux_in(blend) >= weight_of(blend) * 1_000_000_000_000
 }
 
-spec fn Job.is_sound_match(self, portions: [Portion]) -> Bool {
-  is_fluxed(portions) and every oxide in Oxide.all { @target.is_met(portions, oxide) }
-}
-
 proof fn original_matches(job: Job, steps: [Size], portions: [Portion]) {
   spec original = job.target.original
 
