@@ -99,6 +99,7 @@ fn read_tolerances(given: [(Text, Tolerance)]) -> [Tolerance; oxide_count] {
 
   var tolerances = matching.default_tolerances(), seen = Set<Oxide>()
   for at, (symbol, tolerance) in given {
+    // The claim holds of the pairs that have been read.
     invariant are_as_given(tolerances, given[..at])
     invariant every pair in given[..at] {
       Oxide.from_symbol(pair.0) is some(named) and seen.has(named)

@@ -174,10 +174,6 @@ fn Bounds.divide(self, totals: [Int], group_of: [Size], wanted: [Int]) -> List<I
       min(left[group] - least_after[group], @most[at]),
     )
 
-    prove every g in 0..totals.size {
-      sum_in(group_of, g, counts + [count], at) == sum_in(group_of, g, counts, at)
-    }
-
     counts.push(count)
     left[group] -= count
     owed[group] -= count

@@ -21,10 +21,6 @@ proof fn first_oxides_weigh_their_share(
     part = yields[count - 1] * oxide.molar_mass.units
     prove Int(oxide) == count - 1 and analysis.leaves(oxide, yields[count - 1])
     prove (part * total - analysis.percents[count - 1].units * left).abs() <= 300_000 * total
-
-    prove share
-      == analysis.percents[..count - 1].sum(percent => percent.units)
-        + analysis.percents[count - 1].units
   }
 }
 

@@ -24,23 +24,6 @@ spec fn Job.is_exact(self, rounded: [Int]) -> Bool {
   }
 }
 
-proof fn nothing_is_rounded(job: Job, rounded_recipe: List<Int>?) {
-  spec original = job.target.original
-  spec total = job.batch.units / job.step.units
-  spec whole = original.sum(portion => kept_parts(portion))
-
-  require job.can_weigh_original(), (rounded_recipe is not none) == (whole > 0)
-  require if rounded_recipe is some(rounded) {
-    rounded.size == original.size and every row in 0..rounded.size {
-      (rounded[row] * whole - kept_parts(original[row]) * total).abs() < whole
-    }
-  }
-
-  claim rounded_recipe is some(rounded) and job.is_exact(rounded)
-
-  prove every portion in original { kept_parts(portion) == portion.weight.units }
-}
-
 proof fn weighed_is_a_weighing(job: Job, steps: [Size]) {
   require job.is_blend(steps, [])
   claim job.is_weighing(steps, job.weighed(steps))
@@ -98,7 +81,7 @@ proof fn original_is_plain(job: Job, rounded_recipe: List<Int>?) {
   }
 
   if is_covered {
-    nothing_is_rounded(job, rounded_recipe)
+    prove rounded_recipe is some(rounded) and job.is_exact(rounded)
     if rounded_recipe is some(rounded) {
       nothing = job.stock.map(_ => Size(0))
       nothing_is_weighed(job, nothing)
