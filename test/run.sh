@@ -90,6 +90,7 @@ readme_examples() {
   expect_exit 0 glaze --batch 1000 --step 0.5 --exclude 'Delft frit'
   expect_weights 1000 6
   expect_no_text out 'Delft frit'
+  if grep -vxFf "$example/../README.md" out; then echo 'README.md lacks those lines'; exit 1; fi
 
   expect_exit 0 glaze --batch 1000 --step 0.5 --exclude 'Delft frit' --min clay=8 --max clay=10
   expect_weights 1000 7
